@@ -70,6 +70,7 @@ pub fn Fill.run(setup: Setup, holes: [Hole]) -> Fill {
   while now.flow > 0 {
     invariant readings.last() == now and now.level == level - (readings.size - 1)
     invariant every i in 0..readings.size { readings[i].level == level - i }
+
     now = millimeter_below(now, holes, setup.tilt)
     readings.push(now)
   }
