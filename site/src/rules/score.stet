@@ -1,0 +1,36 @@
+// A sealed pool earns one star, another for saving water, and another for needing few fills.
+import ./game { Game }
+import ./pool { Pool }
+import ./tilt { ml_per_mm }
+import ./wall { rim }
+
+const ml_per_liter = 1000
+
+// A target is rounded up, so that it says little about where the holes are.
+const target_step_liters = 50
+
+// One brick moves a bend 25 mm either way, and a fill has to start a little above the top bend.
+const tilt_margin = 60
+
+// This allows for one flat fill to the brim, and two tilted ones that just cover the holes.
+pub fn liters_target(pool: Pool) -> Int {
+  heights = pool.holes.map(hole => Int(hole.spot.height)).sorted()
+  (lowest, highest) = (heights[0], heights[heights.size - 1])
+  millimeters = (rim - lowest) + 2 * (highest - lowest + tilt_margin)
+  (millimeters * ml_per_mm / ml_per_liter).ceil_div(target_step_liters) * target_step_liters
+}
+
+// This counts the final fill too.
+pub fn fills_target(pool: Pool) -> Int { pool.holes.size + 3 }
+
+pub fn is_within_water(pool: Pool, lost: Int) -> Bool { lost <= liters_target(pool) * ml_per_liter }
+
+pub fn is_within_fills(game: Game) -> Bool { game.fills.size <= fills_target(game.pool) }
+
+pub fn stars(game: Game) -> Int {
+  claim 0 <= result <= 3
+  claim (result > 0) == (game.outcome == :sealed)
+
+  if game.outcome != :sealed { return 0 }
+  1 + [is_within_water(game.pool, game.lost()), is_within_fills(game)].count(is_met => is_met)
+}

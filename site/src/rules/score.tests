@@ -1,0 +1,37 @@
+import ./fill { Setup }
+import ./jobs { Job, Seed }
+import ./pool { Hole }
+import ./tilt { Tilt }
+import ./wall { Spot }
+
+fn sealed_after(pool: Pool, setups: [Setup]) -> Game {
+  var game = Game(pool)
+  for setup in setups { game.run_fill(setup) }
+  for hole in pool.holes { _ = game.stick_patch(hole.spot) }
+  game.run_fill(Setup {})
+  game
+}
+
+test "three thrifty fills show each hole's bend three times, and earn three stars" (
+  job: Job,
+  seed: Seed,
+) {
+  pool = job.pool(seed)
+  depth = (pool.holes.map(hole => Int(hole.spot.height)).max() else 0) + 30
+  tilted = [12, 3].map(side => Setup { depth, tilt: Tilt { bricks: 1, side } })
+  game = sealed_after(pool, [Setup {}, tilted[0], tilted[1]])
+  expect stars(game) == 3
+  for fill in game.fills[..3] {
+    expect pool.holes.all(hole => fill.bend_at(fill.setup.tilt.level_of(hole.spot)) > 0)
+  }
+}
+
+test "a star goes for each target that's missed, but not for one that's just met" {
+  hole = Hole { spot: Spot { bearing: 0, height: 200 }, size: :small }
+  pool = Pool.told_by(Tilt {}, [hole]) else panic("one hole needs no spacing")
+  expect liters_target(pool) == 350 and fills_target(pool) == 4
+  expect stars(sealed_after(pool, [Setup {}, Setup { depth: 350 }])) == 3
+  expect stars(sealed_after(pool, [Setup {}, Setup { depth: 351 }])) == 2
+  expect stars(sealed_after(pool, List.filled(4, Setup { depth: 100 }))) == 2
+  expect stars(sealed_after(pool, List.filled(4, Setup {}))) == 1
+}
