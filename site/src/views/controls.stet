@@ -1,0 +1,51 @@
+// The controls that set up a test fill.
+import ../rules/fill { least_depth }
+import ../rules/tilt { most_bricks }
+import ../rules/wall { rim }
+import ../session
+import ../words
+
+pub view Controls() {
+  live plan = session.plan
+
+  <section class="sheet controls">
+    <h2><span class="step">"1"</span>"Fill and tilt"</h2>
+    <div class="setting">
+      <label for="depth">"Depth"</label>
+      <input
+        id="depth"
+        type="range"
+        min={least_depth}
+        max={rim}
+        step="10"
+        aria-valuetext={words.centimeters(@plan.depth)}
+        value={@plan.depth}
+        on.input={session.plan_depth(value)}
+      />
+      <span>{words.centimeters(@plan.depth)}</span>
+    </div>
+    <div class="setting">
+      <span id="bricks">"Prop"</span>
+      <div class="segmented" role="group" aria-labelledby="bricks">
+        for bricks in 0..=most_bricks {
+          <button aria-pressed={bricks == @plan.tilt.bricks} on.click={session.plan_bricks(bricks)}>
+            if bricks == 0 { "Flat" } else { {bricks.with_noun("brick", "bricks")} }
+          </button>
+        }
+      </div>
+    </div>
+    <div class="setting" class.unused={@plan.tilt.bricks == 0}>
+      <label for="side">"Side"</label>
+      <input
+        id="side"
+        type="range"
+        min="1"
+        max="12"
+        aria-valuetext="{@plan.tilt.side} o’clock"
+        value={@plan.tilt.side}
+        on.input={session.plan_side(value)}
+      />
+      <span>"{@plan.tilt.side} o’clock"</span>
+    </div>
+  </section>
+}
