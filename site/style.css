@@ -46,6 +46,40 @@ main { display: grid; grid-template-columns: minmax(340px, 35%) minmax(0, 1fr); 
 .setting button { flex: 1; padding-inline: 0 }
 .setting.unused > :not(label) { opacity: 0.5 }
 
+.controls footer { display: flex; align-items: center; justify-content: space-between; gap: 8px; color: var(--muted-foreground) }
+.controls footer button { flex: none }
+.spill { color: #b23a12; font-weight: 600 }
+
+/* The graph */
+
+.sheet > header { display: flex; align-items: center; gap: 4px 16px; min-height: 34px }
+
+.plot { position: relative; min-width: 0; border-radius: 8px; background: white; box-shadow: 0 0 0 1px #e6dfd0 }
+.plot canvas { position: absolute; inset: 0; height: 100%; border-radius: inherit }
+.blank { position: absolute; top: 38%; left: 50%; translate: -50%; padding: 8px 14px; background: white; color: var(--muted-foreground); text-align: center }
+.skip { position: absolute; top: 10px; right: 12px }
+
+.logbook { flex: 1 }
+.logbook [role=tablist] { flex: 1; min-width: 0; margin: 0; overflow-x: auto }
+.swatch { width: 10px; height: 10px; border-radius: 50% }
+
+.entry { display: flex; flex: 1; gap: 14px; margin: 0; padding: 0 }
+.entry .plot { flex: 1; min-height: 250px }
+.entry aside { display: flex; flex-direction: column; gap: 6px; width: 200px }
+.entry h3 { margin: 0; font-size: 0.85rem }
+
+.account { display: block; margin: 0; font-variant-numeric: tabular-nums }
+.account div { display: flex; justify-content: space-between; padding: 2px 0 }
+.account div:first-child { margin-bottom: 2px; border-bottom: 1px solid #ddd4c2 }
+.account dd { margin: 0; font-weight: 700 }
+
+@media (max-width: 560px) {
+  .sheet > header { flex-wrap: wrap }
+  .logbook [role=tablist] { flex-basis: 100% }
+  .entry { flex-direction: column }
+  .entry aside { width: auto }
+}
+
 @media (max-width: 960px) {
   .page { max-width: 640px; padding-inline: 10px }
   main { grid-template-columns: minmax(0, 1fr) }

@@ -1,5 +1,6 @@
 import site
 import ./views/controls { Controls }
+import ./views/logbook { Logbook }
 import ./views/scene { Scene }
 
 const config = site.Config { base: "./" }
@@ -13,6 +14,9 @@ view Page() {
       <div class="roof">
         <Scene/>
         <Controls/>
+      </div>
+      <div class="desk">
+        <Logbook/>
       </div>
     </main>
   </div>

@@ -1,9 +1,40 @@
 // What the player is doing now.
+import router
 import ./rules/fill { Depth, Setup }
+import ./rules/game { Game }
+import ./rules/jobs { Job, Seed, seed_count }
+import ./rules/replay { Replay }
 import ./rules/tilt { Bricks, Hour }
+
+const settling_time = 600ms
+const draining_ms = 5000.0
+const holding_ms = 1800.0
+
+pub var job = Job.from_name(router.query("job") else "") else Job.thumbtack
+pub var seed: Seed = linked_seed() else Random.below(seed_count)
+pub var game = Game(@job.pool(@seed))
+
+// This is how far the latest fill has been played back, or none if it has finished.
+var progress: F64? = none
+
+// This is the number of the fill whose graph is showing.
+pub var shown = 0
 
 // This is how the next test fill will be set up.
 pub var plan = Setup {}
+
+pub live is_draining = @progress is not none
+pub live can_act = not @is_draining and not @game.is_over()
+pub live replay = replay_of(@shown)
+pub live draining = if @is_draining { replay_of(@game.fills.size - 1) } else { none }
+
+fn linked_seed() -> Seed? { Seed.of(try (try router.query("pool")).to_int()) }
+
+fn replay_of(number: Int) -> Replay? {
+  fill = try @game.fills.get(number)
+  is_latest = number == @game.fills.size - 1
+  Replay { fill, progress: if is_latest { @progress else 1.0 } else { 1.0 } }
+}
 
 pub fn plan_depth(depth: Depth) { @plan.depth = depth }
 
@@ -13,4 +44,35 @@ pub fn plan_bricks(bricks: Bricks) { @plan.tilt.bricks = bricks }
 pub fn plan_side(side: Hour) {
   @plan.tilt.side = side
   if @plan.tilt.bricks == 0 { @plan.tilt.bricks = 2 }
+}
+
+pub fn show(fill: Int) { @shown = fill }
+
+pub fn run_fill(setup: Setup) {
+  if not @can_act { return }
+  @game.run_fill(setup)
+  @shown = @game.fills.size - 1
+  @progress = 0.0
+  Window.scroll_into_view("logbook")
+}
+
+pub fn finish_draining() { @progress = none }
+
+task play_back {
+  run while @is_draining
+
+  is_leaking = @game.fills[@game.fills.size - 1].last().leaked > 0
+  duration_ms = if is_leaking { draining_ms } else { holding_ms }
+  await sleep(settling_time)
+  var played = 0.0, last_frame = await Window.next_frame()
+  while played < 1.0 {
+    @progress = played
+    now = await Window.next_frame()
+
+    // A hidden tab gets no frames, so a long gap counts as a short one.
+    played += min(now - last_frame, 120.0) / duration_ms
+    last_frame = now
+  }
+
+  finish_draining()
 }

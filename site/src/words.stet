@@ -3,6 +3,11 @@ import ./rules/tilt { Tilt }
 
 pub fn centimeters(millimeters: Int) -> Text { "{F64(millimeters) / 10.0} cm" }
 
+// A loss is rounded up and what's kept is rounded down, so the two still add up to what was poured.
+pub fn liters_lost(milliliters: Int) -> Text { "{milliliters.ceil_div(1000).with_commas()} L" }
+
+pub fn liters_kept(milliliters: Int) -> Text { "{milliliters / 1000} L" }
+
 pub fn tilt(propped: Tilt) -> Text {
   if propped.bricks == 0 { return "flat" }
   "{propped.bricks.with_noun("brick", "bricks")} at {propped.side} o’clock"

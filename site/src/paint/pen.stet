@@ -12,9 +12,14 @@ pub fn Point.plus(self, x: F64, y: F64) -> Point { at(@x + x, @y + y) }
 
 pub fn Point.distance_to(self, other: Point) -> F64 { (@x - other.x).hypot(@y - other.y) }
 
+pub fn Extent.of_canvas(canvas: HTMLCanvasElement) -> Extent {
+  box = canvas.get_bounding_client_rect()
+  Extent { width: box.width, height: box.height }
+}
+
 // Wipes the canvas and fits it to the screen's pixels. The pen's units are `width` to the canvas.
 pub fn Pen.on(canvas: HTMLCanvasElement, width: F64) -> Pen? {
-  box = canvas.get_bounding_client_rect()
+  box = Extent.of_canvas(canvas)
   across = (box.width * window.device_pixel_ratio).round().to_int_clamped(1, 8192)
   down = (box.height * window.device_pixel_ratio).round().to_int_clamped(1, 8192)
   if canvas.width != across { canvas.width = across }

@@ -1,4 +1,5 @@
 // The controls that set up a test fill.
+import icons { Icon }
 import ../rules/fill { least_depth }
 import ../rules/tilt { most_bricks }
 import ../rules/wall { rim }
@@ -8,7 +9,7 @@ import ../words
 pub view Controls() {
   live plan = session.plan
 
-  <section class="sheet controls">
+  <fieldset class="sheet controls" aria-label="Fill and tilt" disabled={not session.can_act}>
     <h2><span class="step">"1"</span>"Fill and tilt"</h2>
     <div class="setting">
       <label for="depth">"Depth"</label>
@@ -47,5 +48,17 @@ pub view Controls() {
       />
       <span>"{@plan.tilt.side} o’clock"</span>
     </div>
-  </section>
+    <footer>
+      <p class.spill={@plan.spilled() > 0}>
+        if @plan.spilled() > 0 {
+          "{words.liters_lost(@plan.spilled())} will slop over the rim."
+        } else {
+          "The deep end starts at {words.centimeters(@plan.first_level())}."
+        }
+      </p>
+      <button class="primary" on.click={session.run_fill(@plan)}>
+        <Icon name={icons.droplets}/>"Run a test fill"
+      </button>
+    </footer>
+  </fieldset>
 }

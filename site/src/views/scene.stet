@@ -8,8 +8,8 @@ import ../words
 
 const easing_ms = 110.0
 
-live tilt = session.plan.tilt
-live level = session.plan.first_level()
+live tilt = session.draining?.fill.setup.tilt else session.plan.tilt
+live level = session.draining?.now().level else session.plan.first_level()
 
 fn animate(canvas: HTMLCanvasElement) {
   var pose = Pose(@tilt, @level), last_frame = 0.0
@@ -26,7 +26,7 @@ fn animate(canvas: HTMLCanvasElement) {
 
 fn draw(pen: Pen, pose: Pose, seconds: F64) {
   rooftop.draw(pen, seconds)
-  paddling_pool.draw(pen, pose, @tilt, true, seconds)
+  paddling_pool.draw(pen, pose, @tilt, not session.is_draining, seconds)
 }
 
 fn move_bricks(event: PointerEvent) {

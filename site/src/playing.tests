@@ -1,0 +1,31 @@
+// What the page tests share.
+import test_tabs { BrowserTab, TestColor, css, open_blank_tab, wait }
+
+// This pool has a hole of 50 L/h at 1:40, 20 cm up, and one of 35 L/h at 7:40, 10 cm up.
+pub const two_holes = "/?job=skewers&pool=2"
+
+pub const first_ink = TestColor { r: 0x0b, g: 0x74, b: 0xad, a: 255 }
+pub const second_ink = TestColor { r: 0xd6, g: 0x45, b: 0x1b, a: 255 }
+
+pub fn open_pool(address: Str = two_holes) -> BrowserTab {
+  tab = open_blank_tab()
+  tab.visit(address)
+  tab.set_frame_rate(10)
+  tab
+}
+
+pub fn run_fill(tab: BrowserTab, button: Str = "Run a test fill") {
+  tab.click(button)
+  tab.click("Skip to the end")
+  wait(100ms)
+}
+
+pub fn is_near(a: TestColor, b: TestColor) -> Bool {
+  [a.r - b.r, a.g - b.g, a.b - b.b, a.a - b.a].all(difference => difference.abs() < 40)
+}
+
+// Finds the point that's a share of the way across the graph's plot, and a share of the way down.
+pub fn on_graph(tab: BrowserTab, across: F64, down: F64) -> (F64, F64) {
+  box = tab.bounding_box(css("#graph"))
+  (50.0 + (box.width - 62.0) * across, 8.0 + (box.height - 30.0) * down)
+}

@@ -1,0 +1,29 @@
+// A fill is worked out at once, and then shown little by little. `progress` goes from 0 to 1.
+import ./fill { Fill, Reading }
+
+pub const ms_per_hour = 3_600_000
+
+// The graph runs on after the last reading, so that the last bend has a flat stretch after it.
+const run_on = 1.14
+
+pub data Replay { fill: Fill, progress: F64 = 1.0 }
+
+pub fn Replay.span_ms(self) -> F64 {
+  elapsed = @fill.last().elapsed_ms
+  if elapsed == 0 { F64(ms_per_hour) } else { F64(elapsed) * run_on }
+}
+
+pub fn Replay.elapsed_ms(self) -> F64 { @span_ms() * @progress }
+
+// Counts the readings that have been taken so far.
+pub fn Replay.taken(self) -> Int {
+  elapsed = @elapsed_ms()
+  @fill.readings.partition_point(reading => F64(reading.elapsed_ms) <= elapsed)
+}
+
+pub fn Replay.now(self) -> Reading { @fill.readings[@taken() - 1] }
+
+// Gives the milliliters that this fill is still going to lose.
+pub fn Replay.yet_to_leak(self) -> Int { @fill.last().leaked - @now().leaked }
+
+pub fn Replay.left_in_pool(self) -> Int { @fill.setup.tilt.volume_at(@now().level) }

@@ -1,0 +1,53 @@
+// The record of each fill: its graph, and where its water went.
+import widgets/tabs
+import ../paint/inks
+import ../rules/replay { Replay }
+import ../session
+import ../words
+import ./graph { Graph }
+
+pub view Logbook() {
+  <section id="logbook" class="sheet logbook">
+    <header>
+      <h2><span class="step">"2"</span>"Read the bends"</h2>
+      if not session.game.fills.is_empty() { <FillTabs/> }
+    </header>
+    <tabs.Panel id="fills" class="entry">
+      <Graph/>
+      if session.replay is some(replay) {
+        <aside>
+          <Account replay={replay}/>
+        </aside>
+      }
+    </tabs.Panel>
+  </section>
+}
+
+view FillTabs() {
+  live fills = List.filled_by(session.game.fills.size, fill => fill)
+
+  <tabs.Tabs
+    id="fills"
+    aria-label="Fills"
+    items={@fills}
+    selected={session.shown}
+    on.select={session.show(value)}
+  >
+    view label(fill) {
+      <span class="swatch" style.background-color={inks.of_fill(fill)}></span>
+      "Fill {fill + 1}"
+    }
+  </tabs.Tabs>
+}
+
+view Account(replay: Replay) {
+  live setup = replay.fill.setup
+
+  <h3>"{words.centimeters(@setup.depth)}, {words.tilt(@setup.tilt)}"</h3>
+  <dl class="account">
+    <div><dt>"Poured in"</dt><dd>{words.liters_kept(@setup.poured())}</dd></div>
+    <div><dt>"Over the rim"</dt><dd>{words.liters_lost(@setup.spilled())}</dd></div>
+    <div><dt>"Through holes"</dt><dd>{words.liters_lost(replay.now().leaked)}</dd></div>
+    <div><dt>"Left in the pool"</dt><dd>{words.liters_kept(replay.left_in_pool())}</dd></div>
+  </dl>
+}
