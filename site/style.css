@@ -55,7 +55,9 @@ main { display: grid; grid-template-columns: minmax(340px, 35%) minmax(0, 1fr); 
 .sheet > header { display: flex; align-items: center; gap: 4px 16px; min-height: 34px }
 
 .plot { position: relative; min-width: 0; border-radius: 8px; background: white; box-shadow: 0 0 0 1px #e6dfd0 }
-.plot canvas { position: absolute; inset: 0; height: 100%; border-radius: inherit }
+.plot canvas { position: absolute; inset: 0; height: 100%; border-radius: inherit; cursor: crosshair }
+.readout { position: absolute; top: 10px; right: 12px; padding: 3px 10px; border-radius: 6px; background: var(--ink); color: white; font-variant-numeric: tabular-nums; pointer-events: none }
+.readout:empty { padding: 0 }
 .blank { position: absolute; top: 38%; left: 50%; translate: -50%; padding: 8px 14px; background: white; color: var(--muted-foreground); text-align: center }
 .skip { position: absolute; top: 10px; right: 12px }
 
@@ -72,6 +74,10 @@ main { display: grid; grid-template-columns: minmax(340px, 35%) minmax(0, 1fr); 
 .account div { display: flex; justify-content: space-between; padding: 2px 0 }
 .account div:first-child { margin-bottom: 2px; border-bottom: 1px solid #ddd4c2 }
 .account dd { margin: 0; font-weight: 700 }
+
+.unexplained { padding: 4px 10px; border-radius: 8px; background: #ffecc2; font-weight: 600 }
+.unexplained.done { background: #d9f2df }
+.marks { display: flex; flex-wrap: wrap; gap: 4px }
 
 @media (max-width: 560px) {
   .sheet > header { flex-wrap: wrap }

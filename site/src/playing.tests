@@ -29,3 +29,13 @@ pub fn on_graph(tab: BrowserTab, across: F64, down: F64) -> (F64, F64) {
   box = tab.bounding_box(css("#graph"))
   (50.0 + (box.width - 62.0) * across, 8.0 + (box.height - 30.0) * down)
 }
+
+pub fn click_at(tab: BrowserTab, canvas: Str, point: (F64, F64)) {
+  tab.point_at(css(canvas), point.0, point.1)
+  tab.pointer_down()
+  tab.pointer_up()
+}
+
+pub fn click_graph(tab: BrowserTab, across: F64, down: F64) {
+  click_at(tab, "#graph", on_graph(tab, across, down))
+}

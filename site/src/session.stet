@@ -1,5 +1,6 @@
 // What the player is doing now.
 import router
+import ./rules/bends { Bend, bends_in }
 import ./rules/fill { Depth, Setup }
 import ./rules/game { Game }
 import ./rules/jobs { Job, Seed, seed_count }
@@ -14,6 +15,9 @@ pub var job = Job.from_name(router.query("job") else "") else Job.thumbtack
 pub var seed: Seed = linked_seed() else Random.below(seed_count)
 pub var game = Game(@job.pool(@seed))
 
+// These are the bends that the player has found, in all the fills.
+pub var marks: List<Bend> = []
+
 // This is how far the latest fill has been played back, or none if it has finished.
 var progress: F64? = none
 
@@ -27,6 +31,12 @@ pub live is_draining = @progress is not none
 pub live can_act = not @is_draining and not @game.is_over()
 pub live replay = replay_of(@shown)
 pub live draining = if @is_draining { replay_of(@game.fills.size - 1) } else { none }
+pub live shown_marks = @marks.filter(bend => bend.fill == @shown).sorted_by(bend => -bend.level)
+pub live unmarked = bends_of(@shown).filter(bend => not @marks.has(bend))
+
+fn bends_of(number: Int) -> List<Bend> {
+  if @game.fills.get(number) is some(fill) { bends_in(fill, number) } else { [] }
+}
 
 fn linked_seed() -> Seed? { Seed.of(try (try router.query("pool")).to_int()) }
 
@@ -47,6 +57,10 @@ pub fn plan_side(side: Hour) {
 }
 
 pub fn show(fill: Int) { @shown = fill }
+
+pub fn mark(bend: Bend) { @marks.push(bend) }
+
+pub fn erase_mark(bend: Bend) { @marks.retain(other => other != bend) }
 
 pub fn run_fill(setup: Setup) {
   if not @can_act { return }

@@ -1,4 +1,5 @@
 // The graph of a fill's level against time.
+import ../rules/fill { Fill, Reading }
 import ../rules/replay { Replay }
 import ../words
 import ./graph_frame { Frame, left, top }
@@ -36,12 +37,22 @@ pub fn draw(pen: Pen, frame: Frame, replay: Replay, color: Str) {
   draw_shallows(pen, frame, replay.fill.setup.tilt.lift())
   nib = at(frame.x_of(replay.elapsed_ms()), frame.y_of(replay.now().level))
   points = replay.fill.readings[..replay.taken()].map(reading => frame.point_of(reading)) + [nib]
-  pen.faded(
-    0.12,
-    () => pen.shape(points + [at(nib.x, frame.bottom), at(left, frame.bottom)], color),
-  )
+  shade_stretches(pen, frame, replay.fill.readings[..replay.taken()], color)
   pen.line(points, color, 3.0)
   if replay.progress < 1.0 { pen.dot(nib, 5.0, color) }
+}
+
+// The faster the leak, the darker the shade under the curve, which gives away the gentlest bends.
+fn shade_stretches(pen: Pen, frame: Frame, readings: [Reading], color: Str) {
+  var start = 0
+  for end in 1..readings.size {
+    if readings[end].flow == readings[start].flow and end < readings.size - 1 { continue }
+    edge = readings[start..=end].map(reading => frame.point_of(reading))
+    feet = [at(edge[edge.size - 1].x, frame.bottom), at(edge[0].x, frame.bottom)]
+    opacity = 0.04 + 0.3 * F64(readings[start].flow) / F64(readings[0].flow)
+    pen.faded(opacity, () => pen.shape(edge + feet, color))
+    start = end
+  }
 }
 
 // Once part of the floor is dry, the level falls faster. That's no hole, so the graph says why.
@@ -55,4 +66,22 @@ fn draw_shallows(pen: Pen, frame: Frame, lift: Int) {
     inks.label,
     align: :left,
   )
+}
+
+pub fn draw_mark(pen: Pen, frame: Frame, reading: Reading, color: Str) {
+  point = frame.point_of(reading)
+  pen.dashes([at(left, point.y), point], color, 1.2)
+  pen.dot(point, 6.5, color)
+  pen.dot(point, 3.5, inks.paper)
+}
+
+// This lies along the curve at the cursor, so the curve peels away from it at the next bend.
+pub fn draw_straightedge(pen: Pen, frame: Frame, fill: Fill, reading: Reading) {
+  point = frame.point_of(reading)
+  next =
+    fill.reading_at(reading.level - 1).map(below => frame.point_of(below)) else point.plus(1.0, 0.0)
+  stretch = 130.0 / point.distance_to(next)
+  (x, y) = ((next.x - point.x) * stretch, (next.y - point.y) * stretch)
+  pen.line([point.plus(-x, -y), point.plus(x, y)], inks.dark, 1.0)
+  pen.dot(point, 3.5, inks.dark)
 }

@@ -1,12 +1,86 @@
-// The canvas that has the graph on it.
+// The canvas that has the graph on it, where the player looks for bends and marks them.
 import browser
 import ../paint/curve
 import ../paint/graph_frame { Frame }
 import ../paint/inks
-import ../paint/pen { Extent, Pen }
+import ../paint/pen { Extent, Pen, at }
+import ../rules/fill { Reading }
 import ../session
+import ../words
+
+// A bend is marked if the cursor is within this many pixels of it.
+const marking_reach = 16.0
 
 var size = Extent {}
+var cursor_level: Int? = none
+var has_missed = false
+
+live frame = if session.replay is some(replay) { Frame(@size, replay) } else { Frame.blank(@size) }
+live cursor = reading_at(@cursor_level)
+
+live readout = match @cursor {
+  some(_) if @has_missed => "There’s no new bend here."
+  some(reading) => "{words.centimeters(reading.level)}, leaking {reading.flow} L/h"
+  none => ""
+}
+
+fn reading_at(level: Int?) -> Reading? {
+  if session.is_draining { return none }
+  (try session.replay).fill.reading_at(try level)
+}
+
+fn move_cursor(level: Int?) {
+  @cursor_level = level
+  @has_missed = false
+}
+
+task forget_cursor {
+  restart on session.shown, session.game.fills.size
+
+  move_cursor(none)
+}
+
+fn follow_pointer(event: PointerEvent) {
+  replay = session.replay else return
+  pointer = at(event.x, event.y)
+  nearest = replay.fill.readings.min_by(reading => @frame.point_of(reading).distance_to(pointer))
+  move_cursor(nearest.map(reading => Int(reading.level)))
+}
+
+fn step_cursor(millimeters: Int) {
+  replay = session.replay else return
+  first = replay.fill.setup.first_level()
+  move_cursor(((@cursor_level else first) + millimeters).clamp(replay.fill.last().level, first))
+}
+
+fn press(event: KeyEvent) {
+  step = if event.shift { 10 } else { 1 }
+  match event.key {
+    "ArrowUp" | "ArrowLeft" => step_cursor(step)
+    "ArrowDown" | "ArrowRight" => step_cursor(-step)
+    "Enter" | " " => mark_at_cursor()
+    else => return
+  }
+
+  event.prevent_default()
+}
+
+fn pixels_from(reading: Reading, level: Int) -> F64 {
+  other = reading_at(level) else panic("a bend is on its own fill's curve")
+  @frame.point_of(reading).distance_to(@frame.point_of(other))
+}
+
+// Marked bends are passed over, so that two which almost touch can be marked one after the other.
+fn mark_at_cursor() {
+  reading = @cursor else return
+  nearest = session.unmarked.min_by(bend => pixels_from(reading, bend.level))
+  if nearest is some(bend) and pixels_from(reading, bend.level) <= marking_reach {
+    session.mark(bend)
+    move_cursor(bend.level)
+  } else {
+    @has_missed = true
+  }
+}
 
 fn watch_size(canvas: HTMLCanvasElement) {
   ResizeObserver(_ => @size = Extent.of_canvas(canvas)).observe(canvas)
@@ -14,32 +88,42 @@ fn watch_size(canvas: HTMLCanvasElement) {
 
 task repaint {
   run while @size.width > 0.0
-  restart on @size, session.replay, session.shown
+  restart on @size, @cursor, session.replay, session.shown, session.shown_marks
 
-  canvas = document.element("canvas#graph")
-  if Pen.on(canvas, @size.width) is some(pen) { draw(pen) }
+  if Pen.on(document.element("canvas#graph"), @size.width) is some(pen) { draw(pen) }
 }
 
 fn draw(pen: Pen) {
-  replay = session.replay else {
-    curve.draw_axes(pen, Frame.blank(@size))
-    return
+  curve.draw_axes(pen, @frame)
+  replay = session.replay else return
+  color = inks.of_fill(session.shown)
+  curve.draw(pen, @frame, replay, color)
+  for bend in session.shown_marks {
+    if replay.fill.reading_at(bend.level) is some(reading) {
+      curve.draw_mark(pen, @frame, reading, color)
+    }
   }
 
-  frame = Frame(@size, replay)
-  color = inks.of_fill(session.shown)
-  curve.draw_axes(pen, frame)
-  curve.draw(pen, frame, replay, color)
+  if @cursor is some(reading) { curve.draw_straightedge(pen, @frame, replay.fill, reading) }
 }
 
 pub view Graph() {
   <div class="plot">
     <canvas
       id="graph"
-      role="img"
-      aria-label="The water level against time"
+      role="application"
+      tabindex="0"
+      aria-label="The water level against time. The arrow keys follow the curve, and Enter marks a bend."
+      on.pointermove={follow_pointer(event)}
+      on.pointerleave={move_cursor(none)}
+      on.click={
+        follow_pointer(event)
+        mark_at_cursor()
+      }
+      on.keydown={press(event)}
       on.mount={watch_size(element)}
     ></canvas>
+    <p class="readout" aria-live="polite">{@readout}</p>
     if session.is_draining {
       <button class="small skip" on.click={session.finish_draining()}>"Skip to the end"</button>
     } else if session.replay is none {

@@ -1,4 +1,5 @@
 // The record of each fill: its graph, and where its water went.
+import icons { Icon }
 import widgets/tabs
 import ../paint/inks
 import ../rules/replay { Replay }
@@ -17,6 +18,7 @@ pub view Logbook() {
       if session.replay is some(replay) {
         <aside>
           <Account replay={replay}/>
+          if replay.progress == 1.0 and replay.now().leaked > 0 { <Marks/> }
         </aside>
       }
     </tabs.Panel>
@@ -50,4 +52,23 @@ view Account(replay: Replay) {
     <div><dt>"Through holes"</dt><dd>{words.liters_lost(replay.now().leaked)}</dd></div>
     <div><dt>"Left in the pool"</dt><dd>{words.liters_kept(replay.left_in_pool())}</dd></div>
   </dl>
+}
+
+view Marks() {
+  live unexplained = session.unmarked.sum(bend => bend.size)
+
+  <p class="unexplained" class.done={@unexplained == 0}>
+    if @unexplained == 0 { "Every bend is marked" } else { "{@unexplained} L/h still to explain" }
+  </p>
+  <div class="marks" tabindex="-1">
+    for bend in session.shown_marks key bend.level {
+      <button
+        class="small"
+        aria-label="Erase the mark at {words.centimeters(bend.level)}"
+        on.click={session.erase_mark(bend)}
+      >
+        {words.centimeters(bend.level)}<Icon name={icons.x}/>
+      </button>
+    }
+  </div>
 }

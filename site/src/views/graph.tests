@@ -1,0 +1,51 @@
+import test_tabs { BrowserTab, css }
+import ../playing { click_graph, open_pool, run_fill }
+
+with test_tabs
+
+fn marks(tab: BrowserTab) -> List<Text> { tab.texts(css(".marks button")) }
+
+test "a click near a bend marks it, and one on a straight stretch doesn't" {
+  tab = open_pool()
+  run_fill(tab)
+  click_graph(tab, 0.2, 0.35)
+  expect tab.is_visible("There’s no new bend here.") and marks(tab).is_empty()
+  expect tab.is_visible("85 L/h still to explain")
+
+  click_graph(tab, 0.41, 0.66)
+  click_graph(tab, 0.41, 0.66)
+  expect marks(tab) == ["20 cm"] and tab.is_visible("35 L/h still to explain")
+  click_graph(tab, 0.87, 0.95)
+  expect marks(tab) == ["20 cm", "10 cm"] and tab.is_visible("Every bend is marked")
+
+  tab.click("Erase the mark at 20 cm")
+  expect marks(tab) == ["10 cm"] and tab.is_visible("50 L/h still to explain")
+}
+
+test "the keys follow the curve, and stop at its ends" {
+  tab = open_pool()
+  tab.type("Depth", "210")
+  run_fill(tab)
+  tab.press_in(css("#graph"), "up")
+  expect tab.is_visible("21 cm, leaking 85 L/h")
+  tab.press("shift+down")
+  tab.press("down")
+  expect tab.is_visible("19.9 cm, leaking 35 L/h")
+  tab.press("enter")
+  expect marks(tab) == ["20 cm"]
+  for _ in 0..12 { tab.press("shift+down") }
+  expect tab.is_visible("10 cm, leaking 0 L/h")
+}
+
+test "a bend can't be marked before the water gets there, and marks stay with their own fill" {
+  tab = open_pool()
+  tab.click("Run a test fill")
+  click_graph(tab, 0.87, 0.95)
+  tab.click("Skip to the end")
+  expect marks(tab).is_empty()
+  click_graph(tab, 0.87, 0.95)
+  run_fill(tab)
+  expect marks(tab).is_empty()
+  tab.click("Fill 1")
+  expect marks(tab) == ["10 cm"]
+}
