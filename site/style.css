@@ -79,6 +79,13 @@ main { display: grid; grid-template-columns: minmax(340px, 35%) minmax(0, 1fr); 
 .unexplained.done { background: #d9f2df }
 .marks { display: flex; flex-wrap: wrap; gap: 4px }
 
+/* The wall */
+
+.repairs { flex: 1 }
+.repairs .plot { flex: 1; min-height: 250px }
+
+/* Narrow screens */
+
 @media (max-width: 560px) {
   .sheet > header { flex-wrap: wrap }
   .logbook [role=tablist] { flex-basis: 100% }

@@ -1,6 +1,7 @@
 import site
 import ./views/controls { Controls }
 import ./views/logbook { Logbook }
+import ./views/repairs { Repairs }
 import ./views/scene { Scene }
 
 const config = site.Config { base: "./" }
@@ -17,6 +18,7 @@ view Page() {
       </div>
       <div class="desk">
         <Logbook/>
+        <Repairs/>
       </div>
     </main>
   </div>

@@ -30,6 +30,11 @@ pub fn on_graph(tab: BrowserTab, across: F64, down: F64) -> (F64, F64) {
   (50.0 + (box.width - 62.0) * across, 8.0 + (box.height - 30.0) * down)
 }
 
+pub fn on_wall(tab: BrowserTab, hour: F64, centimeters: F64) -> (F64, F64) {
+  box = tab.bounding_box(css("#wall"))
+  (50.0 + (box.width - 64.0) * hour / 12.0, 12.0 + (box.height - 34.0) * (1.0 - centimeters / 40.0))
+}
+
 pub fn click_at(tab: BrowserTab, canvas: Str, point: (F64, F64)) {
   tab.point_at(css(canvas), point.0, point.1)
   tab.pointer_down()

@@ -1,0 +1,84 @@
+// The pool's wall, cut at 12 o'clock and laid flat.
+import browser
+import ../rules/bends { Bend }
+import ../rules/fill { Setup }
+import ../rules/tilt { Tilt }
+import ../rules/wall { rim, steps_around, steps_per_hour }
+import ../words
+import ./inks
+import ./pen { Extent, Pen, Point, at }
+
+const left = 50.0
+const top = 12.0
+const ring_height = 100
+
+pub data Frame { right: F64, bottom: F64 }
+
+pub fn Frame.new(size: Extent) -> Frame {
+  Frame { right: size.width - 14.0, bottom: size.height - 22.0 }
+}
+
+pub fn Frame.point_of(self, bearing: Int, height: Int) -> Point {
+  at(
+    left + (@right - left) * F64(bearing) / F64(steps_around),
+    @bottom - (@bottom - top) * F64(height) / F64(rim),
+  )
+}
+
+// Leaves out whatever is drawn beyond the wall's edges.
+pub fn Frame.clip(self, pen: Pen, draw: fn()) {
+  pen.context.save()
+  pen.context.begin_path()
+  pen.context.rect(left, top - 1.0, @right - left, @bottom - top + 1.0)
+  pen.context.clip()
+  draw()
+  pen.context.restore()
+}
+
+pub fn draw(pen: Pen, frame: Frame) {
+  for height in 0..=rim by ring_height {
+    (start, end) = (frame.point_of(0, height), frame.point_of(steps_around, height - ring_height))
+    if height > 0 and height / ring_height % 2 == 0 {
+      pen.box(start, end.x - start.x, end.y - start.y, "#ffeef1")
+    }
+
+    pen.line([start, at(end.x, start.y)], inks.grid, 1.0)
+    pen.write(words.centimeters(height), start.plus(-7.0, 0.0), inks.label, align: :right)
+  }
+
+  for hour in 0..=12 {
+    foot = frame.point_of(hour * steps_per_hour, 0)
+    has_room = frame.right > 600.0 and hour is 3 | 6 | 9
+    label = if hour == 0 { "12" } else if has_room { "{hour} o’clock" } else { "{hour}" }
+    pen.line([foot, at(foot.x, top)], inks.grid, 1.0)
+    pen.write(label, foot.plus(0.0, 12.0), inks.label)
+  }
+}
+
+// Where the wall has been lifted, the surface meets it lower down.
+fn waterline(frame: Frame, tilt: Tilt, level: Int) -> List<Point> {
+  List.filled_by(
+    steps_around + 1,
+    step => frame.point_of(step, level - tilt.rise_at(step % steps_around)),
+  )
+}
+
+// Shades the part of the wall that the next test fill will put under water.
+pub fn draw_plan(pen: Pen, frame: Frame, plan: Setup) {
+  surface = waterline(frame, plan.tilt, plan.first_level())
+  pen.shape(surface + [at(frame.right, frame.bottom), at(left, frame.bottom)], "#45c8f524")
+  pen.dashes(surface, "#3aa5d6", 1.2)
+}
+
+pub fn draw_waterline(pen: Pen, frame: Frame, bend: Bend) {
+  pen.line(waterline(frame, bend.tilt, bend.level), inks.of_fill(bend.fill), 2.5)
+}
+
+// A tag sits near its line's crest. Each fill's tags are shifted a little, to keep them apart.
+pub fn draw_tag(pen: Pen, frame: Frame, bend: Bend) {
+  crest = if bend.tilt.bricks == 0 { 0 } else { bend.tilt.bearing() + steps_around / 2 }
+  step = (crest + 2 + bend.fill % 3) % steps_around
+  place = waterline(frame, bend.tilt, bend.level)[step]
+  pen.box(place.plus(-12.0, -7.0), 24.0, 14.0, inks.of_fill(bend.fill), radius: 7.0)
+  pen.write("{bend.size}", place.plus(0.0, 0.5), inks.paper)
+}

@@ -1,0 +1,36 @@
+import test_tabs { BrowserTab, TestColor, css }
+import ../playing { click_graph, first_ink, is_near, on_wall, open_pool, run_fill, second_ink }
+
+with test_tabs
+
+fn color_at(tab: BrowserTab, hour: F64, centimeters: F64) -> TestColor {
+  (x, y) = on_wall(tab, hour, centimeters)
+  tab.color_at(css("#wall"), x, y)
+}
+
+test "the waterlines of a flat fill and a tilted one both pass through the hole" {
+  tab = open_pool()
+  run_fill(tab)
+  expect not is_near(color_at(tab, 5.5, 10.0), first_ink)
+  click_graph(tab, 0.877, 0.95)
+  for hour in [2.5, 5.5, 7.667] { expect is_near(color_at(tab, hour, 10.0), first_ink) }
+
+  // The hole is 40 degrees from the bricks, so it rises by 8.8 cm of their 10.
+  tab.type("Side", "9")
+  run_fill(tab)
+  click_graph(tab, 0.877, 0.94)
+  for (hour, height) in [(7.667, 10.0), (9.0, 8.8), (6.0, 13.8), (2.9, 18.8)] {
+    expect is_near(color_at(tab, hour, height), second_ink)
+  }
+
+  tab.click("Erase the mark at 18.8 cm")
+  expect not is_near(color_at(tab, 6.0, 13.8), second_ink)
+}
+
+test "the map shades the part of the wall that the next fill will wet" {
+  tab = open_pool()
+  tab.type("Depth", "200")
+  tab.type("Side", "9")
+  expect color_at(tab, 3.2, 24.0).a > 0 and color_at(tab, 3.2, 26.0).a == 0
+  expect color_at(tab, 9.2, 14.0).r < color_at(tab, 9.2, 16.0).r
+}
