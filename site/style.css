@@ -84,6 +84,13 @@ main { display: grid; grid-template-columns: minmax(340px, 35%) minmax(0, 1fr); 
 .repairs { flex: 1 }
 .repairs .plot { flex: 1; min-height: 250px }
 
+#wall { touch-action: none }
+
+.kit { display: flex; flex: 1; align-items: center; gap: 4px; white-space: nowrap }
+.patch { width: 20px; height: 13px; border: 1.5px solid #a86a00; border-radius: 3px; background: var(--gold) }
+.patch.used { border: 1.5px dashed #b5a98f; background: none }
+.final { background: var(--gold); color: var(--ink); font-weight: 700 }
+
 /* Narrow screens */
 
 @media (max-width: 560px) {

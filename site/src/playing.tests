@@ -44,3 +44,7 @@ pub fn click_at(tab: BrowserTab, canvas: Str, point: (F64, F64)) {
 pub fn click_graph(tab: BrowserTab, across: F64, down: F64) {
   click_at(tab, "#graph", on_graph(tab, across, down))
 }
+
+pub fn click_wall(tab: BrowserTab, hour: F64, centimeters: F64) {
+  click_at(tab, "#wall", on_wall(tab, hour, centimeters))
+}

@@ -6,6 +6,7 @@ import ./rules/game { Game }
 import ./rules/jobs { Job, Seed, seed_count }
 import ./rules/replay { Replay }
 import ./rules/tilt { Bricks, Hour }
+import ./rules/wall { Spot }
 
 const settling_time = 600ms
 const draining_ms = 5000.0
@@ -61,6 +62,18 @@ pub fn show(fill: Int) { @shown = fill }
 pub fn mark(bend: Bend) { @marks.push(bend) }
 
 pub fn erase_mark(bend: Bend) { @marks.retain(other => other != bend) }
+
+pub fn stick_patch(spot: Spot) -> Int? {
+  if @can_act { @game.stick_patch(spot) } else { none }
+}
+
+pub fn move_patch(patch: Int, spot: Spot) {
+  if @can_act { @game.move_patch(patch, spot) }
+}
+
+pub fn peel_patch(patch: Int) {
+  if @can_act { @game.peel_patch(patch) }
+}
 
 pub fn run_fill(setup: Setup) {
   if not @can_act { return }

@@ -1,7 +1,8 @@
 // The pool on the roof, seen from 6 o'clock. Angles go clockwise from 12, as on a clock.
 import math { pi, tau }
 import ../rules/tilt { Hour, Tilt, brick_height }
-import ../rules/wall { rim }
+import ../rules/wall { Spot, patch_reach_around, patch_reach_up, rim, steps_around }
+import ./inks
 import ./pen { Pen, Point, at }
 
 const center = Point { x: 232.0, y: 258.0 }
@@ -58,11 +59,12 @@ fn angles(from: F64, to: F64) -> List<F64> {
 }
 
 // Water that's only planned is drawn paler, with a dashed edge.
-pub fn draw(pen: Pen, pose: Pose, tilt: Tilt, is_planned: Bool, seconds: F64) {
+pub fn draw(pen: Pen, pose: Pose, tilt: Tilt, patches: [Spot], is_planned: Bool, seconds: F64) {
   pen.oval(center.plus(10.0, 6.0), radius + 18.0, radius * foreshortening + 8.0, "#2a1f4044")
   draw_bricks(pen, tilt)
   pen.shape(angles(0.0, tau).map(angle => pose.on_wall(angle, 0.0)), "#cfe9ea")
   draw_rings(pen, pose, angles(-pi / 2.0, pi / 2.0))
+  draw_patches(pen, pose, patches.filter(patch => not is_near_side(patch)))
   pen.faded(0.93, () => draw_water(pen, pose, is_planned))
   afloat = max(pose.level, (pose.rise_at(0.0) + pose.rise_at(pi)) / 2.0)
   drift =
@@ -74,7 +76,24 @@ pub fn draw(pen: Pen, pose: Pose, tilt: Tilt, is_planned: Bool, seconds: F64) {
   pen.faded(0.3, () => draw_rings(pen, pose, near))
   pen.line(near.map(angle => pose.on_wall(angle, F64(rim) - 15.0)), "#ff7a93", 7.0)
   pen.line(near.map(angle => pose.on_wall(angle, 0.0)), "#ffffff", 3.0)
+  draw_patches(pen, pose, patches.filter(is_near_side))
   draw_hours(pen, pose, tilt)
+}
+
+fn bearing_angle(bearing: Int) -> F64 { F64(bearing) * tau / F64(steps_around) }
+
+fn is_near_side(spot: Spot) -> Bool { bearing_angle(spot.bearing).cos() < 0.0 }
+
+fn draw_patches(pen: Pen, pose: Pose, patches: [Spot]) {
+  for patch in patches {
+    outline = [(-1, -1), (1, -1), (1, 1), (-1, 1), (-1, -1)].map(((around, up)) => {
+      angle = bearing_angle(patch.bearing + around * patch_reach_around)
+      pose.on_wall(angle, F64(patch.height + up * patch_reach_up))
+    })
+
+    pen.shape(outline, inks.patch)
+    pen.line(outline, inks.patch_edge, 1.2)
+  }
 }
 
 fn draw_bricks(pen: Pen, tilt: Tilt) {

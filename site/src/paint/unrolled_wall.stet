@@ -3,7 +3,9 @@ import browser
 import ../rules/bends { Bend }
 import ../rules/fill { Setup }
 import ../rules/tilt { Tilt }
-import ../rules/wall { rim, steps_around, steps_per_hour }
+import ../rules/wall {
+  Spot, patch_reach_around, patch_reach_up, rim, spot_near, steps_around, steps_per_hour,
+}
 import ../words
 import ./inks
 import ./pen { Extent, Pen, Point, at }
@@ -23,6 +25,13 @@ pub fn Frame.point_of(self, bearing: Int, height: Int) -> Point {
     left + (@right - left) * F64(bearing) / F64(steps_around),
     @bottom - (@bottom - top) * F64(height) / F64(rim),
   )
+}
+
+pub fn Frame.spot_at(self, point: Point) -> Spot {
+  bearing = F64(steps_around) * (point.x - left) / (@right - left)
+  height = F64(rim) * (@bottom - point.y) / (@bottom - top)
+  centimeters = (height / 10.0).round().to_int_clamped(0, rim)
+  spot_near(bearing.round().to_int_clamped(0, steps_around), centimeters * 10)
 }
 
 // Leaves out whatever is drawn beyond the wall's edges.
@@ -81,4 +90,22 @@ pub fn draw_tag(pen: Pen, frame: Frame, bend: Bend) {
   place = waterline(frame, bend.tilt, bend.level)[step]
   pen.box(place.plus(-12.0, -7.0), 24.0, 14.0, inks.of_fill(bend.fill), radius: 7.0)
   pen.write("{bend.size}", place.plus(0.0, 0.5), inks.paper)
+}
+
+// A patch that lies across 12 o'clock shows at both ends of the map.
+pub fn draw_patch(pen: Pen, frame: Frame, patch: Spot) {
+  for turn in [-steps_around, 0, steps_around] {
+    bearing = patch.bearing + turn
+    corner = frame.point_of(bearing - patch_reach_around, patch.height + patch_reach_up)
+    opposite = frame.point_of(bearing + patch_reach_around, patch.height - patch_reach_up)
+    outline = [corner, at(opposite.x, corner.y), opposite, at(corner.x, opposite.y), corner]
+    pen.faded(0.85, () => pen.shape(outline, inks.patch))
+    pen.line(outline, inks.patch_edge, 2.0)
+  }
+}
+
+pub fn draw_cursor(pen: Pen, frame: Frame, spot: Spot) {
+  point = frame.point_of(spot.bearing, spot.height)
+  pen.line([point.plus(-6.0, 0.0), point.plus(6.0, 0.0)], inks.dark, 1.5)
+  pen.line([point.plus(0.0, -6.0), point.plus(0.0, 6.0)], inks.dark, 1.5)
 }

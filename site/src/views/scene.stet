@@ -26,7 +26,7 @@ fn animate(canvas: HTMLCanvasElement) {
 
 fn draw(pen: Pen, pose: Pose, seconds: F64) {
   rooftop.draw(pen, seconds)
-  paddling_pool.draw(pen, pose, @tilt, not session.is_draining, seconds)
+  paddling_pool.draw(pen, pose, @tilt, session.game.patches, not session.is_draining, seconds)
 }
 
 fn move_bricks(event: PointerEvent) {
