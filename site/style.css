@@ -37,6 +37,7 @@ main { display: grid; grid-template-columns: minmax(340px, 35%) minmax(0, 1fr); 
 
 .scene { position: relative; overflow: hidden; border-radius: 14px; container-type: inline-size }
 #scene { aspect-ratio: 480 / 500 }
+.remark { position: absolute; top: 72.5%; left: 45%; max-width: 52%; margin: 0; padding: 1.2cqw 2.4cqw; border-radius: 3cqw 3cqw 3cqw 0; background: white; box-shadow: 0 2px 6px #40304f44; font: italic 3.5cqw/1.15 Georgia, "Liberation Serif", serif }
 
 .controls { flex: 1; justify-content: space-between }
 .setting { display: grid; grid-template-columns: 3rem 1fr 4.8rem; align-items: center; gap: 8px; font-weight: 500 }
@@ -49,6 +50,21 @@ main { display: grid; grid-template-columns: minmax(340px, 35%) minmax(0, 1fr); 
 .controls footer { display: flex; align-items: center; justify-content: space-between; gap: 8px; color: var(--muted-foreground) }
 .controls footer button { flex: none }
 .spill { color: #b23a12; font-weight: 600 }
+
+/* The advice and the meters */
+
+.briefing { display: flex; flex-wrap: wrap; align-items: center; gap: 8px 20px; min-height: 72px; padding: 6px 16px; border-radius: 14px; background: var(--dusk); color: var(--cream) }
+
+.meters { display: flex; gap: 18px; margin: 0; font-variant-numeric: tabular-nums }
+.meter { display: block; min-width: 64px }
+.meter:first-child { min-width: 140px }
+.meter dt { color: #c9c2e6; font-size: 0.75rem }
+.meter dd { margin: 0; color: #c9c2e6; white-space: nowrap }
+.meter strong { color: white; font-size: 1.15rem }
+.gauge, .gauge span { display: block; height: 5px; border-radius: 3px; background: var(--night) }
+.gauge span { background: #45c8f5 }
+.over strong { color: #ff9d8a }
+.over .gauge span { background: #ff7a63 }
 
 /* The graph */
 

@@ -1,6 +1,7 @@
 import site
 import ./views/controls { Controls }
 import ./views/logbook { Logbook }
+import ./views/meters { Meters }
 import ./views/repairs { Repairs }
 import ./views/scene { Scene }
 
@@ -17,6 +18,7 @@ view Page() {
         <Controls/>
       </div>
       <div class="desk">
+        <div class="briefing"><Meters/></div>
         <Logbook/>
         <Repairs/>
       </div>

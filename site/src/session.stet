@@ -2,9 +2,10 @@
 import router
 import ./rules/bends { Bend, bends_in }
 import ./rules/fill { Depth, Setup }
-import ./rules/game { Game }
+import ./rules/game { Game, Outcome }
 import ./rules/jobs { Job, Seed, seed_count }
 import ./rules/replay { Replay }
+import ./rules/score
 import ./rules/tilt { Bricks, Hour }
 import ./rules/wall { Spot }
 
@@ -34,6 +35,11 @@ pub live replay = replay_of(@shown)
 pub live draining = if @is_draining { replay_of(@game.fills.size - 1) } else { none }
 pub live shown_marks = @marks.filter(bend => bend.fill == @shown).sorted_by(bend => -bend.level)
 pub live unmarked = bends_of(@shown).filter(bend => not @marks.has(bend))
+
+// The game already knows how the latest fill ends, but these wait for it to be played back.
+pub live outcome = if @is_draining { Outcome.searching } else { @game.outcome }
+pub live lost = @game.lost() - (@draining?.yet_to_leak() else 0)
+pub live percent_lost = score.percent_of_water(@game.pool, @lost)
 
 fn bends_of(number: Int) -> List<Bend> {
   if @game.fills.get(number) is some(fill) { bends_in(fill, number) } else { [] }

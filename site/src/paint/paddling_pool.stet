@@ -96,6 +96,18 @@ fn draw_patches(pen: Pen, pose: Pose, patches: [Spot]) {
   }
 }
 
+// The puddle spreads evenly, so it says nothing about where the holes are.
+pub fn draw_puddle(pen: Pen, seconds: F64) {
+  for wave in 0..3 {
+    spread = (seconds * 0.5 + F64(wave) / 3.0).floor_mod(1.0)
+    reach = radius + 10.0 + 55.0 * spread
+    pen.faded(
+      0.6 * (1.0 - spread),
+      () => pen.oval(center, reach, reach * foreshortening, "#6fd0f5"),
+    )
+  }
+}
+
 fn draw_bricks(pen: Pen, tilt: Tilt) {
   thickness = F64(brick_height) * units_per_mm
   for brick in 1..=tilt.bricks {

@@ -23,7 +23,12 @@ pub fn liters_target(pool: Pool) -> Int {
 // This counts the final fill too.
 pub fn fills_target(pool: Pool) -> Int { pool.holes.size + 3 }
 
-pub fn is_within_water(pool: Pool, lost: Int) -> Bool { lost <= liters_target(pool) * ml_per_liter }
+// This rounds up, so that it's over 100 as soon as the target has been missed.
+pub fn percent_of_water(pool: Pool, lost: Int) -> Int {
+  (100 * lost).ceil_div(liters_target(pool) * ml_per_liter)
+}
+
+pub fn is_within_water(game: Game) -> Bool { percent_of_water(game.pool, game.lost()) <= 100 }
 
 pub fn is_within_fills(game: Game) -> Bool { game.fills.size <= fills_target(game.pool) }
 
@@ -32,5 +37,5 @@ pub fn stars(game: Game) -> Int {
   claim (result > 0) == (game.outcome == :sealed)
 
   if game.outcome != :sealed { return 0 }
-  1 + [is_within_water(game.pool, game.lost()), is_within_fills(game)].count(is_met => is_met)
+  1 + [is_within_water(game), is_within_fills(game)].count(is_met => is_met)
 }

@@ -1,0 +1,38 @@
+import test_tabs { BrowserTab, css, wait }
+import ../playing { open_pool, run_fill }
+
+with test_tabs
+
+fn is_flooded(tab: BrowserTab) -> Bool {
+  box = tab.bounding_box(css("#scene"))
+  color = tab.color_at(css("#scene"), box.width * 0.47, box.height * 0.93)
+  color.b > color.r
+}
+
+test "the fills add up, and the neighbor's room floods" {
+  tab = open_pool()
+  expect tab.texts(css(".meter dd")) == ["0 L of 650 L", "0 of 5"]
+  expect not is_flooded(tab)
+  run_fill(tab)
+  run_fill(tab)
+  tab.type("Depth", "150")
+  run_fill(tab)
+  expect tab.texts(css(".meter dd")) == ["650 L of 650 L", "3 of 5"]
+  expect tab.count(css(".meter.over")) == 0 and tab.is_visible("These were my good slippers.")
+
+  run_fill(tab)
+  wait(1s)
+  expect tab.texts(css(".meter.over dd")) == ["700 L of 650 L"] and is_flooded(tab)
+  expect tab.is_visible("That does it. I’m writing to the landlord.")
+}
+
+test "the total follows the draining pool, even while an earlier graph is showing" {
+  tab = open_pool()
+  run_fill(tab)
+  tab.click("Run a test fill")
+  wait(2s)
+  leaked = tab.texts(css(".account dd"))[2].cut(' ').0.to_int() else panic("it's a number")
+  tab.click("Fill 1")
+  expect 0 < leaked < 300
+  expect tab.texts(css(".meter strong")) == ["{300 + leaked} L", "2"]
+}
