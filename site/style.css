@@ -24,6 +24,16 @@ canvas { display: block; width: 100% }
 .masthead { display: flex; flex-wrap: wrap; align-items: center; gap: 8px 16px; padding: 10px 0; color: var(--cream) }
 .masthead h1 { margin: 0 auto 0 0; font-size: 1.7rem; color: inherit }
 
+.jobs { display: flex; gap: 4px }
+.jobs button { display: flex; align-items: center; justify-content: center; gap: 0 6px; padding: 5px 10px; border-radius: 9px; color: #c9c2e6; font-size: 0.82rem; white-space: nowrap }
+.jobs button:hover, .jobs [aria-pressed=true] { background: var(--dusk); color: white }
+.jobs [aria-pressed=true] { box-shadow: inset 0 0 0 1.5px #ff7a93 }
+
+.stars, .star { display: inline-flex }
+.star { color: #8a82ab }
+.star svg { width: 0.9em; height: 0.9em }
+.star.earned svg { color: #e09a00; fill: var(--gold) }
+
 main { display: grid; grid-template-columns: minmax(340px, 35%) minmax(0, 1fr); gap: var(--gutter) }
 .roof, .desk { display: flex; flex-direction: column; gap: var(--gutter) }
 
@@ -50,6 +60,14 @@ main { display: grid; grid-template-columns: minmax(340px, 35%) minmax(0, 1fr); 
 .controls footer { display: flex; align-items: center; justify-content: space-between; gap: 8px; color: var(--muted-foreground) }
 .controls footer button { flex: none }
 .spill { color: #b23a12; font-weight: 600 }
+
+.ending { flex: 1; justify-content: space-between; padding: 18px 20px }
+.ending h2 { font-size: 1.7rem }
+.ending ul { margin: 0; padding: 0; list-style: none }
+.ending li { display: flex; align-items: center; gap: 10px; margin: 4px 0; font-size: 1rem }
+.ending .star { font-size: 1.8rem }
+.ending footer { display: flex; justify-content: end; gap: 8px }
+.missed { color: var(--muted-foreground) }
 
 /* The advice and the meters */
 
@@ -108,6 +126,10 @@ main { display: grid; grid-template-columns: minmax(340px, 35%) minmax(0, 1fr); 
 .final { background: var(--gold); color: var(--ink); font-weight: 700 }
 
 /* Narrow screens */
+
+@media (max-width: 1240px) {
+  .jobs .title { display: none }
+}
 
 @media (max-width: 560px) {
   .sheet > header { flex-wrap: wrap }

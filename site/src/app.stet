@@ -1,5 +1,9 @@
 import site
+import widgets/dialog
+import ./session
 import ./views/controls { Controls }
+import ./views/ending { Ending }
+import ./views/job_picker { JobPicker }
 import ./views/logbook { Logbook }
 import ./views/meters { Meters }
 import ./views/repairs { Repairs }
@@ -11,11 +15,12 @@ view Page() {
   <div class="page light">
     <header class="masthead">
       <h1>"The Leaking Rooftop Pool"</h1>
+      <JobPicker/>
     </header>
     <main>
       <div class="roof">
         <Scene/>
-        <Controls/>
+        if session.outcome == :searching { <Controls/> } else { <Ending/> }
       </div>
       <div class="desk">
         <div class="briefing"><Meters/></div>
@@ -23,5 +28,6 @@ view Page() {
         <Repairs/>
       </div>
     </main>
+    <dialog.ConfirmDialog/>
   </div>
 }

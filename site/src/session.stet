@@ -53,6 +53,23 @@ fn replay_of(number: Int) -> Replay? {
   Replay { fill, progress: if is_latest { @progress else 1.0 } else { 1.0 } }
 }
 
+// The address always names the pool, so that it can be sent to a friend.
+task name_pool_in_address {
+  restart on @job, @seed
+
+  router.replace("?job={@job.name}&pool={@seed}")
+}
+
+pub fn start(next_job: Job) {
+  @job = next_job
+  @seed = Random.below(seed_count)
+  @game = Game(@job.pool(@seed))
+  @marks = []
+  @progress = none
+  @shown = 0
+  @plan = Setup {}
+}
+
 pub fn plan_depth(depth: Depth) { @plan.depth = depth }
 
 pub fn plan_bricks(bricks: Bricks) { @plan.tilt.bricks = bricks }
@@ -80,6 +97,8 @@ pub fn move_patch(patch: Int, spot: Spot) {
 pub fn peel_patch(patch: Int) {
   if @can_act { @game.peel_patch(patch) }
 }
+
+pub fn give_up() { @game.give_up() }
 
 pub fn run_fill(setup: Setup) {
   if not @can_act { return }

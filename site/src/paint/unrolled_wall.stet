@@ -104,6 +104,16 @@ pub fn draw_patch(pen: Pen, frame: Frame, patch: Spot) {
   }
 }
 
+pub fn draw_hole(pen: Pen, frame: Frame, hole: Spot, is_patched: Bool) {
+  color = if is_patched { "#157a3c" } else { "#d02030" }
+  for turn in [0, steps_around] {
+    point = frame.point_of(hole.bearing + turn, hole.height)
+    pen.dot(point, 8.0, color)
+    pen.dot(point, 5.5, inks.paper)
+    pen.dot(point, 2.5, color)
+  }
+}
+
 pub fn draw_cursor(pen: Pen, frame: Frame, spot: Spot) {
   point = frame.point_of(spot.bearing, spot.height)
   pen.line([point.plus(-6.0, 0.0), point.plus(6.0, 0.0)], inks.dark, 1.5)

@@ -5,12 +5,12 @@ import ./tilt { Tilt }
 import ./wall { Spot, steps_around }
 
 // Twins are two holes at the same height, which make one bend while the pool is flat.
-pub table Job | title: Str        | holes: Size | has_twins: Bool | has_one_size: Bool {
-  thumbtack   | "The thumbtack"   | 1           | false           | false
-  skewers     | "The skewers"     | 2           | false           | false
-  darts       | "The darts match" | 3           | true            | false
-  cat         | "The cat"         | 4           | false           | true
-  cactus      | "The cactus"      | 5           | true            | false
+pub table Job | title: Str      | holes: Size | has_twins: Bool | has_one_size: Bool {
+  thumbtack   | "The thumbtack" | 1           | false           | false
+  skewers     | "The skewers"   | 2           | false           | false
+  darts       | "The darts"     | 3           | true            | false
+  cat         | "The cat"       | 4           | false           | true
+  cactus      | "The cactus"    | 5           | true            | false
 }
 
 pub type Seed = Int where 0 <= it < seed_count

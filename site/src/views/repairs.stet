@@ -1,7 +1,17 @@
 // The map of the wall, and what's needed to patch it.
+import widgets/dialog
 import ../rules/fill { Setup }
 import ../session
 import ./wall_map { WallMap }
+
+action give_up() {
+  skip if running
+
+  detail = "You’ll see where the holes are, and earn no stars."
+  if await dialog.confirm("Give up on this pool?", detail: detail, accept: "Show the holes") {
+    session.give_up()
+  }
+}
 
 pub view Repairs() {
   live spare = session.game.spare_patches
@@ -15,6 +25,7 @@ pub view Repairs() {
         }
         "{@spare.with_noun("patch", "patches")} left"
       </p>
+      <button class="ghost" disabled={not session.can_act} on.click={give_up()}>"Give up"</button>
       <button
         class="final"
         disabled={@spare > 0 or not session.can_act}

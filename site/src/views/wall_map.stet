@@ -37,6 +37,13 @@ fn move_cursor(spot: Spot) {
   @cursor = spot
 }
 
+// A new pool can start while a pointer still holds one of the old pool's patches.
+task drop_grip {
+  restart on session.job, session.seed
+
+  @grip = none
+}
+
 fn stick_patch(spot: Spot) -> Int? {
   @has_run_out = session.can_act and session.game.spare_patches == 0
   session.stick_patch(spot)
@@ -111,7 +118,13 @@ fn watch_size(canvas: HTMLCanvasElement) {
 
 task repaint {
   run while @size.width > 0.0
-  restart on @size, @cursor, session.marks, session.game.patches, session.plan, session.can_act
+  restart on @size,
+    @cursor,
+    session.marks,
+    session.game.patches,
+    session.plan,
+    session.can_act,
+    session.outcome
 
   if Pen.on(document.element("canvas#wall"), @size.width) is some(pen) {
     unrolled_wall.draw(pen, @frame)
@@ -124,6 +137,12 @@ fn draw_on_wall(pen: Pen) {
   for bend in session.marks { unrolled_wall.draw_waterline(pen, @frame, bend) }
   for bend in session.marks { unrolled_wall.draw_tag(pen, @frame, bend) }
   for patch in session.game.patches { unrolled_wall.draw_patch(pen, @frame, patch) }
+  if session.outcome != :searching {
+    for hole in session.game.pool.holes {
+      unrolled_wall.draw_hole(pen, @frame, hole.spot, session.game.is_patched(hole))
+    }
+  }
+
   if @cursor is some(spot) { unrolled_wall.draw_cursor(pen, @frame, spot) }
 }
 

@@ -1,0 +1,81 @@
+import test_tabs { BrowserTab, TestColor, css, wait }
+import ./playing { click_wall, is_near, on_wall, open_pool, run_fill, two_holes }
+
+with test_tabs
+
+fn patch_both_holes(tab: BrowserTab) {
+  click_wall(tab, 1.667, 20.0)
+  click_wall(tab, 7.667, 10.0)
+}
+
+test "a sealed pool earns its stars once the final fill has held, and leads to the next job" {
+  tab = open_pool()
+  run_fill(tab)
+  patch_both_holes(tab)
+  tab.click("Try the final fill")
+  wait(1s)
+  expect not tab.is_visible("It holds!") and tab.is_visible("The skewers, 0 stars")
+  wait(2s)
+  expect tab.is_visible("It holds!") and tab.is_visible("The skewers, 3 stars")
+  expect tab.texts(css(".ending li"))
+    == ["Every hole patched", "300 L lost, for a target of 650 L", "2 fills, for a target of 5"]
+
+  tab.click("Next job")
+  expect tab.is_visible("3 patches left") and tab.address().starts_with("/?job=darts&pool=")
+  expect tab.texts(css(".meter strong")) == ["0 L", "0"]
+  tab.reload()
+  expect tab.is_visible("The skewers, 3 stars") and tab.is_visible("The darts, 0 stars")
+}
+
+test "a wasteful game misses a star, and doesn't replace a better score" {
+  first = open_pool()
+  patch_both_holes(first)
+  run_fill(first, button: "Try the final fill")
+  first.close()
+
+  tab = open_pool()
+  for _ in 0..3 { run_fill(tab) }
+  patch_both_holes(tab)
+  run_fill(tab, button: "Try the final fill")
+  expect tab.texts(css(".missed")) == ["900 L lost, for a target of 650 L"]
+  expect tab.is_visible("The skewers, 3 stars")
+}
+
+test "a final fill that leaks is counted, and the game goes on" {
+  tab = open_pool()
+  click_wall(tab, 2.167, 20.0)
+  click_wall(tab, 7.667, 10.0)
+  run_fill(tab, button: "Try the final fill")
+  expect tab.texts(css(".meter strong")) == ["200 L", "1"] and not tab.is_visible("It holds!")
+  click_wall(tab, 2.167, 20.0)
+  click_wall(tab, 2.0, 22.0)
+  run_fill(tab, button: "Try the final fill")
+  expect tab.is_visible("It holds!")
+}
+
+test "leaving a pool that's under way asks first, even while it drains" {
+  tab = open_pool()
+  tab.click("Run a test fill")
+  tab.click("The cat, 0 stars")
+  tab.click("Cancel")
+  expect tab.address() == two_holes
+  tab.click("The cat, 0 stars")
+  tab.click("Leave")
+  wait(1s)
+  expect tab.is_visible("4 patches left") and tab.is_enabled("Run a test fill")
+  expect tab.texts(css(".meter strong")) == ["0 L", "0"]
+}
+
+test "the holes show only once the player has given up" {
+  tab = open_pool()
+  (x, y) = on_wall(tab, 7.667, 10.0)
+  red = TestColor { r: 0xd0, g: 0x20, b: 0x30, a: 255 }
+  run_fill(tab)
+  expect not is_near(tab.color_at(css("#wall"), x, y), red)
+  tab.click("Give up")
+  tab.click("Show the holes")
+  expect is_near(tab.color_at(css("#wall"), x, y), red)
+  expect tab.is_visible("The pool wins this one") and tab.is_visible("The skewers, 0 stars")
+  click_wall(tab, 7.667, 10.0)
+  expect tab.is_visible("2 patches left")
+}

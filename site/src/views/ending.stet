@@ -1,0 +1,47 @@
+// What takes the controls' place when a game is over.
+import ../rules/score
+import ../session
+import ../words
+import ./stars { Star }
+
+pub view Ending() {
+  <section class="sheet ending">
+    if session.outcome == :sealed {
+      <h2>"It holds!"</h2>
+      <Awards/>
+    } else {
+      <h2>"The pool wins this one"</h2>
+      <p>
+        "The holes are now ringed on the map: green if a patch covers one, and red if none does."
+      </p>
+    }
+    <footer>
+      if session.outcome == :sealed and session.job.next() is some(next) {
+        <button on.click={session.start(session.job)}>"Another like this"</button>
+        <button class="primary" autofocus on.click={session.start(next)}>"Next job"</button>
+      } else {
+        <button class="primary" autofocus on.click={session.start(session.job)}>
+          "Another like this"
+        </button>
+      }
+    </footer>
+  </section>
+}
+
+view Awards() {
+  live game = session.game
+
+  <ul>
+    <Award is_earned={true}>"Every hole patched"</Award>
+    <Award is_earned={score.is_within_water(@game)}>
+      "{words.liters_lost(@game.lost())} lost, for a target of {score.liters_target(@game.pool).with_commas()} L"
+    </Award>
+    <Award is_earned={score.is_within_fills(@game)}>
+      "{@game.fills.size.with_noun("fill", "fills")}, for a target of {score.fills_target(@game.pool)}"
+    </Award>
+  </ul>
+}
+
+view Award(is_earned: Bool, children: view()) {
+  <li class.missed={not is_earned}><Star is_earned={is_earned}/>children()</li>
+}

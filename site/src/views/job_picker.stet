@@ -1,0 +1,47 @@
+// The list of jobs, with the most stars that each has earned in this browser.
+import storage
+import widgets/dialog
+import ../rules/jobs { Job }
+import ../rules/score
+import ../session
+import ./stars { Star }
+
+live best_stars = storage.slot("best-stars", Map<Text, Int>())
+
+task keep_best_stars {
+  run while session.outcome == :sealed
+
+  name: Text = session.job.name
+  earned = score.stars(session.game)
+  @best_stars.change(best => best[name] = max(earned, best.get(name) else 0))
+}
+
+action choose(job: Job) {
+  skip if running
+
+  if not session.game.fills.is_empty() and session.outcome == :searching {
+    detail = "You’ll lose its graphs and patches, and get a new pool."
+    if not await dialog.confirm("Leave this pool?", detail: detail, accept: "Leave") { return }
+  }
+
+  session.start(job)
+}
+
+pub view JobPicker() {
+  <nav class="jobs" aria-label="Jobs">
+    for job in Job.all {
+      earned = @best_stars.value.get(job.name) else 0
+      <button
+        class="plain"
+        aria-pressed={job == session.job}
+        aria-label="{job.title}, {earned.with_noun("star", "stars")}"
+        on.click={choose(job)}
+      >
+        <span>"{job.number()}"<span class="title">" {job.title}"</span></span>
+        <span class="stars">
+          for star in 1..=3 { <Star is_earned={star <= earned}/> }
+        </span>
+      </button>
+    }
+  </nav>
+}
