@@ -1,5 +1,5 @@
 import test_tabs { BrowserTab, TestColor, css, wait }
-import ./playing { click_wall, is_near, on_wall, open_pool, run_fill, two_holes }
+import ./playing { click_graph, click_wall, is_near, on_wall, open_pool, run_fill, two_holes }
 
 with test_tabs
 
@@ -78,4 +78,26 @@ test "the holes show only once the player has given up" {
   expect tab.is_visible("The pool wins this one") and tab.is_visible("The skewers, 0 stars")
   click_wall(tab, 7.667, 10.0)
   expect tab.is_visible("2 patches left")
+}
+
+test "a reload keeps the fills, the marks and the patches, and counts a fill that was draining" {
+  tab = open_pool()
+  run_fill(tab)
+  click_graph(tab, 0.87, 0.95)
+  click_wall(tab, 7.667, 10.0)
+  tab.click("Run a test fill")
+  tab.reload()
+  click_wall(tab, 4.0, 30.0)
+  tab.reload()
+  expect tab.texts(css(".meter strong")) == ["500 L", "2"] and tab.is_visible("0 patches left")
+  tab.click("Fill 1")
+  expect tab.texts(css(".marks button")) == ["10 cm"]
+
+  tab.visit("/?job=skewers&pool=3")
+  expect tab.texts(css(".meter strong")) == ["0 L", "0"] and tab.is_visible("2 patches left")
+}
+
+test "a link that names no real pool starts the first job" {
+  tab = open_pool(address: "/?job=shark&pool=-5")
+  expect tab.is_visible("1 patch left") and tab.address().starts_with("/?job=thumbtack&pool=")
 }

@@ -1,6 +1,8 @@
 // What the player is doing now.
 import router
+import storage
 import ./rules/bends { Bend, bends_in }
+import ./rules/diary { Diary, Run, mark_of }
 import ./rules/fill { Depth, Setup }
 import ./rules/game { Game, Outcome }
 import ./rules/jobs { Job, Seed, seed_count }
@@ -13,18 +15,23 @@ const settling_time = 600ms
 const draining_ms = 5000.0
 const holding_ms = 1800.0
 
-pub var job = Job.from_name(router.query("job") else "") else Job.thumbtack
-pub var seed: Seed = linked_seed() else Random.below(seed_count)
-pub var game = Game(@job.pool(@seed))
+// Each tab keeps its own game, which outlasts a reload.
+live saved = storage.slot("diary", Diary { job: :thumbtack, seed: 0 }, area: :session)
+
+var opening = diary_for_address()
+pub var job = @opening.job
+pub var seed = @opening.seed
+pub var game = @opening.game()
+var runs = @opening.runs
 
 // These are the bends that the player has found, in all the fills.
-pub var marks: List<Bend> = []
+pub var marks = @opening.marked_bends(@game)
 
 // This is how far the latest fill has been played back, or none if it has finished.
 var progress: F64? = none
 
 // This is the number of the fill whose graph is showing.
-pub var shown = 0
+pub var shown = max(0, @game.fills.size - 1)
 
 // This is how the next test fill will be set up.
 pub var plan = Setup {}
@@ -45,6 +52,19 @@ fn bends_of(number: Int) -> List<Bend> {
   if @game.fills.get(number) is some(fill) { bends_in(fill, number) } else { [] }
 }
 
+fn diary_for_address() -> Diary {
+  linked = Diary {
+    job: Job.from_name(router.query("job") else "") else Job.thumbtack,
+    seed: linked_seed() else Random.below(seed_count),
+  }
+
+  if (@saved.value.job, @saved.value.seed) == (linked.job, linked.seed) {
+    @saved.value
+  } else {
+    linked
+  }
+}
+
 fn linked_seed() -> Seed? { Seed.of(try (try router.query("pool")).to_int()) }
 
 fn replay_of(number: Int) -> Replay? {
@@ -60,10 +80,26 @@ task name_pool_in_address {
   router.replace("?job={@job.name}&pool={@seed}")
 }
 
+live diary = Diary {
+  job: @job,
+  seed: @seed,
+  runs: @runs,
+  patches: @game.patches,
+  marks: @marks.map(mark_of),
+  has_given_up: @game.outcome == :given_up,
+}
+
+task save_diary {
+  restart on @diary
+
+  @saved.set(@diary)
+}
+
 pub fn start(next_job: Job) {
   @job = next_job
   @seed = Random.below(seed_count)
   @game = Game(@job.pool(@seed))
+  @runs = []
   @marks = []
   @progress = none
   @shown = 0
@@ -103,6 +139,7 @@ pub fn give_up() { @game.give_up() }
 pub fn run_fill(setup: Setup) {
   if not @can_act { return }
   @game.run_fill(setup)
+  @runs.push(Run { setup, patches: @game.patches })
   @shown = @game.fills.size - 1
   @progress = 0.0
   Window.scroll_into_view("logbook")
