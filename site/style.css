@@ -34,6 +34,11 @@ canvas { display: block; width: 100% }
 .star svg { width: 0.9em; height: 0.9em }
 .star.earned svg { color: #e09a00; fill: var(--gold) }
 
+.help-button { display: flex; padding: 6px; color: var(--cream); font-size: 1.3rem }
+.help { width: min(36rem, 100vw - 24px); color: var(--ink) }
+.help h2 { font-size: 1.5rem; outline: none }
+.help li { margin-bottom: 8px }
+
 main { display: grid; grid-template-columns: minmax(340px, 35%) minmax(0, 1fr); gap: var(--gutter) }
 .roof, .desk { display: flex; flex-direction: column; gap: var(--gutter) }
 
@@ -50,6 +55,7 @@ main { display: grid; grid-template-columns: minmax(340px, 35%) minmax(0, 1fr); 
 .remark { position: absolute; top: 72.5%; left: 45%; max-width: 52%; margin: 0; padding: 1.2cqw 2.4cqw; border-radius: 3cqw 3cqw 3cqw 0; background: white; box-shadow: 0 2px 6px #40304f44; font: italic 3.5cqw/1.15 Georgia, "Liberation Serif", serif }
 
 .controls { flex: 1; justify-content: space-between }
+.controls header { justify-content: space-between }
 .setting { display: grid; grid-template-columns: 3rem 1fr 4.8rem; align-items: center; gap: 8px; font-weight: 500 }
 .setting > span:last-child { font-weight: 700; text-align: end; font-variant-numeric: tabular-nums }
 .setting input { width: 100% }
@@ -72,6 +78,7 @@ main { display: grid; grid-template-columns: minmax(340px, 35%) minmax(0, 1fr); 
 /* The advice and the meters */
 
 .briefing { display: flex; flex-wrap: wrap; align-items: center; gap: 8px 20px; min-height: 72px; padding: 6px 16px; border-radius: 14px; background: var(--dusk); color: var(--cream) }
+.advice { flex: 1 1 280px; margin: 0; line-height: 1.35 }
 
 .meters { display: flex; gap: 18px; margin: 0; font-variant-numeric: tabular-nums }
 .meter { display: block; min-width: 64px }

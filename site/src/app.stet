@@ -1,11 +1,13 @@
 import site
 import widgets/dialog
+import widgets/tooltips
 import ./session
+import ./views/briefing { Briefing }
 import ./views/controls { Controls }
 import ./views/ending { Ending }
+import ./views/help { Help }
 import ./views/job_picker { JobPicker }
 import ./views/logbook { Logbook }
-import ./views/meters { Meters }
 import ./views/repairs { Repairs }
 import ./views/scene { Scene }
 
@@ -16,6 +18,7 @@ view Page() {
     <header class="masthead">
       <h1>"The Leaking Rooftop Pool"</h1>
       <JobPicker/>
+      <Help/>
     </header>
     <main>
       <div class="roof">
@@ -23,11 +26,12 @@ view Page() {
         if session.outcome == :searching { <Controls/> } else { <Ending/> }
       </div>
       <div class="desk">
-        <div class="briefing"><Meters/></div>
+        <Briefing/>
         <Logbook/>
         <Repairs/>
       </div>
     </main>
     <dialog.ConfirmDialog/>
+    <tooltips.Tooltips/>
   </div>
 }

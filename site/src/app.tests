@@ -101,3 +101,11 @@ test "a link that names no real pool starts the first job" {
   tab = open_pool(address: "/?job=shark&pool=-5")
   expect tab.is_visible("1 patch left") and tab.address().starts_with("/?job=thumbtack&pool=")
 }
+
+test "the help opens and closes" {
+  tab = open_pool()
+  tab.click("How to play")
+  expect tab.is_visible("Back to the roof")
+  tab.press("escape")
+  expect not tab.is_visible("Back to the roof")
+}

@@ -40,6 +40,7 @@ pub live is_draining = @progress is not none
 pub live can_act = not @is_draining and not @game.is_over()
 pub live replay = replay_of(@shown)
 pub live draining = if @is_draining { replay_of(@game.fills.size - 1) } else { none }
+pub live patches_tried: List<Spot> = @runs.last()?.patches else []
 pub live shown_marks = @marks.filter(bend => bend.fill == @shown).sorted_by(bend => -bend.level)
 pub live unmarked = bends_of(@shown).filter(bend => not @marks.has(bend))
 
@@ -115,6 +116,8 @@ pub fn plan_side(side: Hour) {
   @plan.tilt.side = side
   if @plan.tilt.bricks == 0 { @plan.tilt.bricks = 2 }
 }
+
+pub fn plan_telling_tilt() { @plan = Setup.brimming(@game.pool.telling_tilt) }
 
 pub fn show(fill: Int) { @shown = fill }
 

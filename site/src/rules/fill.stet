@@ -27,6 +27,13 @@ pub type Fill { pub readonly setup: Setup, pub readonly readings: List<Reading> 
   }
   claim every reading in @readings { reading.leaked >= 0 }
 
+// Uses the fewest whole centimeters of water that reach the rim at this tilt.
+pub fn Setup.brimming(tilt: Tilt) -> Setup {
+  claim result.tilt == tilt and result.first_level() == rim
+
+  Setup { depth: (rim - tilt.lift() / 2).ceil_div(10) * 10, tilt }
+}
+
 pub fn Setup.poured(self) -> Int { @depth * ml_per_mm }
 
 pub fn Setup.first_level(self) -> Level { min(rim, @depth + @tilt.lift() / 2) }

@@ -12,11 +12,15 @@ const target_step_liters = 50
 // One brick moves a bend 25 mm either way, and a fill has to start a little above the top bend.
 const tilt_margin = 60
 
+// Someone who's learning on one hole is allowed enough for two bricks, wherever they put them.
+const beginners_tilt_margin = 100
+
 // This allows for one flat fill to the brim, and two tilted ones that just cover the holes.
 pub fn liters_target(pool: Pool) -> Int {
   heights = pool.holes.map(hole => Int(hole.spot.height)).sorted()
   (lowest, highest) = (heights[0], heights[heights.size - 1])
-  millimeters = (rim - lowest) + 2 * (highest - lowest + tilt_margin)
+  margin = if heights.size == 1 { beginners_tilt_margin } else { tilt_margin }
+  millimeters = (rim - lowest) + 2 * (highest - lowest + margin)
   (millimeters * ml_per_mm / ml_per_liter).ceil_div(target_step_liters) * target_step_liters
 }
 

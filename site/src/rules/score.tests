@@ -27,11 +27,11 @@ test "three thrifty fills show each hole's bend three times, and earn three star
 }
 
 test "a star goes for each target that's missed, but not for one that's just met" {
-  hole = Hole { spot: Spot { bearing: 0, height: 200 }, size: :small }
+  hole = Hole { spot: Spot { bearing: 0, height: 240 }, size: :small }
   pool = Pool.told_by(Tilt {}, [hole]) else panic("one hole needs no spacing")
-  expect liters_target(pool) == 350 and fills_target(pool) == 4
-  expect stars(sealed_after(pool, [Setup {}, Setup { depth: 350 }])) == 3
-  expect stars(sealed_after(pool, [Setup {}, Setup { depth: 351 }])) == 2
+  expect liters_target(pool) == 400 and fills_target(pool) == 4
+  expect stars(sealed_after(pool, [Setup {}, Setup {}, Setup { depth: 320 }])) == 3
+  expect stars(sealed_after(pool, [Setup {}, Setup {}, Setup { depth: 321 }])) == 2
   expect stars(sealed_after(pool, List.filled(4, Setup { depth: 100 }))) == 2
   expect stars(sealed_after(pool, List.filled(4, Setup {}))) == 1
 }

@@ -10,7 +10,18 @@ pub view Controls() {
   live plan = session.plan
 
   <fieldset class="sheet controls" aria-label="Fill and tilt" disabled={not session.can_act}>
-    <h2><span class="step">"1"</span>"Fill and tilt"</h2>
+    <header>
+      <h2><span class="step">"1"</span>"Fill and tilt"</h2>
+      if session.job.holes > 1 {
+        <button
+          class="ghost small"
+          data-tip="Sets up a fill in which every hole’s bend is separate"
+          on.click={session.plan_telling_tilt()}
+        >
+          <Icon name={icons.lightbulb}/>"Suggest a tilt"
+        </button>
+      }
+    </header>
     <div class="setting">
       <label for="depth">"Depth"</label>
       <input

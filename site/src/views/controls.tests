@@ -1,4 +1,5 @@
 import test_tabs { css, open_tab }
+import ../playing { open_pool, run_fill }
 
 with test_tabs
 
@@ -18,4 +19,18 @@ test "a click on the left of a flat pool puts bricks under 9 o'clock" {
   tab.pointer_up()
   expect tab.name_of(css("#scene")) == "The pool on the roof: 2 bricks at 9 o’clock"
   expect tab.value("Side") == "9"
+}
+
+test "the suggested tilt gives each of the holes a bend of its own" {
+  // This pool has holes of 50 and 35 L/h at 16 cm, and one of 20 L/h at 26 cm.
+  tab = open_pool(address: "/?job=darts&pool=1")
+  tab.click("Suggest a tilt")
+  run_fill(tab)
+  expect tab.texts(css("h3")) == ["35 cm, 2 bricks at 1 o’clock"]
+  for _ in 0..25 {
+    tab.press_in(css("#graph"), "shift+down")
+    tab.press("enter")
+  }
+
+  expect tab.texts(css(".marks button")) == ["27.8 cm", "25.3 cm", "16.1 cm"]
 }

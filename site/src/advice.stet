@@ -1,0 +1,58 @@
+// What to suggest next. It goes only by what the player has seen, and never by where the holes are.
+import ./rules/bends { Bend, bends_in }
+import ./rules/game { Game }
+import ./rules/jobs { Job }
+import ./rules/wall { Spot }
+
+pub type Stage =
+  | starting
+  | draining
+  | marking
+  | dry
+  | one_tilt
+  | two_tilts
+  | three_tilts
+  | patched
+  | still_leaking
+  | sealed
+  | given_up
+
+// `patches_tried` are the ones that were on the wall during the latest fill.
+pub fn stage(game: Game, marks: [Bend], patches_tried: [Spot]) -> Stage {
+  if game.outcome == :sealed { return :sealed }
+  if game.outcome == :given_up { return :given_up }
+  if game.spare_patches == 0 and game.patches != patches_tried { return :patched }
+  latest = game.fills.last() else return :starting
+  if latest.last().leaked == 0 { return :dry }
+  if game.spare_patches == 0 { return :still_leaking }
+  if bends_in(latest, game.fills.size - 1).any(bend => not marks.has(bend)) { return :marking }
+
+  match count_directions(marks) {
+    0 | 1 => :one_tilt
+    2 => :two_tilts
+    else => :three_tilts
+  }
+}
+
+// Bricks on opposite sides count as one direction, since they leave the same two places in doubt.
+fn count_directions(marks: [Bend]) -> Int {
+  Set.of(marks.map(bend => if bend.tilt.bricks == 0 { -1 } else { bend.tilt.side % 6 })).size
+}
+
+pub table words(now: Stage, job: Job) -> Str {
+  :starting      | :thumbtack => "A thumbtack has left one hole in the wall, too small to see. Run a test fill, flat and full, and watch where the water stops."
+  :starting      | :skewers   => "Two skewers made two holes, of different sizes. A line’s tag is its hole’s leak in liters an hour, so match the tags."
+  :starting      | :darts     => "Three darts missed the board. Two hit at the same height, so they’ll share one bend until you tilt the pool."
+  :starting      | :cat       => "Four claws made four holes, all the same size. The tags won’t tell them apart, so trust only three lines that meet."
+  :starting      | :cactus    => "Five spines made five holes, two of them at the same height. Patch the low ones early, and later fills will lose less."
+  :draining      | _          => "The hours are flying by. If the surface drops past a hole, that hole stops leaking and the curve bends."
+  :marking       | _          => "Click each bend in the curve, including the one where it goes flat. That draws its waterline on the wall below."
+  :dry           | _          => "Nothing leaked, so no open hole was under that water. Fill deeper, or try the final fill if every patch is on."
+  :one_tilt      | _          => "A hole lies somewhere along each line. Test again at a new tilt to see where. To save water, fill just above the lines."
+  :two_tilts     | _          => "Two lines can cross in two places, and only one is the hole. Move the bricks a quarter of the way around, and test again."
+  :three_tilts   | _          => "Look for a place where a line from every tilt meets, and click there on the wall to stick on a patch."
+  :patched       | _          => "Every patch is on. Drag one to move it, or click it to peel it off. When you’re sure, try the final fill."
+  :still_leaking | _          => "It still leaks, so a patch has missed. This curve bends only for the open holes: mark them, and move a patch."
+  :sealed        | _          => "Full to the brim, and not a drop lost. The holes are ringed on the map. Send a friend this page’s address to try the same pool."
+  :given_up      | _          => "Each line that you marked runs through a hole. See where they meet, and then try another pool."
+}
