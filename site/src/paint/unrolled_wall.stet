@@ -79,8 +79,9 @@ pub fn draw_plan(pen: Pen, frame: Frame, plan: Setup) {
   pen.dashes(surface, "#3aa5d6", 1.2)
 }
 
-pub fn draw_waterline(pen: Pen, frame: Frame, bend: Bend) {
-  pen.line(waterline(frame, bend.tilt, bend.level), inks.of_fill(bend.fill), 2.5)
+pub fn draw_waterline(pen: Pen, frame: Frame, bend: Bend, is_bold: Bool) {
+  width = if is_bold { 4.5 } else { 2.2 }
+  pen.line(waterline(frame, bend.tilt, bend.level), inks.of_fill(bend.fill), width)
 }
 
 // A tag sits near its line's crest. Each fill's tags are shifted a little, to keep them apart.

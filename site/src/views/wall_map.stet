@@ -25,10 +25,13 @@ var grip: Grip? = none
 var has_run_out = false
 
 live frame = Frame(@size)
+live lines_here = session.marks.filter(bend => @cursor is some(spot) and bend.passes_through(spot))
+live tags_here = @lines_here.map(bend => "{bend.size}").join(", ")
 
 live readout = match @cursor {
   _ if @has_run_out => "No patches left. Drag one here."
-  some(spot) => words.spot(spot)
+  some(spot) if @lines_here.is_empty() => words.spot(spot)
+  some(spot) => "{words.spot(spot)} · {@lines_here.size.with_noun("line", "lines")}: {@tags_here}"
   none => ""
 }
 
@@ -134,7 +137,10 @@ task repaint {
 
 fn draw_on_wall(pen: Pen) {
   if session.can_act { unrolled_wall.draw_plan(pen, @frame, session.plan) }
-  for bend in session.marks { unrolled_wall.draw_waterline(pen, @frame, bend) }
+  for bend in session.marks {
+    unrolled_wall.draw_waterline(pen, @frame, bend, @lines_here.has(bend))
+  }
+
   for bend in session.marks { unrolled_wall.draw_tag(pen, @frame, bend) }
   for patch in session.game.patches { unrolled_wall.draw_patch(pen, @frame, patch) }
   if session.outcome != :searching {

@@ -23,6 +23,15 @@ test "the waterlines of a flat fill and a tilted one both pass through the hole"
     expect is_near(color_at(tab, hour, height), second_ink)
   }
 
+  for (hour, readout) in [
+    (7.667, "7:40, 10 cm up · 2 lines: 35, 35"),
+    (5.0, "5:00, 10 cm up · 1 line: 35"),
+  ] {
+    (x, y) = on_wall(tab, hour, 10.0)
+    tab.point_at(css("#wall"), x, y)
+    expect tab.is_visible(readout)
+  }
+
   tab.click("Erase the mark at 18.8 cm")
   expect not is_near(color_at(tab, 6.0, 13.8), second_ink)
 }
