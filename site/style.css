@@ -19,7 +19,7 @@ canvas { display: block; width: 100% }
 
 /* The frame */
 
-.page { max-width: 1440px; margin: 0 auto; padding: 0 20px var(--gutter); color: var(--ink) }
+.page { display: flex; flex-direction: column; max-width: 1640px; min-height: min(100dvh, 64vw, 1000px); margin: 0 auto; padding: 0 20px var(--gutter); color: var(--ink) }
 
 .masthead { display: flex; flex-wrap: wrap; align-items: center; gap: 8px 16px; padding: 10px 0; color: var(--cream) }
 .masthead h1 { margin: 0 auto 0 0; font-size: 1.7rem; color: inherit }
@@ -39,7 +39,7 @@ canvas { display: block; width: 100% }
 .help h2 { font-size: 1.5rem; outline: none }
 .help li { margin-bottom: 8px }
 
-main { display: grid; grid-template-columns: minmax(340px, 35%) minmax(0, 1fr); gap: var(--gutter) }
+main { display: grid; flex: 1; grid-template-columns: minmax(340px, 35%) minmax(0, 1fr); gap: var(--gutter) }
 .roof, .desk { display: flex; flex-direction: column; gap: var(--gutter) }
 
 .sheet { display: flex; flex-direction: column; gap: 8px; padding: 12px 16px; border-radius: 14px; background: var(--cream) }
@@ -52,9 +52,10 @@ main { display: grid; grid-template-columns: minmax(340px, 35%) minmax(0, 1fr); 
 
 .scene { position: relative; overflow: hidden; border-radius: 14px; container-type: inline-size }
 #scene { aspect-ratio: 480 / 500 }
-.remark { position: absolute; top: 72.5%; left: 45%; max-width: 52%; margin: 0; padding: 1.2cqw 2.4cqw; border-radius: 3cqw 3cqw 3cqw 0; background: white; box-shadow: 0 2px 6px #40304f44; font: italic 3.5cqw/1.15 Georgia, "Liberation Serif", serif }
+.remark { position: absolute; top: 71.2%; left: 45%; max-width: 53%; margin: 0; padding: 1cqw 2.4cqw; border-radius: 3cqw 3cqw 3cqw 0; background: white; box-shadow: 0 2px 6px #40304f44; font: italic 3.4cqw/1.1 Georgia, "Liberation Serif", serif }
 
-.controls { flex: 1; justify-content: space-between }
+.controls { flex: 1 }
+.controls > :not(header) { flex: 1; max-height: 64px }
 .controls header { justify-content: space-between }
 .setting { display: grid; grid-template-columns: 3rem 1fr 4.8rem; align-items: center; gap: 8px; font-weight: 500 }
 .setting > span:last-child { font-weight: 700; text-align: end; font-variant-numeric: tabular-nums }
@@ -67,18 +68,19 @@ main { display: grid; grid-template-columns: minmax(340px, 35%) minmax(0, 1fr); 
 .controls footer button { flex: none }
 .spill { color: #b23a12; font-weight: 600 }
 
-.ending { flex: 1; justify-content: space-between; padding: 18px 20px }
+.ending { flex: 1; align-items: center; justify-content: center; gap: 14px; padding: 18px 20px }
 .ending h2 { font-size: 1.7rem }
 .ending ul { margin: 0; padding: 0; list-style: none }
 .ending li { display: flex; align-items: center; gap: 10px; margin: 4px 0; font-size: 1rem }
 .ending .star { font-size: 1.8rem }
-.ending footer { display: flex; justify-content: end; gap: 8px }
+.ending footer { display: flex; gap: 8px }
+.ending p { text-align: center }
 .missed { color: var(--muted-foreground) }
 
 /* The advice and the meters */
 
 .briefing { display: flex; flex-wrap: wrap; align-items: center; gap: 8px 20px; min-height: 72px; padding: 6px 16px; border-radius: 14px; background: var(--dusk); color: var(--cream) }
-.advice { flex: 1 1 280px; margin: 0; line-height: 1.35 }
+.advice { flex: 1 1 280px; margin: 0; font-size: 0.95rem; line-height: 1.3 }
 
 .meters { display: flex; gap: 18px; margin: 0; font-variant-numeric: tabular-nums }
 .meter { display: block; min-width: 64px }
@@ -103,31 +105,33 @@ main { display: grid; grid-template-columns: minmax(340px, 35%) minmax(0, 1fr); 
 .skip { position: absolute; top: 10px; right: 12px }
 
 .logbook { flex: 1 }
-.logbook [role=tablist] { flex: 1; min-width: 0; margin: 0; overflow-x: auto }
+.logbook [role=tablist] { flex: 1; flex-wrap: wrap; row-gap: 0; min-width: 0; margin: 0 }
 .swatch { width: 10px; height: 10px; border-radius: 50% }
 
 .entry { display: flex; flex: 1; gap: 14px; margin: 0; padding: 0 }
-.entry .plot { flex: 1; min-height: 250px }
-.entry aside { display: flex; flex-direction: column; gap: 6px; width: 200px }
+.entry .plot { flex: 1; min-height: 215px }
+.entry aside { display: flex; flex-direction: column; gap: 6px; width: 214px }
 .entry h3 { margin: 0; font-size: 0.85rem }
 
 .account { display: block; margin: 0; font-variant-numeric: tabular-nums }
-.account div { display: flex; justify-content: space-between; padding: 2px 0 }
+.account div { display: flex; align-items: baseline; justify-content: space-between; padding: 2px 0 }
 .account div:first-child { margin-bottom: 2px; border-bottom: 1px solid #ddd4c2 }
 .account dd { margin: 0; font-weight: 700 }
 
 .unexplained { padding: 4px 10px; border-radius: 8px; background: #ffecc2; font-weight: 600 }
 .unexplained.done { background: #d9f2df }
 .marks { display: flex; flex-wrap: wrap; gap: 4px }
+.marks button { gap: 1px; padding-inline: 4px; font-size: 0.75rem }
 
 /* The wall */
 
 .repairs { flex: 1 }
-.repairs .plot { flex: 1; min-height: 250px }
+.repairs header { flex-wrap: wrap }
+.repairs .plot { flex: 1; min-height: 215px }
 
 #wall { touch-action: none }
 
-.kit { display: flex; flex: 1; align-items: center; gap: 4px; white-space: nowrap }
+.kit { display: flex; flex: 1; align-items: center; gap: 5px; white-space: nowrap }
 .patch { width: 20px; height: 13px; border: 1.5px solid #a86a00; border-radius: 3px; background: var(--gold) }
 .patch.used { border: 1.5px dashed #b5a98f; background: none }
 .final { background: var(--gold); color: var(--ink); font-weight: 700 }
@@ -138,15 +142,33 @@ main { display: grid; grid-template-columns: minmax(340px, 35%) minmax(0, 1fr); 
   .jobs .title { display: none }
 }
 
-@media (max-width: 560px) {
-  .sheet > header { flex-wrap: wrap }
-  .logbook [role=tablist] { flex-basis: 100% }
-  .entry { flex-direction: column }
-  .entry aside { width: auto }
-}
-
 @media (max-width: 960px) {
   .page { max-width: 640px; padding-inline: 10px }
   main { grid-template-columns: minmax(0, 1fr) }
   .roof, .desk { display: contents }
+  .jobs { flex-basis: 100%; order: 1 }
+  .jobs button { flex: 1; padding-inline: 0 }
+  .entry .plot, .repairs .plot { min-height: 280px }
+
+  /* The sheets are stacked here, so the advice stays in view above whichever is showing. */
+  .briefing { position: sticky; top: 0; z-index: 1; order: -1; gap: 2px 20px; box-shadow: 0 2px 8px #0006 }
+  .advice { min-height: 3lh; align-content: center; font-size: 0.85rem }
+  html { scroll-padding-top: 130px }
+}
+
+@media (max-width: 960px) and (max-height: 600px) {
+  .briefing { position: static }
+  html { scroll-padding-top: 0 }
+}
+
+@media (max-width: 660px) {
+  .masthead h1 { font-size: 1.45rem }
+  .logbook header { flex-wrap: wrap }
+  .logbook [role=tablist] { flex-basis: 100% }
+  .entry { flex-direction: column }
+  .entry aside { width: auto }
+  .repairs > header { display: contents }
+  .repairs .final { order: 1 }
+  .repairs .ghost { order: 2 }
+  .repairs button { width: 100% }
 }

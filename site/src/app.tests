@@ -109,3 +109,18 @@ test "the help opens and closes" {
   tab.press("escape")
   expect not tab.is_visible("Back to the roof")
 }
+
+test "a pool can be patched by touch on a phone, where nothing is cut off" {
+  tab = open_pool()
+  tab.resize(360, 740, pixel_ratio: 3.0)
+  run_fill(tab)
+  for (hour, height) in [(1.667, 20.0), (7.667, 10.0)] {
+    (x, y) = on_wall(tab, hour, height)
+    tab.finger_down(css("#wall"), x, y)
+    tab.finger_up()
+  }
+
+  expect not tab.overflows_horizontally(css("html, .sheet"))
+  run_fill(tab, button: "Try the final fill")
+  expect tab.is_visible("It holds!")
+}

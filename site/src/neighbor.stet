@@ -16,7 +16,7 @@ pub table mood(outcome: Outcome, percent: Int) -> Mood {
 }
 
 pub table remark(feeling: Mood, job: Job) -> Str {
-  :suspicious | :thumbtack => "Something is dripping in my tea."
+  :suspicious | :thumbtack => "You up there! My ceiling drips!"
   :suspicious | :skewers   => "First your barbecue, and now my ceiling."
   :suspicious | :darts     => "Who plays darts beside a paddling pool?"
   :suspicious | :cat       => "My cat was home all night. Ask her."

@@ -70,7 +70,6 @@ fn draw_shallows(pen: Pen, frame: Frame, lift: Int) {
 
 pub fn draw_mark(pen: Pen, frame: Frame, reading: Reading, color: Str) {
   point = frame.point_of(reading)
-  pen.dashes([at(left, point.y), point], color, 1.2)
   pen.dot(point, 6.5, color)
   pen.dot(point, 3.5, inks.paper)
 }

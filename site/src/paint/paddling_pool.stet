@@ -73,8 +73,8 @@ pub fn draw(pen: Pen, pose: Pose, tilt: Tilt, patches: [Spot], is_planned: Bool,
 
   // The near wall is see-through, so that the water shows behind it.
   near = angles(pi / 2.0, pi * 1.5)
-  pen.faded(0.3, () => draw_rings(pen, pose, near))
-  pen.line(near.map(angle => pose.on_wall(angle, F64(rim) - 15.0)), "#ff7a93", 7.0)
+  pen.faded(0.45, () => draw_rings(pen, pose, near))
+  pen.line(angles(0.0, tau).map(angle => pose.on_wall(angle, F64(rim))), "#ff7a93", 9.0)
   pen.line(near.map(angle => pose.on_wall(angle, 0.0)), "#ffffff", 3.0)
   draw_patches(pen, pose, patches.filter(is_near_side))
   draw_hours(pen, pose, tilt)
@@ -123,7 +123,7 @@ fn draw_rings(pen: Pen, pose: Pose, arc: [F64]) {
   thickness = ring_height * units_per_mm
   for ring, color in ring_colors {
     middle = arc.map(angle => pose.on_wall(angle, (F64(ring) + 0.5) * ring_height))
-    pen.line(middle.map(point => point.plus(0.0, 1.5)), "#5a2d4a44", thickness)
+    pen.line(middle.map(point => point.plus(0.0, 1.5)), "#5a2d4a22", thickness)
     pen.line(middle, color, thickness)
     pen.line(middle[6..middle.size - 6].map(point => point.plus(0.0, -4.5)), "#ffffff99", 2.5)
   }

@@ -12,7 +12,7 @@ import ./pen { Extent, Pen, Point, at }
 
 const left = 50.0
 const top = 12.0
-const ring_height = 100
+const grid_step = 100
 
 pub data Frame { right: F64, bottom: F64 }
 
@@ -45,13 +45,9 @@ pub fn Frame.clip(self, pen: Pen, draw: fn()) {
 }
 
 pub fn draw(pen: Pen, frame: Frame) {
-  for height in 0..=rim by ring_height {
-    (start, end) = (frame.point_of(0, height), frame.point_of(steps_around, height - ring_height))
-    if height > 0 and height / ring_height % 2 == 0 {
-      pen.box(start, end.x - start.x, end.y - start.y, "#ffeef1")
-    }
-
-    pen.line([start, at(end.x, start.y)], inks.grid, 1.0)
+  for height in 0..=rim by grid_step {
+    start = frame.point_of(0, height)
+    pen.line([start, at(frame.right, start.y)], inks.grid, 1.0)
     pen.write(words.centimeters(height), start.plus(-7.0, 0.0), inks.label, align: :right)
   }
 
@@ -79,6 +75,15 @@ pub fn draw_plan(pen: Pen, frame: Frame, plan: Setup) {
   pen.dashes(surface, "#3aa5d6", 1.2)
 }
 
+pub fn label_plan(pen: Pen, frame: Frame) {
+  pen.write(
+    "Blue is what the next test fill will wet",
+    at(left + 8.0, frame.bottom - 9.0),
+    "#2580ab",
+    align: :left,
+  )
+}
+
 pub fn draw_waterline(pen: Pen, frame: Frame, bend: Bend, is_bold: Bool) {
   width = if is_bold { 4.5 } else { 2.2 }
   pen.line(waterline(frame, bend.tilt, bend.level), inks.of_fill(bend.fill), width)
@@ -88,7 +93,8 @@ pub fn draw_waterline(pen: Pen, frame: Frame, bend: Bend, is_bold: Bool) {
 pub fn draw_tag(pen: Pen, frame: Frame, bend: Bend) {
   crest = if bend.tilt.bricks == 0 { 0 } else { bend.tilt.bearing() + steps_around / 2 }
   step = (crest + 2 + bend.fill % 3) % steps_around
-  place = waterline(frame, bend.tilt, bend.level)[step]
+  on_line = waterline(frame, bend.tilt, bend.level)[step]
+  place = at(max(on_line.x, left + 13.0), on_line.y)
   pen.box(place.plus(-12.0, -7.0), 24.0, 14.0, inks.of_fill(bend.fill), radius: 7.0)
   pen.write("{bend.size}", place.plus(0.0, 0.5), inks.paper)
 }

@@ -136,7 +136,11 @@ task repaint {
 }
 
 fn draw_on_wall(pen: Pen) {
-  if session.can_act { unrolled_wall.draw_plan(pen, @frame, session.plan) }
+  if session.can_act {
+    unrolled_wall.draw_plan(pen, @frame, session.plan)
+    if session.marks.size < 2 { unrolled_wall.label_plan(pen, @frame) }
+  }
+
   for bend in session.marks {
     unrolled_wall.draw_waterline(pen, @frame, bend, @lines_here.has(bend))
   }

@@ -41,5 +41,5 @@ test "the map shades the part of the wall that the next fill will wet" {
   tab.type("Depth", "200")
   tab.type("Side", "9")
   expect color_at(tab, 3.2, 24.0).a > 0 and color_at(tab, 3.2, 26.0).a == 0
-  expect color_at(tab, 9.2, 14.0).r < color_at(tab, 9.2, 16.0).r
+  expect color_at(tab, 9.2, 14.0).a > 0 and color_at(tab, 9.2, 16.0).a == 0
 }
