@@ -124,3 +124,10 @@ test "a pool can be patched by touch on a phone, where nothing is cut off" {
   run_fill(tab, button: "Try the final fill")
   expect tab.is_visible("It holds!")
 }
+
+test "the page survives random use" {
+  set_time_limit(120s)
+  tab = open_pool()
+  run_fill(tab)
+  tab.run_random_steps(60)
+}

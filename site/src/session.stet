@@ -145,6 +145,9 @@ pub fn run_fill(setup: Setup) {
   @runs.push(Run { setup, patches: @game.patches })
   @shown = @game.fills.size - 1
   @progress = 0.0
+
+  // The button that was pressed is now disabled, so the focus goes where it's needed next.
+  Window.focus("graph")
   Window.scroll_into_view("logbook")
 }
 

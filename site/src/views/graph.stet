@@ -82,6 +82,11 @@ fn mark_at_cursor() {
   }
 }
 
+fn skip() {
+  session.finish_draining()
+  Window.focus("graph")
+}
+
 fn watch_size(canvas: HTMLCanvasElement) {
   ResizeObserver(_ => @size = Extent.of_canvas(canvas)).observe(canvas)
 }
@@ -125,7 +130,7 @@ pub view Graph() {
     ></canvas>
     <p class="readout" aria-live="polite">{@readout}</p>
     if session.is_draining {
-      <button class="small skip" on.click={session.finish_draining()}>"Skip to the end"</button>
+      <button class="small skip" on.click={skip()}>"Skip to the end"</button>
     } else if session.replay is none {
       <p class="blank">"Run a test fill, and the water level is plotted here."</p>
     }

@@ -26,7 +26,8 @@ test "the keys follow the curve, and stop at its ends" {
   tab = open_pool()
   tab.type("Depth", "210")
   run_fill(tab)
-  tab.press_in(css("#graph"), "up")
+  expect tab.is_focused(css("#graph"))
+  tab.press("up")
   expect tab.is_visible("21 cm, leaking 85 L/h")
   tab.press("shift+down")
   tab.press("down")
