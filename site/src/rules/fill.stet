@@ -1,5 +1,5 @@
 // One fill of the pool, from pouring the water in until the leaking stops.
-import ./pool { Hole }
+import ./pool { Hole, Pool }
 import ./tilt { Level, Tilt, lower_is_less, ml_per_mm }
 import ./wall { rim }
 
@@ -119,4 +119,15 @@ pub proof fn bends_are_holes(setup: Setup, holes: [Hole], level: Level) {
   require level < setup.first_level()
   claim (Fill.run(setup, holes).bend_at(level) > 0)
     == any hole in holes { setup.tilt.level_of(hole.spot) == level }
+}
+
+// With the pool's own claims, this says that one allowed fill shows a separate bend for each hole.
+pub proof fn telling_fill_shows_every_hole(pool: Pool, hole: Int) {
+  require 0 <= hole < pool.holes.size
+
+  spec setup = Setup.brimming(pool.telling_tilt)
+  spec level = pool.telling_tilt.level_of(pool.holes[hole].spot)
+  claim Fill.run(setup, pool.holes).bend_at(level) > 0
+
+  bends_are_holes(setup, pool.holes, level)
 }

@@ -1,5 +1,5 @@
 // One attempt at one pool: the fills that have been run, the patches, and how it ended.
-import ./fill { Fill, Setup }
+import ./fill { Fill, Setup, leak_of }
 import ./pool { Hole, Pool }
 import ./wall { Spot, covers, rim }
 
@@ -38,6 +38,17 @@ pub fn wets_whole_wall(setup: Setup) -> Bool { setup.depth == rim and setup.tilt
 pub fn Game.run_fill(edit self, setup: Setup) {
   claim if old @is_over() { identical(self, old self) }
   claim @patches == old @patches and identical(@pool, old @pool)
+
+  claim @lost() >= old @lost()
+
+  // Only the holes that have no patch leak.
+  claim if not old @is_over() {
+    @fills.last() is some(fill) and every reading in fill.readings {
+      reading.flow == @pool.holes
+        .filter(hole => not @is_patched(hole))
+        .sum(hole => leak_of(hole, setup.tilt, reading.level))
+    }
+  }
 
   // The total grows by just what was poured in and is no longer there.
   claim if not old @is_over() {
