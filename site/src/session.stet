@@ -27,8 +27,9 @@ var runs = @opening.runs
 // These are the bends that the player has found, in all the fills.
 pub var marks = @opening.marked_bends(@game)
 
-// This is how far the latest fill has been played back, or none if it has finished.
-var progress: F64? = none
+// While the latest fill is being played back, `progress` says how far that has got.
+pub var is_draining = false
+var progress = 0.0
 
 // This is the number of the fill whose graph is showing.
 pub var shown = max(0, @game.fills.size - 1)
@@ -36,7 +37,6 @@ pub var shown = max(0, @game.fills.size - 1)
 // This is how the next test fill will be set up.
 pub var plan = Setup {}
 
-pub live is_draining = @progress is not none
 pub live can_act = not @is_draining and not @game.is_over()
 pub live replay = replay_of(@shown)
 pub live draining = if @is_draining { replay_of(@game.fills.size - 1) } else { none }
@@ -70,8 +70,8 @@ fn linked_seed() -> Seed? { Seed.of(try (try router.query("pool")).to_int()) }
 
 fn replay_of(number: Int) -> Replay? {
   fill = try @game.fills.get(number)
-  is_latest = number == @game.fills.size - 1
-  Replay { fill, progress: if is_latest { @progress else 1.0 } else { 1.0 } }
+  is_playing = @is_draining and number == @game.fills.size - 1
+  Replay { fill, progress: if is_playing { @progress } else { 1.0 } }
 }
 
 // The address always names the pool, so that it can be sent to a friend.
@@ -102,7 +102,7 @@ pub fn start(next_job: Job) {
   @game = Game(@job.pool(@seed))
   @runs = []
   @marks = []
-  @progress = none
+  @is_draining = false
   @shown = 0
   @plan = Setup {}
 }
@@ -145,13 +145,14 @@ pub fn run_fill(setup: Setup) {
   @runs.push(Run { setup, patches: @game.patches })
   @shown = @game.fills.size - 1
   @progress = 0.0
+  @is_draining = true
 
   // The button that was pressed is now disabled, so the focus goes where it's needed next.
   Window.focus("graph")
   Window.scroll_into_view("logbook")
 }
 
-pub fn finish_draining() { @progress = none }
+pub fn finish_draining() { @is_draining = false }
 
 task play_back {
   run while @is_draining

@@ -5,6 +5,7 @@ import ../paint/graph_frame { Frame }
 import ../paint/inks
 import ../paint/pen { Extent, Pen, at }
 import ../rules/fill { Reading }
+import ../rules/wall { rim }
 import ../session
 import ../words
 
@@ -116,7 +117,11 @@ pub view Graph() {
   <div class="plot">
     <canvas
       id="graph"
-      role="application"
+      role="slider"
+      aria-orientation="vertical"
+      aria-valuemin="0"
+      aria-valuemax={rim}
+      aria-valuenow={@cursor_level else rim}
       tabindex="0"
       aria-label="The water level against time. The arrow keys follow the curve, and Enter marks a bend."
       on.pointermove={follow_pointer(event)}

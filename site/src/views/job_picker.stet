@@ -1,4 +1,5 @@
 // The list of jobs, with the most stars that each has earned in this browser.
+import json { Json }
 import storage
 import widgets/dialog
 import ../rules/jobs { Job }
@@ -6,14 +7,17 @@ import ../rules/score
 import ../session
 import ./stars { Star }
 
-live best_stars = storage.slot("best-stars", Map<Text, Int>())
+data BestStars { by_job: Map<Text, Int> = Map() }
+BestStars is Json
+
+live best_stars = storage.slot("best-stars", BestStars {})
 
 task keep_best_stars {
   run while session.outcome == :sealed
 
   name: Text = session.job.name
   earned = score.stars(session.game)
-  @best_stars.change(best => best[name] = max(earned, best.get(name) else 0))
+  @best_stars.change(best => best.by_job[name] = max(earned, best.by_job.get(name) else 0))
 }
 
 action choose(job: Job) {
@@ -30,7 +34,7 @@ action choose(job: Job) {
 pub view JobPicker() {
   <nav class="jobs" aria-label="Jobs">
     for job in Job.all {
-      earned = @best_stars.value.get(job.name) else 0
+      earned = @best_stars.value.by_job.get(job.name) else 0
       <button
         class="plain"
         aria-pressed={job == session.job}

@@ -55,12 +55,12 @@ fn move_bricks(event: PointerEvent) {
 pub view Scene() {
   live mood = neighbor.mood(session.outcome, session.percent_lost)
 
-  <div class="scene">
+  // A click here is only a shortcut for the Side slider.
+  <div class="scene" role="presentation" on.click={move_bricks(event)}>
     <canvas
       id="scene"
       role="img"
       aria-label="The pool on the roof: {words.tilt(@tilt)}"
-      on.click={move_bricks(event)}
       on.mount={await animate(element)}
     ></canvas>
     <p class="remark">{neighbor.remark(@mood, session.job)}</p>
