@@ -131,3 +131,17 @@ test "the page survives random use" {
   run_fill(tab)
   tab.run_random_steps(60)
 }
+
+test "a reload doesn't undo giving up, and the next pool keeps nothing from the last" {
+  tab = open_pool()
+  run_fill(tab)
+  click_graph(tab, 0.87, 0.95)
+  tab.click("Give up")
+  tab.click("Show the holes")
+  tab.reload()
+  tab.click("Another like this")
+  click_wall(tab, 5.0, 10.0)
+  expect tab.is_visible("5:00, 10 cm up")
+  tab.reload()
+  expect tab.texts(css(".meter strong")) == ["0 L", "0"] and tab.is_visible("1 patch left")
+}

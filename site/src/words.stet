@@ -21,3 +21,4 @@ pub fn spot(place: Spot) -> Text {
 }
 
 expect centimeters(400) == "40 cm" and centimeters(213) == "21.3 cm"
+expect liters_lost(300_001) == "301 L" and liters_kept(99_999) == "99 L"

@@ -57,3 +57,10 @@ test "the account adds up while the pool drains, and no second fill can start me
   wait(3s)
   expect tab.is_enabled("Run a test fill") and tab.texts(css("[role=tab]")) == ["Fill 1"]
 }
+
+test "the grid lines are at round levels and whole hours" {
+  tab = open_pool()
+  run_fill(tab)
+  expect color_at(tab, 4.5, 30.0).a > 0 and color_at(tab, 4.0, 32.5).a > 0
+  expect color_at(tab, 4.5, 32.5).a == 0
+}
