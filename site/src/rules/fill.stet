@@ -128,6 +128,4 @@ pub proof fn telling_fill_shows_every_hole(pool: Pool, hole: Int) {
   spec setup = Setup.brimming(pool.telling_tilt)
   spec level = pool.telling_tilt.level_of(pool.holes[hole].spot)
   claim Fill.run(setup, pool.holes).bend_at(level) > 0
-
-  bends_are_holes(setup, pool.holes, level)
 }
