@@ -102,6 +102,32 @@ test "a link that names no real pool starts the first job" {
   expect tab.is_visible("1 patch left") and tab.address().starts_with("/?job=thumbtack&pool=")
 }
 
+fn is_sealed_by(address: Str, patches: [(F64, F64)]) -> Bool {
+  tab = open_pool(address: address)
+  for (hour, centimeters) in patches { click_wall(tab, hour, centimeters) }
+  run_fill(tab, button: "Try the final fill")
+  tab.is_visible("It holds!") and tab.address() == address
+}
+
+test "the first link and the last have their holes where they always had" {
+  expect is_sealed_by("/?job=thumbtack&pool=0", [(8.667, 22.0)])
+  spines = [(10.333, 26.0), (7.167, 26.0), (2.0, 20.0), (8.167, 18.0), (2.667, 8.0)]
+  expect is_sealed_by("/?job=cactus&pool=99999", spines)
+}
+
+fn suggested_fill(tab: BrowserTab) -> List<Text> {
+  tab.click("Suggest a tilt")
+  run_fill(tab)
+  tab.texts(css("h3, .account dd, .unexplained, .meter dd"))
+}
+
+test "a friend who opens the address of a new pool gets that pool, and a fresh game" {
+  tab = open_pool()
+  tab.click("The cactus, 0 stars")
+  seen = suggested_fill(tab)
+  expect seen.size == 8 and suggested_fill(open_pool(address: tab.address())) == seen
+}
+
 test "the help opens and closes" {
   tab = open_pool()
   tab.click("How to play")
