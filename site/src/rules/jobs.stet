@@ -23,12 +23,14 @@ pub fn Job.number(self) -> Int { Int(self) + 1 }
 
 pub fn Job.next(self) -> Job? { Job.all.get(Int(self) + 1) }
 
-// Scatters holes at random until some tilt tells them apart.
+// Scatters holes at random until some tilt tells them apart. A link has to go on giving the same
+// pool, so this uses only the draws that `stet doc random` promises to keep from release to
+// release.
 pub fn Job.pool(self, seed: Seed) -> Pool {
   var rng = random.stream(seed, Int(self))
   loop {
     holes = @scatter_holes(edit rng)
-    tilt = Tilt { bricks: rng.between(2, 3), side: rng.between(1, 12) }
+    tilt = Tilt { bricks: 2 + rng.below(2), side: 1 + rng.below(12) }
     if Pool.told_by(tilt, holes) is some(pool) { return pool }
   }
 }
