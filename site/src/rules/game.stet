@@ -21,6 +21,9 @@ pub type Game {
   }
 
 pub fn Game.new(take pool: Pool) -> Game {
+  claim identical(result.pool, old pool) and result.outcome == :searching
+  claim result.patches.is_empty() and result.fills.is_empty()
+
   spare_patches = pool.holes.size
   Game { pool, spare_patches }
 }
@@ -39,7 +42,13 @@ pub fn Game.run_fill(edit self, setup: Setup) {
   claim if old @is_over() { identical(self, old self) }
   claim @patches == old @patches and identical(@pool, old @pool)
 
+  // There's one more fill, which was set up as asked, and the earlier ones are as they were.
+  claim if not old @is_over() {
+    @fills == old @fills + [Fill.run(setup, @pool.holes.filter(hole => not @is_patched(hole)))]
+  }
+
   claim @lost() >= old @lost()
+  claim @outcome == old @outcome or @outcome == :sealed
 
   // Only the holes that have no patch leak.
   claim if not old @is_over() {
@@ -68,10 +77,19 @@ pub fn Game.run_fill(edit self, setup: Setup) {
   @fills.push(fill)
 }
 
+spec fn differ_only_in_patches(after: Game, before: Game) -> Bool {
+  identical(after.pool, before.pool)
+    and identical(after.fills, before.fills)
+    and after.lost() == before.lost()
+    and after.outcome == before.outcome
+}
+
 // Gives the new patch's number, or none if there's no patch to spare.
 pub fn Game.stick_patch(edit self, spot: Spot) -> Int? {
   claim (result is none) == (old @is_over() or old @spare_patches == 0)
   claim if result is none { identical(self, old self) } else { @patches == old @patches + [spot] }
+  claim if result is some(patch) { patch == old @patches.size }
+  claim differ_only_in_patches(self, old self)
 
   if @is_over() or @spare_patches == 0 { return none }
   @patches.push(spot)
@@ -81,12 +99,26 @@ pub fn Game.stick_patch(edit self, spot: Spot) -> Int? {
 
 pub fn Game.move_patch(edit self, patch: Int, spot: Spot) {
   require 0 <= patch < @patches.size
+  claim if old @is_over() {
+    identical(self, old self)
+  } else {
+    @patches == (old @patches)[..patch] + [spot] + (old @patches)[patch + 1..]
+  }
+
+  claim differ_only_in_patches(self, old self)
 
   if not @is_over() { @patches[patch] = spot }
 }
 
 pub fn Game.peel_patch(edit self, patch: Int) {
   require 0 <= patch < @patches.size
+  claim if old @is_over() {
+    identical(self, old self)
+  } else {
+    @patches == (old @patches)[..patch] + (old @patches)[patch + 1..]
+  }
+
+  claim differ_only_in_patches(self, old self)
 
   if @is_over() { return }
   _ = @patches.remove(patch)
@@ -95,9 +127,18 @@ pub fn Game.peel_patch(edit self, patch: Int) {
 
 // Finds the patch that's on top at this spot.
 pub fn Game.patch_at(self, spot: Spot) -> Int? {
+  claim if result is some(found) { 0 <= found < @patches.size and covers(@patches[found], spot) }
+  claim every i, patch in @patches {
+    if covers(patch, spot) { result is some(found) and found >= i }
+  }
+
   @patches.find_last_where(patch => covers(patch, spot))
 }
 
 pub fn Game.give_up(edit self) {
+  claim @outcome == if old @outcome == :sealed { Outcome.sealed } else { :given_up }
+  claim identical(@pool, old @pool) and @patches == old @patches
+  claim identical(@fills, old @fills) and @lost() == old @lost()
+
   if not @is_over() { @outcome = :given_up }
 }
