@@ -121,6 +121,14 @@ pub proof fn bends_are_holes(setup: Setup, holes: [Hole], level: Level) {
     == any hole in holes { setup.tilt.level_of(hole.spot) == level }
 }
 
+pub proof fn bend_is_sum_of_leaks(setup: Setup, holes: [Hole], level: Level) {
+  require level < setup.first_level()
+  claim Fill.run(setup, holes).bend_at(level)
+    == holes
+      .filter(hole => setup.tilt.level_of(hole.spot) == level)
+      .sum(hole => hole.size.liters_an_hour)
+}
+
 // With the pool's own claims, this says that one allowed fill shows a separate bend for each hole.
 pub proof fn telling_fill_shows_every_hole(pool: Pool, hole: Int) {
   require 0 <= hole < pool.holes.size

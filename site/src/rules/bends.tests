@@ -1,0 +1,27 @@
+import ./pool { HoleSize }
+
+type Few = Int where 0 <= it < 4
+
+// With so few places to choose from, holes often share a level.
+fn hole_at(quarter: Few, row: Few, size: HoleSize) -> Hole {
+  Hole { spot: Spot { bearing: 18 * quarter, height: 200 + 50 * row }, size }
+}
+
+fn tags(setup: Setup, holes: [Hole]) -> List<(Int, Int)> {
+  bends_in(Fill.run(setup, holes), 0).map(bend => (Int(bend.level), bend.size))
+}
+
+test "a tilt can part holes that shared a bend, join others, and lift one out of the water" {
+  holes = [hole_at(1, 0, :small), hole_at(3, 0, :medium), hole_at(0, 1, :large)]
+  expect tags(Setup {}, holes) == [(250, 50), (200, 55)]
+  expect tags(Setup { tilt: Tilt { bricks: 2, side: 3 } }, holes) == [(300, 70), (200, 35)]
+  expect tags(Setup { tilt: Tilt { bricks: 3, side: 12 } }, holes) == [(275, 55)]
+}
+
+test "the bends together explain all of the first leak" (
+  setup: Setup,
+  places: List<(Few, Few, HoleSize)>,
+) {
+  fill = Fill.run(setup, places.map(((quarter, row, size)) => hole_at(quarter, row, size)))
+  expect bends_in(fill, 0).sum(bend => bend.size) == fill.readings[0].flow
+}
