@@ -45,6 +45,7 @@ pub fn Setup.spilled(self) -> Int { max(0, @depth + @tilt.lift() / 2 - rim) * ml
 pub fn leak_of(hole: Hole, tilt: Tilt, level: Level) -> Int {
   claim result >= 0
   claim (result > 0) == (hole.spot.height < level - tilt.rise_at(hole.spot.bearing))
+  claim result == 0 or result == hole.size.liters_an_hour
 
   if tilt.level_of(hole.spot) < level { hole.size.liters_an_hour } else { 0 }
 }
@@ -59,6 +60,8 @@ fn flow_at(holes: [Hole], tilt: Tilt, level: Level) -> Int {
 
 // Fills a pool that has these holes open, and lets it drain.
 pub fn Fill.run(setup: Setup, holes: [Hole]) -> Fill {
+  claim never panics
+  claim terminates
   claim result.setup == setup
   claim every reading in result.readings {
     reading.flow == holes.sum(hole => leak_of(hole, setup.tilt, reading.level))
@@ -77,6 +80,8 @@ pub fn Fill.run(setup: Setup, holes: [Hole]) -> Fill {
   while now.flow > 0 {
     invariant readings.last() == now and now.level == level - (readings.size - 1)
     invariant every i in 0..readings.size { readings[i].level == level - i }
+    invariant now.leaked == setup.tilt.volume_at(level) - setup.tilt.volume_at(now.level)
+    invariant 0 <= now.elapsed_ms <= now.leaked * ms_per_ml_at_a_liter_an_hour
 
     now = millimeter_below(now, holes, setup.tilt)
     readings.push(now)

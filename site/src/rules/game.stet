@@ -28,15 +28,27 @@ pub fn Game.new(take pool: Pool) -> Game {
   Game { pool, spare_patches }
 }
 
-pub fn Game.is_over(self) -> Bool { @outcome != :searching }
+pub fn Game.is_over(self) -> Bool {
+  claim result == (@outcome is :sealed | :given_up)
 
-pub fn Game.is_patched(self, hole: Hole) -> Bool { @patches.any(patch => covers(patch, hole.spot)) }
+  @outcome != :searching
+}
+
+pub fn Game.is_patched(self, hole: Hole) -> Bool {
+  claim result == any patch in @patches { covers(patch, hole.spot) }
+
+  @patches.any(patch => covers(patch, hole.spot))
+}
 
 // Gives the milliliters that have gone downstairs in all the fills.
 pub fn Game.lost(self) -> Int { @fills.sum(fill => fill.lost()) }
 
 // Only a flat pool that's full to the brim has the whole wall under water.
-pub fn wets_whole_wall(setup: Setup) -> Bool { setup.depth == rim and setup.tilt.bricks == 0 }
+pub fn wets_whole_wall(setup: Setup) -> Bool {
+  claim result == (setup.first_level() - setup.tilt.lift() == rim)
+
+  setup.depth == rim and setup.tilt.bricks == 0
+}
 
 pub fn Game.run_fill(edit self, setup: Setup) {
   claim if old @is_over() { identical(self, old self) }

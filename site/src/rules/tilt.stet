@@ -33,8 +33,16 @@ pub fn Tilt.bearing(self) -> Bearing { @side % 12 * steps_per_hour }
 // Says how far the foot of the wall at this bearing is above the deep end.
 pub fn Tilt.rise_at(self, bearing: Bearing) -> Int {
   claim 0 <= result <= @lift()
+  claim if bearing == @side * 6 % 72 { result == @bricks * 50 }
+  claim if bearing == (@side + 6) * 6 % 72 { result == 0 }
 
   (@lift() * lift_shares[steps_between(bearing, @bearing())] + 500) / 1000
+}
+
+// This is what the help promises: the nearer a hole is to the bricks, the higher they lift it.
+pub proof fn nearer_is_higher(tilt: Tilt, near: Bearing, far: Bearing) {
+  require steps_between(near, tilt.bearing()) <= steps_between(far, tilt.bearing())
+  claim tilt.rise_at(near) >= tilt.rise_at(far)
 }
 
 // Gives the level at which the surface just meets this spot.

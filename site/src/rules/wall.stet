@@ -32,6 +32,11 @@ pub fn steps_between(a: Bearing, b: Bearing) -> Int {
 }
 
 pub fn covers(patch: Spot, spot: Spot) -> Bool {
+  // That's 20 minutes of the clock's 720 either way, and 2 cm up or down.
+  spec minutes_past = (10 * (spot.bearing - patch.bearing)).floor_mod(720)
+  claim result
+    == ((minutes_past <= 20 or minutes_past >= 700) and -20 <= spot.height - patch.height <= 20)
+
   steps_between(patch.bearing, spot.bearing) <= patch_reach_around
     and (patch.height - spot.height).abs() <= patch_reach_up
 }
