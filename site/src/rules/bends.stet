@@ -4,9 +4,6 @@ import ./pool { Hole }
 import ./tilt { Level, Tilt }
 import ./wall { Spot }
 
-// A waterline counts as passing through a spot if it's within this many millimeters.
-const near_enough = 5
-
 // `fill` is the fill's number, and `size` is the liters an hour that stopped leaking here.
 pub data Bend { fill: Int, tilt: Tilt, level: Level, size: Int }
 
@@ -58,6 +55,12 @@ pub proof fn each_wet_hole_has_a_line(setup: Setup, holes: [Hole], number: Int, 
   bends_are_holes(setup, holes, setup.tilt.level_of(hole.spot))
 }
 
+// A waterline counts as passing through a spot if it's within this many millimeters. One brick's
+// lines are so gentle that, at 5, they'd seem to meet beyond a patch's reach from their hole.
+pub fn near_enough(tilt: Tilt) -> Int {
+  if tilt.bricks == 1 { 4 } else { 5 }
+}
+
 pub fn Bend.passes_through(self, spot: Spot) -> Bool {
-  (@tilt.level_of(spot) - @level).abs() <= near_enough
+  (@tilt.level_of(spot) - @level).abs() <= near_enough(@tilt)
 }

@@ -1,4 +1,5 @@
 import ./pool { HoleSize }
+import ./wall { covers, steps_around }
 
 type Few = Int where 0 <= it < 4
 
@@ -24,4 +25,14 @@ test "the bends together explain all of the first leak" (
 ) {
   fill = Fill.run(setup, places.map(((quarter, row, size)) => hole_at(quarter, row, size)))
   expect bends_in(fill, 0).sum(bend => bend.size) == fill.readings[0].flow
+}
+
+test "with one brick, a patch holds wherever the map counts three lines" {
+  hole = Hole { spot: Spot { bearing: each(0..steps_around), height: 240 }, size: :small }
+  tilts = [Tilt {}, Tilt { bricks: 1, side: 12 }, Tilt { bricks: 1, side: 3 }]
+  lines = tilts.flat_map(tilt => bends_in(Fill.run(Setup { tilt }, [hole]), 0))
+  for bearing in 0..steps_around {
+    spot = Spot { bearing, height: 240 }
+    if lines.count(line => line.passes_through(spot)) == 3 { expect covers(spot, hole.spot) }
+  }
 }

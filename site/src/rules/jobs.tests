@@ -3,6 +3,9 @@ test "a pool has the holes that its job describes" (job: Job, seed: Seed) {
   heights = Set.of(holes.map(hole => hole.spot.height))
   sizes = Set.of(holes.map(hole => hole.size))
   expect holes.size == job.number()
+
+  // `a_patch_holds_where_lines_meet` relies on this.
+  expect holes.all(hole => hole.spot.height % 10 == 0)
   expect heights.size == holes.size - (if job is :darts | :cactus { 1 } else { 0 })
   expect sizes.size == if job == :cat { 1 } else { min(holes.size, 3) }
 }
