@@ -2,6 +2,7 @@
 import ./rules/bends { Bend, bends_in }
 import ./rules/game { Game }
 import ./rules/jobs { Job }
+import ./rules/locating
 import ./rules/wall { Spot }
 
 pub type Stage =
@@ -10,8 +11,8 @@ pub type Stage =
   | marking
   | dry
   | one_tilt
-  | two_tilts
-  | three_tilts
+  | too_few_tilts
+  | enough_tilts
   | patched
   | still_leaking
   | sealed
@@ -27,11 +28,9 @@ pub fn stage(game: Game, marks: [Bend], patches_tried: [Spot]) -> Stage {
   if game.spare_patches == 0 { return :still_leaking }
   if bends_in(latest, game.fills.size - 1).any(bend => not marks.has(bend)) { return :marking }
 
-  match count_directions(marks) {
-    0 | 1 => :one_tilt
-    2 => :two_tilts
-    else => :three_tilts
-  }
+  tilts = Set.of(marks.map(bend => bend.tilt)).keys()
+  if locating.are_enough(tilts) { return :enough_tilts }
+  if count_directions(marks) <= 1 { :one_tilt } else { :too_few_tilts }
 }
 
 // Bricks on opposite sides count as one direction, since they leave the same two places in doubt.
@@ -49,8 +48,8 @@ pub table words(now: Stage, job: Job) -> Str {
   :marking       | _          => "Click each bend in the curve, including the one where it goes flat. That draws its waterline on the wall below."
   :dry           | _          => "Nothing leaked, so no open hole was under that water. Fill deeper, or try the final fill if every patch is on."
   :one_tilt      | _          => "A hole lies somewhere along each line. Test again at a new tilt to see where. To save water, fill just above the lines."
-  :two_tilts     | _          => "Two lines can cross in two places, and only one is the hole. Move the bricks a quarter of the way around, and test again."
-  :three_tilts   | _          => "Look for a place where a line from every tilt meets, and click there on the wall to stick on a patch."
+  :too_few_tilts | _          => "Two lines can cross in two places, and only one is the hole. Move the bricks a quarter of the way around, and test again."
+  :enough_tilts  | _          => "Look for a place where a line from every tilt meets, and click there on the wall to stick on a patch."
   :patched       | _          => "Every patch is on. Drag one to move it, or click it to peel it off. When you’re sure, try the final fill."
   :still_leaking | _          => "It still leaks, so a patch has missed. This curve bends only for the open holes: mark them, and move a patch."
   :sealed        | _          => "Full to the brim, and not a drop lost. The holes are ringed on the map. Send a friend this page’s address to try the same pool."

@@ -76,3 +76,8 @@ test "someone who can't tell whose line is whose finds just the holes, in seven 
   expect holes.all(hole => suspects.has(hole.spot))
   expect suspects.all(spot => holes.any(hole => covers(spot, hole.spot)))
 }
+
+test "someone who keeps making quarter turns, as advised, soon has enough" {
+  side = each(1..=12)
+  expect are_enough([0, 3, 6, 9].map(turn => propped(each(1..=3), side + turn)))
+}

@@ -1,5 +1,5 @@
 import test_tabs { BrowserTab, css }
-import ../playing { click_graph, click_wall, open_pool, run_fill }
+import ../playing { click_graph, click_wall, on_wall, open_pool, run_fill }
 
 with test_tabs
 
@@ -8,8 +8,8 @@ const one_hole = "/?job=thumbtack&pool=1"
 
 fn advises(tab: BrowserTab, text: Str) -> Bool { tab.has_text(css(".advice"), text) }
 
-fn test_side(tab: BrowserTab, side: Str) {
-  tab.click("2 bricks")
+fn test_side(tab: BrowserTab, side: Str, prop: Str = "2 bricks") {
+  tab.click(prop)
   tab.type("Side", side)
   run_fill(tab)
   click_graph(tab, 0.877, 0.9)
@@ -45,4 +45,27 @@ test "the advice notices a fill that's too shallow, a tilt that adds nothing, an
   click_wall(tab, 2.0, 24.0)
   run_fill(tab, button: "Try the final fill")
   expect advises(tab, "It still leaks")
+}
+
+test "the advice doesn't send the player to patch while three lines still meet in two places" {
+  tab = open_pool(address: one_hole)
+  tab.type("Depth", "300")
+  test_side(tab, "2")
+  test_side(tab, "10")
+  test_side(tab, "12", prop: "1 brick")
+
+  // Each of those tilts lifts 9:40 by 1.7 cm more than it lifts the hole.
+  (x, y) = on_wall(tab, 9.667, 22.3)
+  tab.point_at(css("#wall"), x, y)
+  expect tab.is_visible("9:40, 22 cm up · 3 lines: 35, 35, 35")
+  expect advises(tab, "a quarter of the way around")
+  test_side(tab, "3", prop: "1 brick")
+  expect advises(tab, "stick on a patch")
+}
+
+test "quarter turns lead to the patch, even with no flat fill" {
+  tab = open_pool(address: one_hole)
+  tab.type("Depth", "300")
+  for side in ["12", "3", "6"] { test_side(tab, side) }
+  expect advises(tab, "stick on a patch")
 }
