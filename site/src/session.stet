@@ -1,12 +1,13 @@
 // What the player is doing now.
 import router
 import storage
+import ./rules/account
 import ./rules/bends { Bend, bends_in }
 import ./rules/diary { Diary, Run, mark_of }
 import ./rules/fill { Depth, Setup }
 import ./rules/game { Game, Outcome }
 import ./rules/jobs { Job, Seed, seed_count }
-import ./rules/replay { Replay }
+import ./rules/replay { Progress, Replay }
 import ./rules/score
 import ./rules/tilt { Bricks, Hour }
 import ./rules/wall { Spot }
@@ -29,7 +30,7 @@ pub var marks = @opening.marked_bends(@game)
 
 // While the latest fill is being played back, `progress` says how far that has got.
 pub var is_draining = false
-var progress = 0.0
+var progress: Progress = 0.0
 
 // This is the number of the fill whose graph is showing.
 pub var shown = max(0, @game.fills.size - 1)
@@ -46,7 +47,7 @@ pub live unmarked = bends_of(@shown).filter(bend => not @marks.has(bend))
 
 // The game already knows how the latest fill ends, but these wait for it to be played back.
 pub live outcome = if @is_draining { Outcome.searching } else { @game.outcome }
-pub live lost = @game.lost() - (@draining?.yet_to_leak() else 0)
+pub live lost = account.lost_so_far(@game, if @is_draining { @progress } else { 1.0 })
 pub live percent_lost = score.percent_of_water(@game.pool, @lost)
 
 fn bends_of(number: Int) -> List<Bend> {

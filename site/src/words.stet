@@ -1,13 +1,13 @@
 // How the page writes its measurements.
+import ./rules/account
 import ./rules/tilt { Tilt }
 import ./rules/wall { Spot, steps_per_hour }
 
 pub fn centimeters(millimeters: Int) -> Text { "{F64(millimeters) / 10.0} cm" }
 
-// A loss is rounded up and what's kept is rounded down, so the two still add up to what was poured.
-pub fn liters_lost(milliliters: Int) -> Text { "{milliliters.ceil_div(1000).with_commas()} L" }
+pub fn liters(count: Int) -> Text { "{count.with_commas()} L" }
 
-pub fn liters_kept(milliliters: Int) -> Text { "{milliliters / 1000} L" }
+pub fn liters_lost(milliliters: Int) -> Text { liters(account.liters_lost(milliliters)) }
 
 pub fn tilt(propped: Tilt) -> Text {
   if propped.bricks == 0 { return "flat" }
@@ -21,4 +21,4 @@ pub fn spot(place: Spot) -> Text {
 }
 
 expect centimeters(400) == "40 cm" and centimeters(213) == "21.3 cm"
-expect liters_lost(300_001) == "301 L" and liters_kept(99_999) == "99 L"
+expect liters_lost(300_001) == "301 L" and liters(1200) == "1,200 L"

@@ -26,6 +26,14 @@ pub type Fill { pub readonly setup: Setup, pub readonly readings: List<Reading> 
     @setup.poured() == @setup.tilt.volume_at(reading.level) + @setup.spilled() + reading.leaked
   }
   claim every reading in @readings { reading.leaked >= 0 }
+  // The clock starts at nothing, and neither it nor the leaked water ever goes back.
+  claim @readings[0].elapsed_ms == 0
+  claim every later in 0..@readings.size {
+    every earlier in 0..later {
+      @readings[earlier].elapsed_ms <= @readings[later].elapsed_ms
+        and @readings[earlier].leaked <= @readings[later].leaked
+    }
+  }
 
 // Uses the fewest whole centimeters of water that reach the rim at this tilt.
 pub fn Setup.brimming(tilt: Tilt) -> Setup {

@@ -1,10 +1,9 @@
 // A sealed pool earns one star, another for saving water, and another for needing few fills.
+import ./account { liters_lost, ml_per_liter }
 import ./game { Game }
 import ./pool { Pool }
 import ./tilt { ml_per_mm }
 import ./wall { rim }
-
-const ml_per_liter = 1000
 
 // A target is rounded up, so that it says little about where the holes are.
 const target_step_liters = 50
@@ -17,6 +16,8 @@ const beginners_tilt_margin = 100
 
 // This allows for one flat fill to the brim, and two tilted ones that just cover the holes.
 pub fn liters_target(pool: Pool) -> Int {
+  claim result > 0
+
   heights = pool.holes.map(hole => Int(hole.spot.height)).sorted()
   (lowest, highest) = (heights[0], heights[heights.size - 1])
   margin = if heights.size == 1 { beginners_tilt_margin } else { tilt_margin }
@@ -29,6 +30,8 @@ pub fn fills_target(pool: Pool) -> Int { pool.holes.size + 3 }
 
 // This rounds up, so that it's over 100 as soon as the target has been missed.
 pub fn percent_of_water(pool: Pool, lost: Int) -> Int {
+  claim (result > 100) == (liters_lost(lost) > liters_target(pool))
+
   (100 * lost).ceil_div(liters_target(pool) * ml_per_liter)
 }
 
@@ -39,6 +42,11 @@ pub fn is_within_fills(game: Game) -> Bool { game.fills.size <= fills_target(gam
 pub fn stars(game: Game) -> Int {
   claim 0 <= result <= 3
   claim (result > 0) == (game.outcome == :sealed)
+
+  // The stars go by the figures that the meters show.
+  spec for_water = if liters_lost(game.lost()) <= liters_target(game.pool) { 1 } else { 0 }
+  spec for_fills = if game.fills.size <= fills_target(game.pool) { 1 } else { 0 }
+  claim if game.outcome == :sealed { result == 1 + for_water + for_fills }
 
   if game.outcome != :sealed { return 0 }
   1 + [is_within_water(game), is_within_fills(game)].count(is_met => is_met)

@@ -2,6 +2,7 @@
 import icons { Icon }
 import widgets/tabs
 import ../paint/inks
+import ../rules/account { Account }
 import ../rules/replay { Replay }
 import ../session
 import ../words
@@ -17,7 +18,7 @@ pub view Logbook() {
       <Graph/>
       if session.replay is some(replay) {
         <aside>
-          <Account replay={replay}/>
+          <WaterAccount replay={replay}/>
           if replay.progress == 1.0 and replay.now().leaked > 0 { <Marks/> }
         </aside>
       }
@@ -42,15 +43,16 @@ view FillTabs() {
   </tabs.Tabs>
 }
 
-view Account(replay: Replay) {
+view WaterAccount(replay: Replay) {
   live setup = replay.fill.setup
+  live water = Account(replay)
 
   <h3>"{words.centimeters(@setup.depth)}, {words.tilt(@setup.tilt)}"</h3>
   <dl class="account">
-    <div><dt>"Poured in"</dt><dd>{words.liters_kept(@setup.poured())}</dd></div>
-    <div><dt>"Over the rim"</dt><dd>{words.liters_lost(@setup.spilled())}</dd></div>
-    <div><dt>"Through holes"</dt><dd>{words.liters_lost(replay.now().leaked)}</dd></div>
-    <div><dt>"Left in the pool"</dt><dd>{words.liters_kept(replay.left_in_pool())}</dd></div>
+    <div><dt>"Poured in"</dt><dd>{words.liters(@water.poured)}</dd></div>
+    <div><dt>"Over the rim"</dt><dd>{words.liters(@water.spilled)}</dd></div>
+    <div><dt>"Through holes"</dt><dd>{words.liters(@water.leaked)}</dd></div>
+    <div><dt>"Left in the pool"</dt><dd>{words.liters(@water.left)}</dd></div>
   </dl>
 }
 

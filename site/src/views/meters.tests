@@ -36,3 +36,29 @@ test "the total follows the draining pool, even while an earlier graph is showin
   expect 0 < leaked < 300
   expect tab.texts(css(".meter strong")) == ["{300 + leaked} L", "2"]
 }
+
+test "a part of a liter counts as lost, and the total is rounded only once" {
+  // Three bricks at 8 o'clock leave this pool's lowest hole at the deep end, 6 cm up. A tipped
+  // cylinder holds 9.4 L below that, so each fill loses 70.6 L.
+  tab = open_pool(address: "/?job=cat&pool=0")
+  tab.type("Depth", "80")
+  tab.click("3 bricks")
+  tab.type("Side", "8")
+  for total in ["71 L", "142 L", "212 L"] {
+    run_fill(tab)
+    expect tab.texts(css(".account dd")) == ["80 L", "0 L", "71 L", "9 L"]
+    expect tab.texts(css(".meter strong"))[0] == total
+  }
+}
+
+test "what slops over is on the meter at once, and the total ends right if nothing is skipped" {
+  tab = open_pool()
+  tab.type("Depth", "380")
+  tab.type("Side", "8")
+  tab.click("Run a test fill")
+  expect tab.texts(css(".meter strong")) == ["30 L", "1"]
+  wait(7s)
+  expect tab.texts(css(".meter strong")) == ["231 L", "1"]
+  tab.click("Run a test fill")
+  expect tab.texts(css(".meter strong")) == ["261 L", "2"]
+}
