@@ -3,7 +3,7 @@ import router
 import storage
 import ./rules/account
 import ./rules/bends { Bend, bends_in }
-import ./rules/diary { Diary, Run, mark_of }
+import ./rules/diary { Diary, mark_of }
 import ./rules/fill { Depth, Setup }
 import ./rules/game { Game, Outcome }
 import ./rules/jobs { Job, Seed, seed_count }
@@ -23,7 +23,6 @@ var opening = diary_for_address()
 pub var job = @opening.job
 pub var seed = @opening.seed
 pub var game = @opening.game()
-var runs = @opening.runs
 
 // These are the bends that the player has found, in all the fills.
 pub var marks = @opening.marked_bends(@game)
@@ -41,7 +40,7 @@ pub var plan = Setup {}
 pub live can_act = not @is_draining and not @game.is_over()
 pub live replay = replay_of(@shown)
 pub live draining = if @is_draining { replay_of(@game.fills.size - 1) } else { none }
-pub live patches_tried: List<Spot> = @runs.last()?.patches else []
+pub live patches_tried: List<Spot> = @game.runs.last()?.patches else []
 pub live shown_marks = @marks.filter(bend => bend.fill == @shown).sorted_by(bend => -bend.level)
 pub live unmarked = bends_of(@shown).filter(bend => not @marks.has(bend))
 
@@ -85,7 +84,7 @@ task name_pool_in_address {
 live diary = Diary {
   job: @job,
   seed: @seed,
-  runs: @runs,
+  runs: @game.runs,
   patches: @game.patches,
   marks: @marks.map(mark_of),
   has_given_up: @game.outcome == :given_up,
@@ -101,7 +100,6 @@ pub fn start(next_job: Job) {
   @job = next_job
   @seed = Random.below(seed_count)
   @game = Game(@job.pool(@seed))
-  @runs = []
   @marks = []
   @is_draining = false
   @shown = 0
@@ -143,7 +141,6 @@ pub fn give_up() { @game.give_up() }
 pub fn run_fill(setup: Setup) {
   if not @can_act { return }
   @game.run_fill(setup)
-  @runs.push(Run { setup, patches: @game.patches })
   @shown = @game.fills.size - 1
   @progress = 0.0
   @is_draining = true

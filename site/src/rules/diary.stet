@@ -2,13 +2,10 @@
 // has been saved, the restored game keeps the rules.
 import json { Json }
 import ./bends { Bend, bends_in }
-import ./fill { Setup }
-import ./game { Game }
+import ./game { Game, Run }
 import ./jobs { Job, Seed }
 import ./wall { Spot }
 
-// `patches` are the ones that were on the wall during this fill.
-pub data Run { setup: Setup, patches: List<Spot> }
 pub data Mark { fill: Int, level: Int }
 
 pub data Diary {

@@ -5,10 +5,14 @@ import ./wall { Spot, covers, rim }
 
 pub type Outcome = searching | sealed | given_up
 
+// `patches` are the ones that were on the wall during this fill.
+pub data Run { setup: Setup, patches: List<Spot> }
+
 pub type Game {
   pub readonly pool: Pool,
   pub readonly patches: List<Spot> = [],
   pub readonly spare_patches: Int,
+  pub readonly runs: List<Run> = [],
   pub readonly fills: List<Fill> = [],
   pub readonly outcome: Outcome = :searching,
 }
@@ -19,6 +23,23 @@ pub type Game {
       any patch in @patches { covers(patch, hole.spot) }
     }
   }
+  // The fills follow from the runs, and so does a win. That's why a diary needs only the runs.
+  claim @fills.size == @runs.size
+  claim every i, run in @runs { @fills[i] == run.fill(@pool) }
+  claim (@outcome == :sealed) == (@runs.last() is some(run) and run.seals(@pool))
+  claim every i in 0..@runs.size - 1 { not @runs[i].seals(@pool) }
+
+fn Run.open_holes(self, pool: Pool) -> List<Hole> {
+  pool.holes.filter(hole => not @patches.any(patch => covers(patch, hole.spot)))
+}
+
+pub fn Run.fill(self, pool: Pool) -> Fill { Fill.run(@setup, @open_holes(pool)) }
+
+pub spec fn Run.seals(self, pool: Pool) -> Bool {
+  wets_whole_wall(@setup) and every hole in pool.holes {
+    any patch in @patches { covers(patch, hole.spot) }
+  }
+}
 
 pub fn Game.new(take pool: Pool) -> Game {
   claim identical(result.pool, old pool) and result.outcome == :searching
@@ -54,6 +75,8 @@ pub fn Game.run_fill(edit self, setup: Setup) {
   claim if old @is_over() { identical(self, old self) }
   claim @patches == old @patches and identical(@pool, old @pool)
 
+  claim if not old @is_over() { @runs == old @runs + [Run { setup, patches: @patches }] }
+
   // There's one more fill, which was set up as asked, and the earlier ones are as they were.
   claim if not old @is_over() {
     @fills == old @fills + [Fill.run(setup, @pool.holes.filter(hole => not @is_patched(hole)))]
@@ -83,14 +106,16 @@ pub fn Game.run_fill(edit self, setup: Setup) {
   }
 
   if @is_over() { return }
-  open_holes = @pool.holes.filter(hole => not @is_patched(hole))
-  fill = Fill.run(setup, open_holes)
+  run = Run { setup, patches: @patches }
+  fill = run.fill(@pool)
   if wets_whole_wall(setup) and fill.lost() == 0 { @outcome = :sealed }
+  @runs.push(run)
   @fills.push(fill)
 }
 
 spec fn differ_only_in_patches(after: Game, before: Game) -> Bool {
   identical(after.pool, before.pool)
+    and after.runs == before.runs
     and identical(after.fills, before.fills)
     and after.lost() == before.lost()
     and after.outcome == before.outcome
@@ -149,7 +174,7 @@ pub fn Game.patch_at(self, spot: Spot) -> Int? {
 
 pub fn Game.give_up(edit self) {
   claim @outcome == if old @outcome == :sealed { Outcome.sealed } else { :given_up }
-  claim identical(@pool, old @pool) and @patches == old @patches
+  claim identical(@pool, old @pool) and @patches == old @patches and @runs == old @runs
   claim identical(@fills, old @fills) and @lost() == old @lost()
 
   if not @is_over() { @outcome = :given_up }
