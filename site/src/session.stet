@@ -3,7 +3,7 @@ import router
 import storage
 import ./rules/account
 import ./rules/bends { Bend, bends_in }
-import ./rules/diary { Diary, mark_of }
+import ./rules/diary { Diary, is_bend_of }
 import ./rules/fill { Depth, Setup }
 import ./rules/game { Game, Outcome }
 import ./rules/jobs { Job, Seed, seed_count }
@@ -81,14 +81,11 @@ task name_pool_in_address {
   router.replace("?job={@job.name}&pool={@seed}")
 }
 
-live diary = Diary {
-  job: @job,
-  seed: @seed,
-  runs: @game.runs,
-  patches: @game.patches,
-  marks: @marks.map(mark_of),
-  has_given_up: @game.outcome == :given_up,
-}
+live diary = Diary.of(@job, @seed, @game, @marks)
+
+// These are all that the proofs about the diary take for granted.
+tested claim @game.pool == @job.pool(@seed)
+tested claim every bend in @marks { is_bend_of(@game, bend) }
 
 task save_diary {
   restart on @diary

@@ -2,8 +2,9 @@
 // has been saved, the restored game keeps the rules.
 import json { Json }
 import ./bends { Bend, bends_in }
-import ./game { Game, Run }
+import ./game { Game, Run, differ_only_in_patches }
 import ./jobs { Job, Seed }
+import ./pool { Pool }
 import ./wall { Spot }
 
 pub data Mark { fill: Int, level: Int }
@@ -19,11 +20,45 @@ pub data Diary {
 
 Diary is Json
 
-pub fn mark_of(bend: Bend) -> Mark { Mark { fill: bend.fill, level: bend.level } }
+fn mark_of(bend: Bend) -> Mark { Mark { fill: bend.fill, level: bend.level } }
+
+pub fn Diary.of(job: Job, seed: Seed, game: Game, marks: [Bend]) -> Diary {
+  Diary {
+    job,
+    seed,
+    runs: game.runs,
+    patches: game.patches,
+    marks: marks.map(mark_of),
+    has_given_up: game.outcome == :given_up,
+  }
+}
+
+// Whatever moves led to a game, its diary gives back that very game.
+pub proof fn restores_the_game(job: Job, seed: Seed, game: Game, marks: [Bend]) {
+  require game.pool == job.pool(seed)
+  claim Diary.of(job, seed, game, marks).game() == game
+}
+
+spec fn can_be_played(runs: [Run], pool: Pool) -> Bool {
+  every i, run in runs {
+    run.patches.size <= pool.holes.size and (i == runs.size - 1 or not run.seals(pool))
+  }
+}
 
 pub fn Diary.game(self) -> Game {
+  claim result.pool == @job.pool(@seed)
+  claim if can_be_played(@runs, result.pool) { result.runs == @runs }
+  claim if result.outcome != :sealed { (result.outcome == :given_up) == @has_given_up }
+  claim if result.outcome != :sealed and @patches.size <= result.pool.holes.size {
+    result.patches == @patches
+  }
+
   var game = Game(@job.pool(@seed))
-  for run in @runs {
+  spec pool = game.pool
+  for done, run in @runs {
+    invariant game.pool == pool and game.outcome != :given_up
+    invariant if can_be_played(@runs, pool) { game.runs == @runs[..done] }
+
     replace_patches(edit game, run.patches)
     game.run_fill(run.setup)
   }
@@ -34,15 +69,50 @@ pub fn Diary.game(self) -> Game {
 }
 
 fn replace_patches(edit game: Game, patches: [Spot]) {
-  for patch in reverse 0..game.patches.size { game.peel_patch(patch) }
-  for spot in patches { _ = game.stick_patch(spot) }
+  claim differ_only_in_patches(game, old game)
+  claim if not game.is_over() and patches.size <= game.pool.holes.size { game.patches == patches }
+
+  for patch in reverse 0..game.patches.size {
+    invariant differ_only_in_patches(game, old game)
+    invariant game.is_over() or game.patches.size == patch
+
+    game.peel_patch(patch)
+  }
+
+  for done, spot in patches {
+    invariant differ_only_in_patches(game, old game)
+    invariant game.is_over()
+      or patches.size > game.pool.holes.size
+      or game.patches == patches[..done]
+
+    _ = game.stick_patch(spot)
+  }
+}
+
+pub fn is_bend_of(game: Game, bend: Bend) -> Bool {
+  game.fills.get(bend.fill) is some(fill) and bends_in(fill, bend.fill).has(bend)
 }
 
 pub fn Diary.marked_bends(self, game: Game) -> List<Bend> {
+  claim every bend: Bend {
+    result.has(bend) == (is_bend_of(game, bend) and @marks.has(mark_of(bend)))
+  }
+
   var marked = List<Bend>()
   for number, fill in game.fills {
+    invariant every bend: Bend {
+      marked.has(bend)
+        == (bend.fill < number and is_bend_of(game, bend) and @marks.has(mark_of(bend)))
+    }
+
     marked += bends_in(fill, number).filter(bend => @marks.has(mark_of(bend)))
   }
 
   marked
+}
+
+// The same bends are marked too, though they may be listed in another order.
+pub proof fn restores_the_marks(job: Job, seed: Seed, game: Game, marks: [Bend], bend: Bend) {
+  require every mark in marks { is_bend_of(game, mark) }
+  claim Diary.of(job, seed, game, marks).marked_bends(game).has(bend) == marks.has(bend)
 }

@@ -28,6 +28,8 @@ pub type Game {
   claim every i, run in @runs { @fills[i] == run.fill(@pool) }
   claim (@outcome == :sealed) == (@runs.last() is some(run) and run.seals(@pool))
   claim every i in 0..@runs.size - 1 { not @runs[i].seals(@pool) }
+  claim every run in @runs { run.patches.size <= @pool.holes.size }
+  claim if @outcome == :sealed { @runs.last() is some(run) and run.patches == @patches }
 
 fn Run.open_holes(self, pool: Pool) -> List<Hole> {
   pool.holes.filter(hole => not @patches.any(patch => covers(patch, hole.spot)))
@@ -113,7 +115,7 @@ pub fn Game.run_fill(edit self, setup: Setup) {
   @fills.push(fill)
 }
 
-spec fn differ_only_in_patches(after: Game, before: Game) -> Bool {
+pub spec fn differ_only_in_patches(after: Game, before: Game) -> Bool {
   identical(after.pool, before.pool)
     and after.runs == before.runs
     and identical(after.fills, before.fills)
