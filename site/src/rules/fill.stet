@@ -66,6 +66,12 @@ fn flow_at(holes: [Hole], tilt: Tilt, level: Level) -> Int {
   holes.sum(hole => leak_of(hole, tilt, level))
 }
 
+// A liter an hour is a milliliter every 3,600 ms.
+spec fn is_timed(above: Reading, below: Reading) -> Bool {
+  above.flow > 0
+    and below.elapsed_ms - above.elapsed_ms == (below.leaked - above.leaked) * 3600 / above.flow
+}
+
 // Fills a pool that has these holes open, and lets it drain.
 pub fn Fill.run(setup: Setup, holes: [Hole]) -> Fill {
   claim never panics
@@ -82,6 +88,9 @@ pub fn Fill.run(setup: Setup, holes: [Hole]) -> Fill {
 
   claim every hole in holes { setup.tilt.level_of(hole.spot) >= result.last().level }
 
+  // Each millimeter takes as long as its water needs to leak, so the curve is as steep as the leak.
+  claim every i in 1..result.readings.size { is_timed(result.readings[i - 1], result.readings[i]) }
+
   level = setup.first_level()
   var now = Reading { level, flow: flow_at(holes, setup.tilt, level), leaked: 0, elapsed_ms: 0 }
   var readings: List<Reading> = [now]
@@ -90,6 +99,7 @@ pub fn Fill.run(setup: Setup, holes: [Hole]) -> Fill {
     invariant every i in 0..readings.size { readings[i].level == level - i }
     invariant now.leaked == setup.tilt.volume_at(level) - setup.tilt.volume_at(now.level)
     invariant 0 <= now.elapsed_ms <= now.leaked * ms_per_ml_at_a_liter_an_hour
+    invariant every i in 1..readings.size { is_timed(readings[i - 1], readings[i]) }
 
     now = millimeter_below(now, holes, setup.tilt)
     readings.push(now)
