@@ -57,6 +57,8 @@ pub fn Diary.game(self) -> Game {
   spec pool = game.pool
   for done, run in @runs {
     invariant game.pool == pool and game.outcome != :given_up
+
+    // The game has had just the runs so far, and Game's own claims then settle its fills.
     invariant if can_be_played(@runs, pool) { game.runs == @runs[..done] }
 
     replace_patches(edit game, run.patches)
@@ -73,14 +75,12 @@ fn replace_patches(edit game: Game, patches: [Spot]) {
   claim if not game.is_over() and patches.size <= game.pool.holes.size { game.patches == patches }
 
   for patch in reverse 0..game.patches.size {
-    invariant differ_only_in_patches(game, old game)
     invariant game.is_over() or game.patches.size == patch
 
     game.peel_patch(patch)
   }
 
   for done, spot in patches {
-    invariant differ_only_in_patches(game, old game)
     invariant game.is_over()
       or patches.size > game.pool.holes.size
       or game.patches == patches[..done]

@@ -99,7 +99,6 @@ pub fn Fill.run(setup: Setup, holes: [Hole]) -> Fill {
     invariant every i in 0..readings.size { readings[i].level == level - i }
     invariant now.leaked == setup.tilt.volume_at(level) - setup.tilt.volume_at(now.level)
     invariant 0 <= now.elapsed_ms <= now.leaked * ms_per_ml_at_a_liter_an_hour
-    invariant every i in 1..readings.size { is_timed(readings[i - 1], readings[i]) }
 
     now = millimeter_below(now, holes, setup.tilt)
     readings.push(now)

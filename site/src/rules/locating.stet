@@ -21,7 +21,6 @@ fn look_alike(tilts: [Tilt], hole: Bearing, other: Bearing) -> Bool {
   // This is how far above the hole such a spot could be.
   var least = -rim, most = rim
   for done, tilt in tilts {
-    invariant -rim <= least and -rim <= most <= rim
     invariant every up in -rim..=rim {
       least <= up <= most or any i in 0..done { not is_on_line(tilts[i], hole, other, up) }
     }
@@ -65,13 +64,12 @@ pub proof fn a_patch_holds_where_lines_meet(tilts: [Tilt], lines: [Bend], hole: 
 
   claim covers(patch, hole)
 
+  // The two bearings look alike, so they're within reach of each other.
   spec up = patch.height - hole.height
   prove every tilt in tilts { is_on_line(tilt, hole.bearing, patch.bearing, up) }
-  prove look_alike(tilts, hole.bearing, patch.bearing)
-  prove not is_misleading(tilts, hole.bearing, patch.bearing)
-  prove not is_misleading(tilts, 0, 36)
-  prove tilts.size > 0
-  prove is_on_line(tilts[0], hole.bearing, patch.bearing, up)
+
+  // With no tilts, even opposite sides would look alike. So there's a line to limit the height.
+  prove not is_misleading(tilts, 0, steps_around / 2)
   lines_are_gentle(tilts[0], hole.bearing, patch.bearing)
 }
 
