@@ -17,21 +17,32 @@ It's written in Stet, whose pages are experimental, and it has been tried only i
 
 ## The rules that it keeps
 
-These are proved, in site/src/rules, for every call that returns.
+### Proved
 
-- **A hole leaks only while it's under water,** and has no patch. The level falls only while such a hole is below it, and stops only when none is. The leak slows at just those levels where the surface meets an open hole.
+These are proved in site/src/rules, for every call that returns. A fill is proved to end, without a panic.
+
+- **A hole leaks only while it's under water,** and has no patch. The level falls only while such a hole is below it, and stops only when none is. Each millimeter takes as long as its water needs to leak, rounded down to a millisecond.
+- **The bends are the holes.** A fill's list of bends has each level at which the falling surface met an open hole, once, and no other. A bend's size is the sum of the leaks that stopped there.
 - **All lost water is counted.** At each millimeter of a fill, what was poured equals what's in the pool, what slopped over the rim and what has leaked. Each fill adds to the total exactly what was poured and is no longer there.
+- **It still adds up in whole liters, and during playback.** A fill's account balances at every moment, with its loss rounded up. The running total is the earlier fills' loss plus this one's so far. It never falls, and it ends at the game's total. The stars go by that total in whole liters, and by the number of fills.
 - **The bends can be separated.** Every pool has an allowed tilt at which a full, unpatched pool shows a bend for each hole, at least 2 cm from the others. "Suggest a tilt" sets it up, which is only tested.
-- **There are exactly as many patches as holes,** counting those on the wall and the spare ones. No patch can cover two holes.
+- **A hole's lines lead to a patch that holds.** If it has a line from each of some tilts that `locating.are_enough` accepts, a patch covers it from any spot where the map counts all of those lines. That's for a hole and a spot at whole centimeters of height, and for one hole's own lines. That any tilts are accepted is only tested.
+- **There are exactly as many patches as holes,** counting those on the wall and the spare ones. A patch covers just the area given below, and none can cover two holes.
+- **A move changes only what it's about.** Sticking on, moving or peeling a patch leaves the other patches, the holes, the fills and the water lost alone, and giving up changes only the outcome. A fill adds just one fill, and keeps the earlier ones. No move changes a game that's over.
 - **A final fill wins if and only if every hole is covered.**
+- **A game's diary gives back that very game,** whatever moves led to it, with the same bends marked. That takes for granted that the pool came from the diary's job and seed, and that only real bends were marked. Both are checked after each event in the page tests.
 
-These are only tested.
+### Only tested
 
-- How far a tilt lifts each part of the wall, and how much water a tilted pool holds. The proofs use both, and the tests compare them with a tipped cylinder.
-- The area that a patch covers.
-- The times on the graph.
-- That a seed always gives a pool, with the holes that its job describes, and that three fills can show all its bends within both targets.
-- The page: its figures, curve, grid, waterlines and patches are read back and compared with answers worked out by hand. Other tests try the controls, the advice and saving. The words on the canvases and most of the scenery have only been looked at.
+- That a tilt lifts the wall, and holds water, as a tipped cylinder does. The proofs use both. Of the lift, they show only that it's whole at the bricks, nothing opposite them, and never grows farther from them.
+- That a flat fill and two tilts a quarter turn apart are enough to place a patch, and so are four quarter turns. Every side and every number of bricks is tried.
+- That the jobs' holes and the map's cursor keep to whole centimeters.
+- Telling whose line is whose. After three fills, lines of different holes can meet where there's no hole. On sample pools, after seven fills they meet exactly only within reach of a hole.
+- That each of the 500,000 links gives a pool, and the same one as in the first version. On sample seeds, that a pool has the holes that its job describes, and that three fills can show all its bends within both targets.
+- Saving a diary as text and reading it back, including one in the first version's format.
+- The page: its figures, curve, grid, waterlines and patches are read back and compared with answers worked out by hand. Other tests try the controls, the playback, the advice, links and reloading. The words on the canvases and most of the scenery have only been looked at.
+
+Any index, range or overflow that isn't proved is checked at run time.
 
 ## Where the brief was silent
 
@@ -39,6 +50,8 @@ These are only tested.
 - Holes are in the wall, and never in the floor. The level is measured at the deep end.
 - A fill runs until it stops leaking. What's left goes back in the tank, and isn't lost.
 - A patch reaches 2 cm up and down, and 20 minutes of the clock each way. Patches work in test fills too, and can be moved between fills, even after a final fill that leaked.
+- The meter rounds the exact total up once, and each fill's account rounds up by itself. So three fills that each lose 70.6 L show 71 L each, and 212 L in all.
+- The map counts a line as passing under the cursor if it's within 5 mm, or 4 mm with one brick. The advice says to patch once the marked lines come from enough tilts.
 - A test fill that's flat and full, and holds, counts as the final fill.
 
 ## The code
