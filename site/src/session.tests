@@ -1,3 +1,4 @@
+import random
 import test_tabs { css }
 import ./playing { click_graph, click_wall, open_pool }
 
@@ -12,4 +13,23 @@ test "Back from another pool's link returns to the game that was under way" {
   tab.back()
   expect tab.texts(css(".meter strong, .marks button, .kit"))
     == ["300 L", "1", "10 cm", "1 patch left"]
+}
+
+// Two of these share a job, and two share a seed.
+const links = ["/?job=skewers&pool=2", "/?job=skewers&pool=3", "/?job=cat&pool=2"]
+
+test "each pool keeps its own game, in whatever order a tab opens them" {
+  set_time_limit(120s)
+  tab = open_pool(address: "/")
+  var rng = random.new(1), fills = List.filled(links.size, 0)
+  for _ in 0..12 {
+    if rng.below(4) == 0 { tab.visit("/") }
+    link = rng.below(links.size)
+    tab.visit(links[link])
+    expect tab.texts(css(".meter strong"))[1] == "{fills[link]}"
+    tab.click("Run a test fill")
+    fills[link] += 1
+  }
+
+  expect fills.all(count => count > 1)
 }
