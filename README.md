@@ -6,7 +6,7 @@ A puzzle on a web page. The paddling pool on the roof has holes too small to see
 2. **Read the bends.** The graph of the falling level bends as the surface passes each hole. Click a bend to draw that waterline on a map of the wall.
 3. **Patch the wall.** A hole's lines from different tilts meet at the hole. Stick on the patches, and try the final fill, which is flat and full.
 
-There are five jobs, with one to five holes, and each gives a new pool every time. Sealing one earns a star, and so does keeping within each target, for water lost and for fills run. The address names the pool, so you can send it to a friend. A reload keeps your game, and the browser keeps your best stars. It works by mouse, touch or keyboard.
+There are five jobs, with one to five holes, and each gives a new pool every time. Sealing one earns a star, and so does keeping within each target, for water lost and for fills run. The address names the pool, so you can send it to a friend. A tab keeps your game through a reload or a visit to another pool's address, and the browser keeps your best stars. It works by mouse, touch or keyboard.
 
 It's written in Stet, whose pages are experimental, and it has been tried only in Chromium. These need Node 22.15 or later:
 
@@ -31,6 +31,7 @@ These are proved in site/src/rules, for every call that returns. A fill is prove
 - **A move changes only what it's about.** Sticking on, moving or peeling a patch leaves the other patches, the holes, the fills and the water lost alone, and giving up changes only the outcome. A fill adds just one fill, and keeps the earlier ones. No move changes a game that's over.
 - **A final fill wins if and only if every hole is covered.**
 - **A game's diary gives back that very game,** whatever moves led to it, with the same bends marked. That takes for granted that the pool came from the diary's job and seed, and that only real bends were marked. Both are checked after each event in the page tests.
+- **Putting one pool's diary among a tab's others changes none of them.**
 
 ### Only tested
 
@@ -39,7 +40,7 @@ These are proved in site/src/rules, for every call that returns. A fill is prove
 - That the jobs' holes and the map's cursor keep to whole centimeters.
 - Telling whose line is whose. After three fills, lines of different holes can meet where there's no hole. On sample pools, after seven fills they meet exactly only within reach of a hole.
 - That each of the 500,000 links gives a pool, and the same one as in the first version. On sample seeds, that a pool has the holes that its job describes, and that three fills can show all its bends within both targets.
-- Saving a diary as text and reading it back, including one in the first version's format.
+- Saving diaries in the tab as text and reading them back, including one in the first version's format.
 - The page: its figures, curve, grid, waterlines and patches are read back and compared with answers worked out by hand. Other tests try the controls, the playback, the advice, links and reloading. The words on the canvases and most of the scenery have only been looked at.
 
 Any index, range or overflow that isn't proved is checked at run time.

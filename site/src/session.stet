@@ -9,6 +9,7 @@ import ./rules/game { Game, Outcome }
 import ./rules/jobs { Job, Seed, seed_count }
 import ./rules/replay { Progress, Replay }
 import ./rules/score
+import ./rules/shelf { Shelf }
 import ./rules/tilt { Bricks, Hour }
 import ./rules/wall { Spot }
 
@@ -16,8 +17,11 @@ const settling_time = 600ms
 const draining_ms = 5000.0
 const holding_ms = 1800.0
 
-// Each tab keeps its own game, which outlasts a reload.
-live saved = storage.slot("diary", Diary { job: :thumbtack, seed: 0 }, area: :session)
+// A tab that an earlier version opened has its one game here.
+live lone_diary = storage.slot("diary", Diary { job: :thumbtack, seed: 0 }, area: :session)
+
+// Each tab keeps its own games, which outlast a reload or a visit to another pool's address.
+live saved = storage.slot("diaries", Shelf { diaries: [@lone_diary.value] }, area: :session)
 
 var opening = diary_for_address()
 pub var job = @opening.job
@@ -54,16 +58,8 @@ fn bends_of(number: Int) -> List<Bend> {
 }
 
 fn diary_for_address() -> Diary {
-  linked = Diary {
-    job: Job.from_name(router.query("job") else "") else Job.thumbtack,
-    seed: linked_seed() else Random.below(seed_count),
-  }
-
-  if (@saved.value.job, @saved.value.seed) == (linked.job, linked.seed) {
-    @saved.value
-  } else {
-    linked
-  }
+  linked_job = Job.from_name(router.query("job") else "") else Job.thumbtack
+  @saved.value.diary_of(linked_job, linked_seed() else Random.below(seed_count))
 }
 
 fn linked_seed() -> Seed? { Seed.of(try (try router.query("pool")).to_int()) }
@@ -90,10 +86,15 @@ tested claim every bend in @marks { is_bend_of(@game, bend) }
 task save_diary {
   restart on @diary
 
-  @saved.set(@diary)
+  save(@diary)
 }
 
+fn save(latest: Diary) { @saved.change(shelf => shelf.put(latest)) }
+
 pub fn start(next_job: Job) {
+  // The pool that's being left is wiped, so that its link can be played afresh.
+  save(Diary { job: @job, seed: @seed })
+
   @job = next_job
   @seed = Random.below(seed_count)
   @game = Game(@job.pool(@seed))

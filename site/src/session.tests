@@ -33,3 +33,28 @@ test "each pool keeps its own game, in whatever order a tab opens them" {
 
   expect fills.all(count => count > 1)
 }
+
+test "a pool that the player chose to leave starts afresh from its link" {
+  tab = open_pool()
+  playing.run_fill(tab)
+  tab.click("The cat, 0 stars")
+  tab.click("Leave")
+  tab.visit(playing.two_holes)
+  expect tab.texts(css(".meter strong")) == ["0 L", "0"]
+}
+
+test "the one game that an earlier version kept in the tab goes on" {
+  tab = open_pool(address: "/")
+  tab.store(:session, "diaries", none, is_heard: false)
+  tab.store(
+    :session,
+    "diary",
+    `{"job":"cat","seed":2,"patches":[{"bearing":0,"height":100}]}`,
+    is_heard: false,
+  )
+  tab.visit("/?job=cat&pool=2")
+  expect tab.is_visible("3 patches left")
+  click_wall(tab, 6.0, 10.0)
+  tab.reload()
+  expect tab.is_visible("2 patches left")
+}
