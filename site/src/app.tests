@@ -66,6 +66,15 @@ test "leaving a pool that's under way asks first, even while it drains" {
   expect tab.texts(css(".meter strong")) == ["0 L", "0"]
 }
 
+test "leaving a pool that has only patches asks first too" {
+  tab = open_pool()
+  patch_both_holes(tab)
+  tab.click("The skewers, 0 stars")
+  expect tab.is_visible("Leave this pool?")
+  tab.click("Cancel")
+  expect tab.address() == two_holes and tab.is_visible("0 patches left")
+}
+
 test "the holes show only once the player has given up" {
   tab = open_pool()
   (x, y) = on_wall(tab, 7.667, 10.0)
