@@ -1,6 +1,7 @@
 import site
 import widgets/dialog
 import widgets/tooltips
+import ./rules/game { Game }
 import ./session
 import ./views/briefing { Briefing }
 import ./views/controls { Controls }
@@ -12,6 +13,11 @@ import ./views/repairs { Repairs }
 import ./views/scene { Scene }
 
 const config = site.Config { base: "./" }
+
+// A game that's under way is replaced only if the player agrees.
+claim before session.start(_) {
+  dialog.confirm returned true or Game.is_under_way returned false
+}
 
 view Page() {
   <div class="page light">

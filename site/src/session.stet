@@ -1,6 +1,7 @@
 // What the player is doing now.
 import router
 import storage
+import widgets/dialog
 import ./rules/account
 import ./rules/bends { Bend, bends_in }
 import ./rules/diary { Diary, is_bend_of }
@@ -91,7 +92,18 @@ task save_diary {
 
 fn save(latest: Diary) { @saved.change(shelf => shelf.put(latest)) }
 
-pub fn start(next_job: Job) {
+pub action choose(next_job: Job) {
+  skip if running
+
+  if @game.is_under_way() or @is_draining {
+    detail = "You’ll lose its graphs and patches, and get a new pool."
+    if not await dialog.confirm("Leave this pool?", detail: detail, accept: "Leave") { return }
+  }
+
+  start(next_job)
+}
+
+fn start(next_job: Job) {
   // The pool that's being left is wiped, so that its link can be played afresh.
   save(Diary { job: @job, seed: @seed })
 

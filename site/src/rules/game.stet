@@ -57,6 +57,13 @@ pub fn Game.is_over(self) -> Bool {
   @outcome != :searching
 }
 
+// Says whether leaving this game would throw away anything that the player has done.
+pub fn Game.is_under_way(self) -> Bool {
+  claim result == (not @is_over() and self != Game(@pool))
+
+  not @is_over() and not @fills.is_empty()
+}
+
 pub fn Game.is_patched(self, hole: Hole) -> Bool {
   claim result == any patch in @patches { covers(patch, hole.spot) }
 

@@ -17,10 +17,10 @@ pub view Ending() {
     }
     <footer>
       if session.outcome == :sealed and session.job.next() is some(next) {
-        <button on.click={session.start(session.job)}>"Another like this"</button>
-        <button class="primary" autofocus on.click={session.start(next)}>"Next job"</button>
+        <button on.click={session.choose(session.job)}>"Another like this"</button>
+        <button class="primary" autofocus on.click={session.choose(next)}>"Next job"</button>
       } else {
-        <button class="primary" autofocus on.click={session.start(session.job)}>
+        <button class="primary" autofocus on.click={session.choose(session.job)}>
           "Another like this"
         </button>
       }

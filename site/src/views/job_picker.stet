@@ -1,7 +1,6 @@
 // The list of jobs, with the most stars that each has earned in this browser.
 import json { Json }
 import storage
-import widgets/dialog
 import ../rules/jobs { Job }
 import ../rules/score
 import ../session
@@ -20,17 +19,6 @@ task keep_best_stars {
   @best_stars.change(best => best.by_job[name] = max(earned, best.by_job.get(name) else 0))
 }
 
-action choose(job: Job) {
-  skip if running
-
-  if not session.game.fills.is_empty() and session.outcome == :searching {
-    detail = "You’ll lose its graphs and patches, and get a new pool."
-    if not await dialog.confirm("Leave this pool?", detail: detail, accept: "Leave") { return }
-  }
-
-  session.start(job)
-}
-
 pub view JobPicker() {
   <nav class="jobs" aria-label="Jobs">
     for job in Job.all {
@@ -39,7 +27,7 @@ pub view JobPicker() {
         class="plain"
         aria-pressed={job == session.job}
         aria-label="{job.title}, {earned.with_noun("star", "stars")}"
-        on.click={choose(job)}
+        on.click={session.choose(job)}
       >
         <span>"{job.number()}"<span class="title">" {job.title}"</span></span>
         <span class="stars">
