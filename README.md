@@ -32,6 +32,7 @@ These are proved in site/src/rules, for every call that returns. A fill is prove
 - **A final fill wins if and only if every hole is covered.**
 - **A game's diary gives back that very game,** whatever moves led to it, with the same bends marked. That takes for granted that the pool came from the diary's job and seed, and that only real bends were marked. Both are checked after each event in the page tests.
 - **Putting one pool's diary among a tab's others changes none of them.**
+- **A new job doesn't replace an unfinished game that has a fill or a patch,** unless the player agrees.
 
 ### Only tested
 

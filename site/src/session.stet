@@ -95,6 +95,7 @@ fn save(latest: Diary) { @saved.change(shelf => shelf.put(latest)) }
 pub action choose(next_job: Job) {
   skip if running
 
+  // While a winning fill is played back, the game is over but the player doesn't know it yet.
   if @game.is_under_way() or @is_draining {
     detail = "You’ll lose its graphs and patches, and get a new pool."
     if not await dialog.confirm("Leave this pool?", detail: detail, accept: "Leave") { return }

@@ -61,7 +61,7 @@ pub fn Game.is_over(self) -> Bool {
 pub fn Game.is_under_way(self) -> Bool {
   claim result == (not @is_over() and self != Game(@pool))
 
-  not @is_over() and not @fills.is_empty()
+  not @is_over() and (@fills.size > 0 or @patches.size > 0)
 }
 
 pub fn Game.is_patched(self, hole: Hole) -> Bool {
