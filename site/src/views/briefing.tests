@@ -69,3 +69,18 @@ test "quarter turns lead to the patch, even with no flat fill" {
   for side in ["12", "3", "6"] { test_side(tab, side) }
   expect advises(tab, "stick on a patch")
 }
+
+test "the advice doesn't send the player to patch a hole that has only one line" {
+  tab = open_pool()
+  run_fill(tab)
+  click_graph(tab, 0.41, 0.66)
+  click_graph(tab, 0.877, 0.9)
+
+  // These two fills don't reach the upper hole.
+  tab.type("Depth", "150")
+  for side in ["12", "3"] { test_side(tab, side, prop: "1 brick") }
+  expect advises(tab, "stick on a patch")
+  click_wall(tab, 7.667, 10.0)
+  expect not advises(tab, "stick on a patch")
+  expect advises(tab, "needs more lines")
+}
