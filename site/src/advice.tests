@@ -1,0 +1,56 @@
+import ./rules/fill { Depth, Setup }
+import ./rules/jobs { Seed }
+import ./rules/tilt { Hour, Tilt }
+
+type Prop = Int where 1 <= it <= 3
+type Few = Int where 0 <= it <= 4
+
+// After a flat, full fill, this player makes quarter turns, and then patches the lowest holes.
+data Play { job: Job, seed: Seed, side: Hour, turns: [(Prop, Depth); 3], patches: Few }
+
+fn Play.game(self) -> Game {
+  var game = Game(@job.pool(@seed))
+  game.run_fill(Setup {})
+  for turn, (bricks, depth) in @turns {
+    game.run_fill(Setup { depth, tilt: Tilt { bricks, side: (@side + 3 * turn) % 12 + 1 } })
+  }
+
+  holes = game.pool.holes.sorted_by(hole => hole.spot.height)
+  for hole in holes[..@patches % holes.size] { _ = game.stick_patch(hole.spot) }
+  game
+}
+
+fn all_lines(game: Game) -> List<Bend> {
+  var lines = List<Bend>()
+  for number, fill in game.fills { lines += bends_in(fill, number) }
+  lines
+}
+
+// Finds the bare spots where the map's cursor picks out lines from enough tilts.
+fn promising_spots(game: Game, lines: [Bend]) -> List<Spot> {
+  var found = List<Spot>()
+  for bearing in 0..72 {
+    for height in 20..=380 by 10 {
+      spot = Spot { bearing, height }
+      tilts = lines.filter(line => line.passes_through(spot)).map(line => line.tilt)
+      if game.patch_at(spot) is none and locating.are_enough(tilts) { found.push(spot) }
+    }
+  }
+
+  found
+}
+
+test "a patch is advised only if the map shows a place for it, and always if a hole is pinned down" (
+  play: Play,
+) {
+  game = play.game()
+  lines = all_lines(game)
+  if stage(game, lines, []) == :enough_tilts {
+    expect not promising_spots(game, lines).is_empty()
+  } else {
+    for hole in game.pool.holes.filter(hole => not game.is_patched(hole)) {
+      own = lines.filter(line => line.level == line.tilt.level_of(hole.spot))
+      expect not locating.are_enough(own.map(line => line.tilt))
+    }
+  }
+}
