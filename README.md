@@ -53,7 +53,7 @@ Any index, range or overflow that isn't proved is checked at run time.
 - A fill runs until it stops leaking. What's left goes back in the tank, and isn't lost.
 - A patch reaches 2 cm up and down, and 20 minutes of the clock each way. Patches work in test fills too, and can be moved between fills, even after a final fill that leaked.
 - The meter rounds the exact total up once, and each fill's account rounds up by itself. So three fills that each lose 70.6 L show 71 L each, and 212 L in all.
-- The map counts a line as passing under the cursor if it's within 5 mm, or 4 mm with one brick. The advice says to patch once the marked lines come from enough tilts.
+- The map counts a line as passing under the cursor if it's within 5 mm, or 4 mm with one brick. The advice says to patch while marked lines from enough tilts meet exactly at a spot that has no patch.
 - A test fill that's flat and full, and holds, counts as the final fill.
 
 ## The code

@@ -12,6 +12,7 @@ pub type Stage =
   | dry
   | one_tilt
   | too_few_tilts
+  | too_few_lines
   | enough_tilts
   | patched
   | still_leaking
@@ -28,8 +29,11 @@ pub fn stage(game: Game, marks: [Bend], patches_tried: [Spot]) -> Stage {
   if game.spare_patches == 0 { return :still_leaking }
   if bends_in(latest, game.fills.size - 1).any(bend => not marks.has(bend)) { return :marking }
 
+  if locating.meet_on_bare_wall(marks, game.patches) { return :enough_tilts }
+
+  // A tilt gives no line for a hole that it left dry.
   tilts = Set.of(marks.map(bend => bend.tilt)).keys()
-  if locating.are_enough(tilts) { return :enough_tilts }
+  if locating.are_enough(tilts) { return :too_few_lines }
   if count_directions(marks) <= 1 { :one_tilt } else { :too_few_tilts }
 }
 
@@ -49,6 +53,7 @@ pub table words(now: Stage, job: Job) -> Str {
   :dry           | _          => "Nothing leaked, so no open hole was under that water. Fill deeper, or try the final fill if every patch is on."
   :one_tilt      | _          => "A hole lies somewhere along each line. Test again at a new tilt to see where. To save water, fill just above the lines."
   :too_few_tilts | _          => "Two lines can cross in two places, and only one is the hole. Move the bricks a quarter of the way around, and test again."
+  :too_few_lines | _          => "An open hole needs more lines. Mark any bends that you skipped, or fill deep enough to wet it and test at another tilt."
   :enough_tilts  | _          => "Look for a place where a line from every tilt meets, and click there on the wall to stick on a patch."
   :patched       | _          => "Every patch is on. Drag one to move it, or click it to peel it off. When you’re sure, try the final fill."
   :still_leaking | _          => "It still leaks, so a patch has missed. This curve bends only for the open holes: mark them, and move a patch."

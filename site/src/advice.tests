@@ -45,7 +45,10 @@ test "a patch is advised only if the map shows a place for it, and always if a h
 ) {
   game = play.game()
   lines = all_lines(game)
-  if stage(game, lines, []) == :enough_tilts {
+  advised = stage(game, lines, [])
+  if game.fills.last()?.last().leaked == 0 {
+    expect advised == :dry
+  } else if advised == :enough_tilts {
     expect not promising_spots(game, lines).is_empty()
   } else {
     for hole in game.pool.holes.filter(hole => not game.is_patched(hole)) {

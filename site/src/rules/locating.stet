@@ -1,7 +1,7 @@
 // When a hole's waterlines narrow it down to within a patch's reach.
 import ./bends { Bend, near_enough }
 import ./tilt { Tilt }
-import ./wall { Bearing, Spot, covers, patch_reach_around, rim, steps_around, steps_between }
+import ./wall { Bearing, Spot, covers, patch_reach_around, patch_reach_up, rim, steps_around, steps_between }
 
 // The map's cursor keeps to whole centimeters, and so do the jobs' holes.
 const grid = 10
@@ -51,6 +51,21 @@ pub fn are_enough(tilts: [Tilt]) -> Bool {
   }
 
   true
+}
+
+// Says whether lines from enough tilts meet exactly at a spot that has no patch. Different holes'
+// lines can do that by chance, so the spot may not be a hole.
+pub fn meet_on_bare_wall(lines: [Bend], patches: [Spot]) -> Bool {
+  for bearing in 0..steps_around {
+    for height in patch_reach_up..=rim - patch_reach_up by grid {
+      spot = Spot { bearing, height }
+      if patches.any(patch => covers(patch, spot)) { continue }
+      here = lines.filter(line => line.level == line.tilt.level_of(spot))
+      if are_enough(here.map(line => line.tilt)) { return true }
+    }
+  }
+
+  false
 }
 
 // Given a hole's lines from enough tilts, a patch covers it from any spot that they all go through.
