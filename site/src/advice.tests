@@ -1,3 +1,4 @@
+import ./playing { all_lines }
 import ./rules/fill { Depth, Setup }
 import ./rules/jobs { Seed }
 import ./rules/tilt { Hour, Tilt }
@@ -18,12 +19,6 @@ fn Play.game(self) -> Game {
   holes = game.pool.holes.sorted_by(hole => hole.spot.height)
   for hole in holes[..@patches % holes.size] { _ = game.stick_patch(hole.spot) }
   game
-}
-
-fn all_lines(game: Game) -> List<Bend> {
-  var lines = List<Bend>()
-  for number, fill in game.fills { lines += bends_in(fill, number) }
-  lines
 }
 
 // Finds the bare spots where the map's cursor picks out lines from enough tilts.

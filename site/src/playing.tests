@@ -1,5 +1,13 @@
 // What the page tests share.
+import json
 import test_tabs { BrowserTab, TestColor, css, open_blank_tab, wait }
+import ./rules/bends { Bend, bends_in }
+import ./rules/diary { Diary }
+import ./rules/fill { Setup }
+import ./rules/game { Game }
+import ./rules/jobs { Job, Seed }
+import ./rules/shelf { Shelf }
+import ./rules/tilt { Tilt }
 
 // This pool has a hole of 50 L/h at 1:40, 20 cm up, and one of 35 L/h at 7:40, 10 cm up.
 pub const two_holes = "/?job=skewers&pool=2"
@@ -11,6 +19,23 @@ pub fn open_pool(address: Str = two_holes) -> BrowserTab {
   tab = open_blank_tab()
   tab.visit(address)
   tab.set_frame_rate(10)
+  tab
+}
+
+pub fn all_lines(game: Game) -> List<Bend> {
+  var lines = List<Bend>()
+  for number, fill in game.fills { lines += bends_in(fill, number) }
+  lines
+}
+
+// Opens a saved game that has had a full fill at each of these tilts, with every bend marked.
+pub fn open_marked_pool(job: Job, seed: Seed, tilts: [Tilt]) -> BrowserTab {
+  var game = Game(job.pool(seed))
+  for tilt in tilts { game.run_fill(Setup { tilt }) }
+  shelf = Shelf { diaries: [Diary.of(job, seed, game, all_lines(game))] }
+  tab = open_pool(address: "/?job={job.name}&pool={seed}")
+  tab.store(:session, "diaries", json.encode(shelf), is_heard: false)
+  tab.reload()
   tab
 }
 

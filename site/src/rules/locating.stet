@@ -1,7 +1,9 @@
 // When a hole's waterlines narrow it down to within a patch's reach.
 import ./bends { Bend, near_enough }
 import ./tilt { Tilt }
-import ./wall { Bearing, Spot, covers, patch_reach_around, patch_reach_up, rim, steps_around, steps_between }
+import ./wall {
+  Bearing, Spot, covers, patch_reach_around, patch_reach_up, rim, steps_around, steps_between,
+}
 
 // The map's cursor keeps to whole centimeters, and so do the jobs' holes.
 const grid = 10

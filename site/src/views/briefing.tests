@@ -1,5 +1,6 @@
 import test_tabs { BrowserTab, css }
-import ../playing { click_graph, click_wall, on_wall, open_pool, run_fill }
+import ../playing { click_graph, click_wall, on_wall, open_marked_pool, open_pool, run_fill }
+import ../rules/tilt { Tilt }
 
 with test_tabs
 
@@ -83,4 +84,14 @@ test "the advice doesn't send the player to patch a hole that has only one line"
   click_wall(tab, 7.667, 10.0)
   expect not advises(tab, "stick on a patch")
   expect advises(tab, "needs more lines")
+}
+
+test "the advice doesn't vouch for three lines that meet where there's no hole" {
+  // This pool's holes are at 1:30, 9:10, 11:10 and 1:40, so none is near 4:30.
+  tilts = [Tilt {}, Tilt { bricks: 1, side: 3 }, Tilt { bricks: 1, side: 6 }]
+  tab = open_marked_pool(:cat, 59, tilts)
+  (x, y) = on_wall(tab, 4.5, 18.0)
+  tab.point_at(css("#wall"), x, y)
+  expect tab.is_visible("4:30, 18 cm up · 3 lines: 50, 50, 50")
+  expect advises(tab, "by chance")
 }
