@@ -2,6 +2,7 @@ import ./playing { all_lines }
 import ./rules/fill { Depth, Setup }
 import ./rules/jobs { Seed }
 import ./rules/tilt { Hour, Tilt }
+import ./rules/wall { covers }
 
 type Prop = Int where 1 <= it <= 3
 type Few = Int where 0 <= it <= 4
@@ -51,4 +52,15 @@ test "a patch is advised only if the map shows a place for it, and always if a h
       expect not locating.are_enough(own.map(line => line.tilt))
     }
   }
+}
+
+test "advice to patch comes with a warning, unless a patch holds wherever enough lines meet" (
+  play: Play,
+) {
+  game = play.game()
+  lines = all_lines(game)
+  if stage(game, lines, []) != :enough_tilts { return }
+  is_safe =
+    promising_spots(game, lines).all(spot => game.pool.holes.any(hole => covers(spot, hole.spot)))
+  expect is_safe or words(:enough_tilts, play.job).contains("by chance")
 }
