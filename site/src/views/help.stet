@@ -31,8 +31,9 @@ view Instructions() {
     </li>
     <li>
       <strong>"Patch the wall. "</strong>
-      "A hole’s lines from different tilts all meet at the hole. You have one patch for each hole, "
-      "and a patch works in test fills too. The final fill is flat and full, and has to hold."
+      "A hole’s lines from different tilts all meet at the hole, but different holes’ lines can "
+      "also meet by chance. You have one patch for each hole, and a patch works in test fills too. "
+      "The final fill is flat and full, and has to hold."
     </li>
   </ol>
   <p>
