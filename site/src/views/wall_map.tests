@@ -1,5 +1,8 @@
-import test_tabs { BrowserTab, TestColor, css }
-import ../playing { click_graph, first_ink, is_near, on_wall, open_pool, run_fill, second_ink }
+import test_tabs { BrowserTab, TestColor, css, wait }
+import ../playing {
+  click_graph, first_ink, is_near, on_wall, open_marked_pool, open_pool, run_fill, second_ink,
+}
+import ../rules/tilt { Tilt }
 
 with test_tabs
 
@@ -42,4 +45,16 @@ test "the map shades the part of the wall that the next fill will wet" {
   tab.type("Side", "9")
   expect color_at(tab, 3.2, 24.0).a > 0 and color_at(tab, 3.2, 26.0).a == 0
   expect color_at(tab, 9.2, 14.0).a > 0 and color_at(tab, 9.2, 16.0).a == 0
+}
+
+test "on a phone, one fill's tag doesn't cover another's" {
+  // Both lines of the hole at 20 cm are highest at 12 o'clock, where they're 9 mm apart.
+  tab = open_marked_pool(:skewers, 2, [Tilt {}, Tilt { bricks: 1, side: 6 }])
+  tab.resize(360, 740)
+  wait(200ms)
+
+  // Nothing but its tag has the flat fill's color this far above its line.
+  (left, y) = on_wall(tab, 0.0, 20.0)
+  row = List.filled_by(40, i => tab.color_at(css("#wall"), left + 6.0 * F64(i), y - 6.0))
+  expect row.any(color => is_near(color, first_ink))
 }
