@@ -13,6 +13,8 @@ import ./pen { Extent, Pen, Point, at }
 const left = 50.0
 const top = 12.0
 const grid_step = 100
+const tag_width = 24.0
+const tag_height = 14.0
 
 pub data Frame { right: F64, bottom: F64 }
 
@@ -89,14 +91,22 @@ pub fn draw_waterline(pen: Pen, frame: Frame, bend: Bend, is_bold: Bool) {
   pen.line(waterline(frame, bend.tilt, bend.level), inks.of_fill(bend.fill), width)
 }
 
+pub fn draw_tags(pen: Pen, frame: Frame, bends: [Bend]) {
+  for i, place in tag_places(frame, bends) {
+    corner = place.plus(-tag_width / 2.0, -tag_height / 2.0)
+    pen.box(corner, tag_width, tag_height, inks.of_fill(bends[i].fill), radius: tag_height / 2.0)
+    pen.write("{bends[i].size}", place.plus(0.0, 0.5), inks.paper)
+  }
+}
+
 // A tag sits near its line's crest. Each fill's tags are shifted a little, to keep them apart.
-pub fn draw_tag(pen: Pen, frame: Frame, bend: Bend) {
-  crest = if bend.tilt.bricks == 0 { 0 } else { bend.tilt.bearing() + steps_around / 2 }
-  step = (crest + 2 + bend.fill % 3) % steps_around
-  on_line = waterline(frame, bend.tilt, bend.level)[step]
-  place = at(max(on_line.x, left + 13.0), on_line.y)
-  pen.box(place.plus(-12.0, -7.0), 24.0, 14.0, inks.of_fill(bend.fill), radius: 7.0)
-  pen.write("{bend.size}", place.plus(0.0, 0.5), inks.paper)
+fn tag_places(frame: Frame, bends: [Bend]) -> List<Point> {
+  bends.map(bend => {
+    crest = if bend.tilt.bricks == 0 { 0 } else { bend.tilt.bearing() + steps_around / 2 }
+    step = (crest + 2 + bend.fill % 3) % steps_around
+    on_line = waterline(frame, bend.tilt, bend.level)[step]
+    at(max(on_line.x, left + 13.0), on_line.y)
+  })
 }
 
 // A patch that lies across 12 o'clock shows at both ends of the map.

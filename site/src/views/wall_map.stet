@@ -145,7 +145,7 @@ fn draw_on_wall(pen: Pen) {
     unrolled_wall.draw_waterline(pen, @frame, bend, @lines_here.has(bend))
   }
 
-  for bend in session.marks { unrolled_wall.draw_tag(pen, @frame, bend) }
+  unrolled_wall.draw_tags(pen, @frame, session.marks)
   for patch in session.game.patches { unrolled_wall.draw_patch(pen, @frame, patch) }
   if session.outcome != :searching {
     for hole in session.game.pool.holes {
