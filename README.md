@@ -42,7 +42,7 @@ These are proved in site/src/rules, for every call that returns. A fill is prove
 - Telling whose line is whose. After three fills, lines of different holes can meet where there's no hole. On sample pools, after seven fills they meet exactly only within reach of a hole.
 - That each of the 500,000 links gives a pool, and the same one as in the first version. On sample seeds, that a pool has the holes that its job describes, and that three fills can show all its bends within both targets.
 - Saving diaries in the tab as text and reading them back, including one in the first version's format.
-- The page: its figures, curve, grid, waterlines and patches are read back and compared with answers worked out by hand. Other tests try the controls, the playback, the advice, links and reloading. The words on the canvases and most of the scenery have only been looked at.
+- The page: its figures, curve, grid, waterlines and patches are read back and compared with answers worked out by hand. Other tests try the tags' places, the controls, the playback, the advice, links and reloading. The words on the canvases and most of the scenery have only been looked at.
 
 Any index, range or overflow that isn't proved is checked at run time.
 
@@ -54,6 +54,7 @@ Any index, range or overflow that isn't proved is checked at run time.
 - A patch reaches 2 cm up and down, and 20 minutes of the clock each way. Patches work in test fills too, and can be moved between fills, even after a final fill that leaked.
 - The meter rounds the exact total up once, and each fill's account rounds up by itself. So three fills that each lose 70.6 L show 71 L each, and 212 L in all.
 - The map counts a line as passing under the cursor if it's within 5 mm, or 4 mm with one brick. The advice says to patch while marked lines from enough tilts meet exactly at a spot that has no patch.
+- A line's tag moves along the line to keep clear of the others, and is left out if there's no room. The cursor still reads it.
 - A test fill that's flat and full, and holds, counts as the final fill.
 
 ## The code

@@ -91,22 +91,34 @@ pub fn draw_waterline(pen: Pen, frame: Frame, bend: Bend, is_bold: Bool) {
   pen.line(waterline(frame, bend.tilt, bend.level), inks.of_fill(bend.fill), width)
 }
 
+data Tag { bend: Bend, place: Point }
+
 pub fn draw_tags(pen: Pen, frame: Frame, bends: [Bend]) {
-  for i, place in tag_places(frame, bends) {
-    corner = place.plus(-tag_width / 2.0, -tag_height / 2.0)
-    pen.box(corner, tag_width, tag_height, inks.of_fill(bends[i].fill), radius: tag_height / 2.0)
-    pen.write("{bends[i].size}", place.plus(0.0, 0.5), inks.paper)
+  for tag in place_tags(frame, bends) {
+    corner = tag.place.plus(-tag_width / 2.0, -tag_height / 2.0)
+    pen.box(corner, tag_width, tag_height, inks.of_fill(tag.bend.fill), radius: tag_height / 2.0)
+    pen.write("{tag.bend.size}", tag.place.plus(0.0, 0.5), inks.paper)
   }
 }
 
-// A tag sits near its line's crest. Each fill's tags are shifted a little, to keep them apart.
-fn tag_places(frame: Frame, bends: [Bend]) -> List<Point> {
-  bends.map(bend => {
+// A tag slides along its line from the crest until it has room, and is left out if there's none.
+fn place_tags(frame: Frame, bends: [Bend]) -> List<Tag> {
+  var tags = List<Tag>()
+  for bend in bends {
+    line = waterline(frame, bend.tilt, bend.level)
     crest = if bend.tilt.bricks == 0 { 0 } else { bend.tilt.bearing() + steps_around / 2 }
-    step = (crest + 2 + bend.fill % 3) % steps_around
-    on_line = waterline(frame, bend.tilt, bend.level)[step]
-    at(max(on_line.x, left + 13.0), on_line.y)
-  })
+    choices = List.filled_by(steps_around, step => line[(crest + step) % steps_around])
+    place = choices.first_where(choice => has_room(frame, choice, tags)) else continue
+    tags.push(Tag { bend, place })
+  }
+
+  tags
+}
+
+fn has_room(frame: Frame, place: Point, tags: [Tag]) -> Bool {
+  left + tag_width / 2.0 <= place.x <= frame.right - tag_width / 2.0
+    and top + tag_height / 2.0 <= place.y <= frame.bottom - tag_height / 2.0
+    and tags.all(tag => (tag.place.x - place.x).abs() >= tag_width or (tag.place.y - place.y).abs() >= tag_height)
 }
 
 // A patch that lies across 12 o'clock shows at both ends of the map.

@@ -5,23 +5,39 @@ import ../rules/jobs { Job, Seed }
 const on_phone = Extent { width: 308.0, height: 280.0 }
 const on_laptop = Extent { width: 760.0, height: 215.0 }
 
-test "after three fills, each tag is on its own line and clear of the others" (
-  job: Job,
-  seed: Seed,
-  tilts: [Tilt; 3],
-) {
+fn lines_from(job: Job, seed: Seed, tilts: [Tilt]) -> List<Bend> {
   var game = Game(job.pool(seed))
   for tilt in tilts { game.run_fill(Setup { tilt }) }
-  lines = all_lines(game)
-  for frame in [Frame(on_phone), Frame(on_laptop)] {
-    places = tag_places(frame, lines)
-    for i, line in lines {
-      for other in places[..i] {
-        expect (other.x - places[i].x).abs() >= 24.0 or (other.y - places[i].y).abs() >= 14.0
-      }
+  all_lines(game)
+}
 
-      expect waterline(frame, line.tilt, line.level)
-        .any(point => point.distance_to(places[i]) < 3.0)
+fn is_clear_of(tags: [Tag], place: Point) -> Bool {
+  not tags.any(tag => (tag.place.x - place.x).abs() < 24.0 and (tag.place.y - place.y).abs() < 14.0)
+}
+
+fn places_on_map(frame: Frame, line: Bend) -> List<Point> {
+  waterline(frame, line.tilt, line.level)
+    .filter(point => 62.0 <= point.x <= frame.right - 12.0 and 19.0 <= point.y <= frame.bottom - 7.0)
+}
+
+test "each line has a tag that's on it and clear of the others, unless there's no such place" (job: Job, seed: Seed, tilts: [Tilt; 7]) {
+  lines = lines_from(job, seed, tilts)
+  for frame in [Frame(on_phone), Frame(on_laptop)] {
+    tags = place_tags(frame, lines)
+    for i, tag in tags {
+      expect places_on_map(frame, tag.bend).has(tag.place) and is_clear_of(tags[..i], tag.place)
+    }
+
+    for line in lines {
+      expect tags.any(tag => tag.bend == line) or not places_on_map(frame, line).any(place => is_clear_of(tags, place))
     }
   }
+}
+
+test "fifteen lines in a bundle all have tags on a laptop, but a phone runs out of room" {
+  lines = lines_from(:cactus, 23, List.filled(3, Tilt { bricks: 1, side: 7 }))
+  expect place_tags(Frame(on_laptop), lines).size == 15
+  tags = place_tags(Frame(on_phone), lines)
+  expect tags.size < 15
+  for i, tag in tags { expect is_clear_of(tags[..i], tag.place) }
 }
