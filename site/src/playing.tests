@@ -73,3 +73,10 @@ pub fn click_graph(tab: BrowserTab, across: F64, down: F64) {
 pub fn click_wall(tab: BrowserTab, hour: F64, centimeters: F64) {
   click_at(tab, "#wall", on_wall(tab, hour, centimeters))
 }
+
+// Holds a key for long enough that it repeats once.
+pub fn hold_key(tab: BrowserTab, key: Str) {
+  tab.key_down(key)
+  tab.key_repeat(key)
+  tab.key_up(key)
+}

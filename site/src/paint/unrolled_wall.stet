@@ -118,7 +118,10 @@ fn place_tags(frame: Frame, bends: [Bend]) -> List<Tag> {
 fn has_room(frame: Frame, place: Point, tags: [Tag]) -> Bool {
   left + tag_width / 2.0 <= place.x <= frame.right - tag_width / 2.0
     and top + tag_height / 2.0 <= place.y <= frame.bottom - tag_height / 2.0
-    and tags.all(tag => (tag.place.x - place.x).abs() >= tag_width or (tag.place.y - place.y).abs() >= tag_height)
+    and tags.all(
+      tag => (tag.place.x - place.x).abs() >= tag_width
+        or (tag.place.y - place.y).abs() >= tag_height
+    )
 }
 
 // A patch that lies across 12 o'clock shows at both ends of the map.

@@ -16,11 +16,16 @@ fn is_clear_of(tags: [Tag], place: Point) -> Bool {
 }
 
 fn places_on_map(frame: Frame, line: Bend) -> List<Point> {
-  waterline(frame, line.tilt, line.level)
-    .filter(point => 62.0 <= point.x <= frame.right - 12.0 and 19.0 <= point.y <= frame.bottom - 7.0)
+  waterline(frame, line.tilt, line.level).filter(
+    point => 62.0 <= point.x <= frame.right - 12.0 and 19.0 <= point.y <= frame.bottom - 7.0
+  )
 }
 
-test "each line has a tag that's on it and clear of the others, unless there's no such place" (job: Job, seed: Seed, tilts: [Tilt; 7]) {
+test "each line has a tag that's on it and clear of the others, unless there's no such place" (
+  job: Job,
+  seed: Seed,
+  tilts: [Tilt; 7],
+) {
   lines = lines_from(job, seed, tilts)
   for frame in [Frame(on_phone), Frame(on_laptop)] {
     tags = place_tags(frame, lines)
@@ -29,7 +34,8 @@ test "each line has a tag that's on it and clear of the others, unless there's n
     }
 
     for line in lines {
-      expect tags.any(tag => tag.bend == line) or not places_on_map(frame, line).any(place => is_clear_of(tags, place))
+      expect tags.any(tag => tag.bend == line)
+        or not places_on_map(frame, line).any(place => is_clear_of(tags, place))
     }
   }
 }

@@ -1,5 +1,5 @@
 import test_tabs { BrowserTab, css }
-import ../playing { click_graph, open_pool, run_fill }
+import ../playing { click_graph, hold_key, open_pool, run_fill }
 
 with test_tabs
 
@@ -49,4 +49,13 @@ test "a bend can't be marked before the water gets there, and marks stay with th
   expect marks(tab).is_empty()
   tab.click("Fill 1")
   expect marks(tab) == ["10 cm"]
+}
+
+test "a held arrow goes on moving, but a held Enter doesn't deny the bend that it marked" {
+  tab = open_pool()
+  tab.type("Depth", "210")
+  run_fill(tab)
+  for _ in 0..5 { hold_key(tab, "down") }
+  hold_key(tab, "enter")
+  expect marks(tab) == ["20 cm"] and tab.is_visible("20 cm, leaking 35 L/h")
 }

@@ -1,5 +1,5 @@
 import test_tabs { BrowserTab, TestColor, css }
-import ../playing { click_wall, is_near, on_wall, open_pool, run_fill }
+import ../playing { click_wall, hold_key, is_near, on_wall, open_pool, run_fill }
 
 with test_tabs
 
@@ -110,4 +110,11 @@ test "after a reload, each fill still has the patches that it was run with" {
   run_fill(tab, button: "Try the final fill")
   tab.reload()
   expect tab.is_visible("It holds!") and tab.texts(css(".meter strong")) == ["800 L", "4"]
+}
+
+test "a key that's held down doesn't peel off the patch that it stuck on" {
+  tab = open_pool()
+  tab.focus(css("#wall"))
+  hold_key(tab, each("enter", "space"))
+  expect tab.is_visible("1 patch left")
 }
