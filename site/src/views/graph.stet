@@ -59,7 +59,7 @@ fn press(event: KeyEvent) {
   match event.key {
     "ArrowUp" | "ArrowLeft" => step_cursor(step)
     "ArrowDown" | "ArrowRight" => step_cursor(-step)
-    "Enter" | " " => mark_at_cursor()
+    "Enter" | " " => if not event.repeat { mark_at_cursor() }
     else => return
   }
 

@@ -100,7 +100,7 @@ fn press(event: KeyEvent) {
     "ArrowRight" => move_cursor(spot_near(spot.bearing + around, spot.height))
     "ArrowUp" => move_cursor(spot_near(spot.bearing, spot.height + up))
     "ArrowDown" => move_cursor(spot_near(spot.bearing, spot.height - up))
-    "Enter" | " " => stick_or_peel(spot)
+    "Enter" | " " => if not event.repeat { stick_or_peel(spot) }
     else => return
   }
 
