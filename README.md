@@ -23,7 +23,7 @@ These are proved in site/src/rules, for every call that returns. A fill is prove
 
 - **A hole leaks only while it's under water,** and has no patch. The level falls only while such a hole is below it, and stops only when none is. Each millimeter takes as long as its water needs to leak, rounded down to a millisecond.
 - **The bends are the holes.** A fill's list of bends has each level at which the falling surface met an open hole, once, and no other. A bend's size is the sum of the leaks that stopped there.
-- **All lost water is counted.** At each millimeter of a fill, what was poured equals what's in the pool, what slopped over the rim and what has leaked. Each fill adds to the total exactly what was poured and is no longer there.
+- **All lost water is counted.** At each millimeter of a fill, what was poured equals what's in the pool, what slopped over the rim and what has leaked. Nothing has leaked at the start, and nothing slops over unless the water reaches the rim. Each fill adds to the total exactly what was poured and is no longer there.
 - **It still adds up in whole liters, and during playback.** A fill's account balances at every moment, with its loss rounded up. The running total is the earlier fills' loss plus this one's so far. It never falls, and it ends at the game's total. The stars go by that total in whole liters, and by the number of fills.
 - **The bends can be separated.** Every pool has an allowed tilt at which a full, unpatched pool shows a bend for each hole, at least 2 cm from the others. "Suggest a tilt" sets it up, which is only tested.
 - **A hole's lines lead to a patch that holds.** If it has a line from each of some tilts that `locating.are_enough` accepts, a patch covers it from any spot where the map counts all of those lines. That's for a hole and a spot at whole centimeters of height, and for one hole's own lines. That any tilts are accepted is only tested.

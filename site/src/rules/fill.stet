@@ -26,8 +26,10 @@ pub type Fill { pub readonly setup: Setup, pub readonly readings: List<Reading> 
     @setup.poured() == @setup.tilt.volume_at(reading.level) + @setup.spilled() + reading.leaked
   }
   claim every reading in @readings { reading.leaked >= 0 }
-  // The clock starts at nothing, and neither it nor the leaked water ever goes back.
-  claim @readings[0].elapsed_ms == 0
+  // Water slops over only if it reaches the rim.
+  claim @setup.spilled() == 0 or @readings[0].level == rim
+  // The clock and the leaked water start at nothing, and neither ever goes back.
+  claim @readings[0].elapsed_ms == 0 and @readings[0].leaked == 0
   claim every later in 0..@readings.size {
     every earlier in 0..later {
       @readings[earlier].elapsed_ms <= @readings[later].elapsed_ms
