@@ -16,13 +16,14 @@ pub data Hole { spot: Spot, size: HoleSize }
 
 pub type Pool { pub readonly holes: List<Hole>, pub readonly telling_tilt: Tilt }
   claim @holes.size > 0
-  // At the telling tilt, a full pool has every hole well under water, and no two bends are close.
+  // At the telling tilt, a full pool has every hole well under water, and its bends are at least
+  // 2 cm apart.
   claim every hole in @holes { @telling_tilt.level_of(hole.spot) + bend_gap <= rim }
   claim every later in 0..@holes.size {
     every earlier in 0..later {
       gap = @telling_tilt.level_of(@holes[earlier].spot)
         - @telling_tilt.level_of(@holes[later].spot)
-      gap >= bend_gap or gap <= -bend_gap
+      gap >= 20 or gap <= -20
     }
   }
   claim every later in 0..@holes.size {
