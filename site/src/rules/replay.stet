@@ -30,7 +30,15 @@ pub fn Replay.taken(self) -> Int {
   @fill.readings.partition_point(reading => F64(reading.elapsed_ms) <= elapsed)
 }
 
-pub fn Replay.now(self) -> Reading { @fill.readings[@taken() - 1] }
+pub fn Replay.now(self) -> Reading {
+  // It's the lowest reading that the clock has reached.
+  claim @fill.readings.has(result) and F64(result.elapsed_ms) <= @elapsed_ms()
+  claim every reading in @fill.readings {
+    reading.level >= result.level or F64(reading.elapsed_ms) > @elapsed_ms()
+  }
+
+  @fill.readings[@taken() - 1]
+}
 
 // Gives the milliliters that this fill is still going to lose.
 pub fn Replay.yet_to_leak(self) -> Int { @fill.last().leaked - @now().leaked }
