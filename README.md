@@ -15,6 +15,13 @@ It's written in Stet, whose pages are experimental, and it has been tried only i
     stet test           # runs the tests, which need Chromium too
     stet release        # writes the site to site/dist
 
+## Questions for the owner
+
+- **Should lines that meet by chance be part of the puzzle?** After a flat fill and one brick at 3 and at 6, the map counts three lines at a false spot in about 14% of the skewers' pools, rising to 84% of the cactus's. The page warns of it. Refusing such pools would change what existing links give.
+- **Should the meter equal the sum of the fills' accounts?** It rounds the exact total up once, and each account rounds up by itself. So three fills that each lose 70.6 L show 71 L each, and 212 L in all. Adding up the accounts would count water that wasn't lost.
+- **Should the water target allow for two bricks?** Beyond the first job it allows for one, but choosing a side puts two there. A flat fill and two such tilts, just deep enough to be sure of wetting every hole, miss it in 35% to 60% of pools.
+- **Should a game outlast its tab?** Closing the tab ends it, and a link starts afresh in a new one. So a player can also give up, see the holes, and earn three stars for that pool in another tab. Keeping games in the browser would stop both, but a link couldn't then be replayed that way.
+
 ## The rules that it keeps
 
 ### Proved
@@ -32,12 +39,13 @@ These are proved in site/src/rules, for every call that returns. A fill is prove
 - **A final fill wins if and only if every hole is covered.**
 - **A game's diary gives back that very game,** whatever moves led to it, with the same bends marked. That takes for granted that the pool came from the diary's job and seed, and that only real bends were marked. Both are checked after each event in the page tests.
 - **Putting one pool's diary among a tab's others changes none of them.**
-- **A new job doesn't replace an unfinished game that has a fill or a patch,** unless the player agrees.
+- **A new job doesn't replace an unfinished game that has a fill or a patch,** unless the player agrees. That covers every call of `session.start`, which is the only code that replaces one.
 
 ### Only tested
 
 - That a tilt lifts the wall, and holds water, as a tipped cylinder does. The proofs use both. Of the lift, they show only that it's whole at the bricks, nothing opposite them, and never grows farther from them.
 - That a flat fill and two tilts a quarter turn apart are enough to place a patch, and so are four quarter turns. Every side and every number of bricks is tried.
+- The sizes of the two targets, and how near a line has to pass for the map to count it.
 - That the jobs' holes and the map's cursor keep to whole centimeters.
 - Telling whose line is whose. After three fills, lines of different holes can meet where there's no hole. On sample pools, after seven fills they meet exactly only within reach of a hole.
 - That each of the 500,000 links gives a pool, and the same one as in the first version. On sample seeds, that a pool has the holes that its job describes, and that three fills can show all its bends within both targets.
@@ -52,7 +60,7 @@ Any index, range or overflow that isn't proved is checked at run time.
 - Holes are in the wall, and never in the floor. The level is measured at the deep end.
 - A fill runs until it stops leaking. What's left goes back in the tank, and isn't lost.
 - A patch reaches 2 cm up and down, and 20 minutes of the clock each way. Patches work in test fills too, and can be moved between fills, even after a final fill that leaked.
-- The meter rounds the exact total up once, and each fill's account rounds up by itself. So three fills that each lose 70.6 L show 71 L each, and 212 L in all.
+- A reload keeps the fills, marks and patches, but sets the controls back to flat and full. Starting another job wipes the game that it replaces.
 - The map counts a line as passing under the cursor if it's within 5 mm, or 4 mm with one brick. The advice says to patch while marked lines from enough tilts meet exactly at a spot that has no patch.
 - A line's tag moves along the line to keep clear of the others, and is left out if there's no room. The cursor still reads it.
 - A test fill that's flat and full, and holds, counts as the final fill.
