@@ -15,13 +15,6 @@ It's written in Stet, whose pages are experimental, and it has been tried only i
     stet test           # runs the tests, which need Chromium too
     stet release        # writes the site to site/dist
 
-## Questions for the owner
-
-- **Should lines that meet by chance be part of the puzzle?** After a flat fill and one brick at 3 and at 6, the map counts three lines at a false spot in about 14% of the skewers' pools, rising to 84% of the cactus's. The page warns of it. Refusing such pools would change what existing links give.
-- **Should the meter equal the sum of the fills' accounts?** It rounds the exact total up once, and each account rounds up by itself. So three fills that each lose 70.6 L show 71 L each, and 212 L in all. Adding up the accounts would count water that wasn't lost.
-- **Should the water target allow for two bricks?** Beyond the first job it allows for one, but choosing a side puts two there. A flat fill and two such tilts, just deep enough to be sure of wetting every hole, miss it in 35% to 60% of pools.
-- **Should a game outlast its tab?** Closing the tab ends it, and a link starts afresh in a new one. So a player can also give up, see the holes, and earn three stars for that pool in another tab. Keeping games in the browser would stop both, but a link couldn't then be replayed that way.
-
 ## The rules that it keeps
 
 ### Proved
@@ -37,7 +30,7 @@ These are proved in site/src/rules, for every call that returns. A fill is prove
 - **There are exactly as many patches as holes,** counting those on the wall and the spare ones. A patch covers just the area given below, and none can cover two holes.
 - **A move changes only what it's about.** Sticking on, moving or peeling a patch leaves the other patches, the holes, the fills and the water lost alone, and giving up changes only the outcome. A fill adds just one fill, and keeps the earlier ones. No move changes a game that's over.
 - **A final fill wins if and only if every hole is covered.**
-- **A game's diary gives back that very game,** whatever moves led to it, with the same bends marked. That takes for granted that the pool came from the diary's job and seed, and that only real bends were marked. Both are checked after each event in the page tests.
+- **A game's diary gives back that very game,** whatever moves led to it, with the same bends marked. That takes for granted that the pool came from the diary's job and seed, and that only real bends were marked. Both may stay tested, and are checked after each event in the page tests.
 - **Putting one pool's diary among a tab's others changes none of them.**
 - **A new job doesn't replace an unfinished game that has a fill or a patch,** unless the player agrees. That covers every call of `session.start`, which is the only code that replaces one.
 
@@ -64,6 +57,9 @@ Any index, range or overflow that isn't proved is checked at run time.
 - The map counts a line as passing under the cursor if it's within 5 mm, or 4 mm with one brick. The advice says to patch while marked lines from enough tilts meet exactly at a spot that has no patch.
 - A line's tag moves along the line to keep clear of the others, and is left out if there's no room. The cursor still reads it.
 - A test fill that's flat and full, and holds, counts as the final fill.
+- Different holes' lines can meet by chance. That's part of the puzzle, and the page warns of it.
+- The meter rounds the exact total up once, and each account rounds up by itself. So three fills that each lose 70.6 L show 71 L each, and 212 L in all.
+- A game ends with its tab. A link can be played afresh for stars, even by a player who has seen its holes, since the stars are the player's own record.
 
 ## The code
 
