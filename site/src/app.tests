@@ -1,12 +1,7 @@
 import test_tabs { BrowserTab, TestColor, css, wait }
-import ./playing { click_graph, click_wall, is_near, on_wall, open_pool, run_fill, two_holes }
+import ./playing { click_graph, click_wall, is_near, on_wall, open_pool, patch_both_holes, run_fill, two_holes }
 
 with test_tabs
-
-fn patch_both_holes(tab: BrowserTab) {
-  click_wall(tab, 1.667, 20.0)
-  click_wall(tab, 7.667, 10.0)
-}
 
 test "a sealed pool earns its stars once the final fill has held, and leads to the next job" {
   tab = open_pool()

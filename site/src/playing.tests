@@ -74,6 +74,11 @@ pub fn click_wall(tab: BrowserTab, hour: F64, centimeters: F64) {
   click_at(tab, "#wall", on_wall(tab, hour, centimeters))
 }
 
+pub fn patch_both_holes(tab: BrowserTab) {
+  click_wall(tab, 1.667, 20.0)
+  click_wall(tab, 7.667, 10.0)
+}
+
 // Holds a key for long enough that it repeats once.
 pub fn hold_key(tab: BrowserTab, key: Str) {
   tab.key_down(key)

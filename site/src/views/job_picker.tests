@@ -1,0 +1,37 @@
+import test_tabs { BrowserTab, wait }
+import ../playing { click_wall, open_pool, patch_both_holes, run_fill }
+
+with test_tabs
+
+fn leave_for_the_darts(tab: BrowserTab) {
+  tab.click("The darts, 0 stars")
+  tab.click("Leave")
+}
+
+test "a win keeps its stars if the player leaves for another job during the playback" {
+  tab = open_pool()
+  patch_both_holes(tab)
+  tab.click("Try the final fill")
+  leave_for_the_darts(tab)
+  expect tab.is_visible("The skewers, 3 stars") and tab.is_visible("The darts, 0 stars")
+  tab.reload()
+  expect tab.is_visible("The skewers, 3 stars") and tab.is_visible("The darts, 0 stars")
+}
+
+test "a win keeps its stars if the tab is closed during the playback" {
+  tab = open_pool()
+  for _ in 0..3 { run_fill(tab) }
+  patch_both_holes(tab)
+  tab.click("Try the final fill")
+  tab.close()
+  expect open_pool().is_visible("The skewers, 2 stars")
+}
+
+test "a final fill that's going to leak earns nothing by being left" {
+  tab = open_pool()
+  click_wall(tab, 1.667, 20.0)
+  click_wall(tab, 4.0, 30.0)
+  tab.click("Try the final fill")
+  leave_for_the_darts(tab)
+  expect tab.is_visible("The skewers, 0 stars")
+}
