@@ -11,6 +11,9 @@ BestStars is Json
 
 live best_stars = storage.slot("best-stars", BestStars {})
 
+// The player can leave after any event, so the saved stars are never behind the game.
+tested claim (@best_stars.value.by_job.get(session.job.name) else 0) >= score.stars(session.game)
+
 task keep_best_stars {
   run while session.outcome == :sealed
 

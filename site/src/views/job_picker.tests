@@ -1,4 +1,4 @@
-import test_tabs { BrowserTab, wait }
+import test_tabs { BrowserTab, css, wait }
 import ../playing { click_wall, open_pool, patch_both_holes, run_fill }
 
 with test_tabs
@@ -34,4 +34,27 @@ test "a final fill that's going to leak earns nothing by being left" {
   tab.click("Try the final fill")
   leave_for_the_darts(tab)
   expect tab.is_visible("The skewers, 0 stars")
+}
+
+type Exit = another_job | same_job | another_address | reload | close
+
+test "either button's win is saved at once, and shown to a new tab however the player leaves" {
+  set_time_limit(180s)
+  tab = open_pool()
+  patch_both_holes(tab)
+  tab.click(each("Try the final fill", "Run a test fill"))
+  expect tab.is_visible("The skewers, 0 stars")
+  match each(Exit.another_job, :same_job, :another_address, :reload, :close) {
+    :another_job => leave_for_the_darts(tab)
+    :same_job => {
+      tab.click("The skewers, 0 stars")
+      tab.click("Leave")
+    }
+    :another_address => tab.visit("/?job=cat&pool=3")
+    :reload => tab.reload()
+    :close => tab.close()
+  }
+
+  later = open_pool(address: "/")
+  expect later.is_visible("The skewers, 3 stars") and later.count(css(".jobs .earned")) == 3
 }
