@@ -30,6 +30,7 @@ These are proved in site/src/rules, for every call that returns. A fill is prove
 - **There are exactly as many patches as holes,** counting those on the wall and the spare ones. A patch covers just the area given below, and none can cover two holes.
 - **A move changes only what it's about.** Sticking on, moving or peeling a patch leaves the other patches, the holes, the fills and the water lost alone, and giving up changes only the outcome. A fill adds just one fill, and keeps the earlier ones. No move changes a game that's over.
 - **A final fill wins if and only if every hole is covered.**
+- **Adding a game to the best stars gives its job the higher of the two scores,** and leaves the other jobs alone. So they never fall, and a pool that isn't sealed adds none. That each win is added, to its own job, is only tested.
 - **A game's diary gives back that very game,** whatever moves led to it, with the same bends marked. That takes for granted that the pool came from the diary's job and seed, and that only real bends were marked. Both may stay tested, and are checked after each event in the page tests.
 - **Putting one pool's diary among a tab's others changes none of them.**
 - **A new job doesn't replace an unfinished game that has a fill or a patch,** unless the player agrees. That covers every call of `session.start`, which is the only code that replaces one.
@@ -42,6 +43,7 @@ These are proved in site/src/rules, for every call that returns. A fill is prove
 - That the jobs' holes and the map's cursor keep to whole centimeters.
 - Telling whose line is whose. After three fills, lines of different holes can meet where there's no hole. On sample pools, after seven fills they meet exactly only within reach of a hole.
 - That each of the 500,000 links gives a pool, and the same one as in the first version. On sample seeds, that a pool has the holes that its job describes, and that three fills can show all its bends within both targets.
+- That the saved stars are never behind the game, which is checked after each event in the page tests, and that a win's stars don't show until its playback ends.
 - Saving diaries in the tab as text and reading them back, including one in the first version's format.
 - The page: its figures, curve, grid, waterlines and patches are read back and compared with answers worked out by hand. Other tests try the tags' places, the controls, the playback, the advice, links and reloading. The words on the canvases and most of the scenery have only been looked at.
 
@@ -57,6 +59,7 @@ Any index, range or overflow that isn't proved is checked at run time.
 - The map counts a line as passing under the cursor if it's within 5 mm, or 4 mm with one brick. The advice says to patch while marked lines from enough tilts meet exactly at a spot that has no patch.
 - A line's tag moves along the line to keep clear of the others, and is left out if there's no room. The cursor still reads it.
 - A test fill that's flat and full, and holds, counts as the final fill.
+- Stars are earned and saved as soon as the winning fill is run, however the player then leaves. The tab that's playing it back shows them once that ends. A job's best stars are the most that any sealed pool of that job has earned in this browser.
 - Different holes' lines can meet by chance. That's part of the puzzle, and the page warns of it.
 - The meter rounds the exact total up once, and each account rounds up by itself. So three fills that each lose 70.6 L show 71 L each, and 212 L in all.
 - A game ends with its tab. A link can be played afresh for stars, even by a player who has seen its holes, since the stars are the player's own record.

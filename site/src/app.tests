@@ -1,5 +1,7 @@
 import test_tabs { BrowserTab, TestColor, css, wait }
-import ./playing { click_graph, click_wall, is_near, on_wall, open_pool, patch_both_holes, run_fill, two_holes }
+import ./playing {
+  click_graph, click_wall, is_near, on_wall, open_pool, patch_both_holes, run_fill, two_holes,
+}
 
 with test_tabs
 

@@ -4,6 +4,7 @@ import storage
 import widgets/dialog
 import ./rules/account
 import ./rules/bends { Bend, bends_in }
+import ./rules/best_stars { BestStars }
 import ./rules/diary { Diary, is_bend_of }
 import ./rules/fill { Depth, Setup }
 import ./rules/game { Game, Outcome }
@@ -24,6 +25,9 @@ live lone_diary = storage.slot("diary", Diary { job: :thumbtack, seed: 0 }, area
 // Each tab keeps its own games, which outlast a reload or a visit to another pool's address.
 live saved = storage.slot("diaries", Shelf { diaries: [@lone_diary.value] }, area: :session)
 
+// All the browser's tabs share these.
+live best_stars = storage.slot("best-stars", BestStars {})
+
 var opening = diary_for_address()
 pub var job = @opening.job
 pub var seed = @opening.seed
@@ -35,6 +39,7 @@ pub var marks = @opening.marked_bends(@game)
 // While the latest fill is being played back, `progress` says how far that has got.
 pub var is_draining = false
 var progress: Progress = 0.0
+var stars_before_fill = 0
 
 // This is the number of the fill whose graph is showing.
 pub var shown = max(0, @game.fills.size - 1)
@@ -91,6 +96,25 @@ task save_diary {
 }
 
 fn save(latest: Diary) { @saved.change(shelf => shelf.put(latest)) }
+
+// The player can leave after any event, so the saved stars are never behind the game.
+tested claim @best_stars.value.for_job(@job) >= score.stars(@game)
+
+fn save_stars() {
+  if @game.outcome != :sealed { return }
+  (won_job, won_game) = (@job, @game)
+  @best_stars.change(best => best.award(won_job, won_game))
+}
+
+// An earlier version could save a sealed game without its stars.
+task save_restored_stars { save_stars() }
+
+// Stars that the latest fill has earned would give away how it ends, so they wait for its playback.
+pub fn stars_shown(listed: Job) -> Int {
+  best = @best_stars.value.for_job(listed)
+  is_withheld = @is_draining and listed == @job and best == score.stars(@game)
+  if is_withheld { @stars_before_fill } else { best }
+}
 
 pub action choose(next_job: Job) {
   skip if running
@@ -151,7 +175,9 @@ pub fn give_up() { @game.give_up() }
 
 pub fn run_fill(setup: Setup) {
   if not @can_act { return }
+  @stars_before_fill = @best_stars.value.for_job(@job)
   @game.run_fill(setup)
+  save_stars()
   @shown = @game.fills.size - 1
   @progress = 0.0
   @is_draining = true

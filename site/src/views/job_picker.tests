@@ -58,3 +58,38 @@ test "either button's win is saved at once, and shown to a new tab however the p
   later = open_pool(address: "/")
   expect later.is_visible("The skewers, 3 stars") and later.count(css(".jobs .earned")) == 3
 }
+
+test "a player who stays sees the earlier best until the playback ends" {
+  tab = open_pool()
+  tab.store(:local, "best-stars", `{"by_job":{"skewers":1,"cat":3}}`)
+  patch_both_holes(tab)
+  tab.click(each("Try the final fill", "Run a test fill"))
+  wait(2s)
+  expect tab.is_visible("The skewers, 1 star") and tab.is_visible("The cat, 3 stars")
+  expect tab.count(css(".jobs .earned")) == 4
+  wait(1s)
+  expect tab.is_visible("The skewers, 3 stars") and tab.count(css(".jobs .earned")) == 6
+}
+
+test "tabs that play back at once keep the best of their wins, and each hides only its own" {
+  set_time_limit(120s)
+  (wasteful, thrifty, leaking) = (open_pool(), open_pool(), open_pool())
+  for _ in 0..3 { run_fill(wasteful) }
+  for tab in [wasteful, thrifty] { patch_both_holes(tab) }
+  leaking.click("Run a test fill")
+  wasteful.click("Try the final fill")
+  expect wasteful.is_visible("The skewers, 0 stars") and leaking.is_visible("The skewers, 2 stars")
+  thrifty.click("Try the final fill")
+  expect thrifty.is_visible("The skewers, 2 stars") and wasteful.is_visible("The skewers, 3 stars")
+  wait(3s)
+  for tab in [wasteful, thrifty, leaking] { expect tab.is_visible("The skewers, 3 stars") }
+}
+
+test "a win that an earlier version saved without its stars earns them when it's opened" {
+  tab = open_pool()
+  patch_both_holes(tab)
+  tab.click("Try the final fill")
+  tab.store(:local, "best-stars", none, is_heard: false)
+  tab.reload()
+  expect tab.is_visible("The skewers, 3 stars")
+}
