@@ -1,4 +1,4 @@
-import test_tabs { css, open_tab }
+import test_tabs { BrowserTab, css, open_tab }
 import ../playing { open_pool, run_fill }
 
 with test_tabs
@@ -33,4 +33,27 @@ test "the suggested tilt gives each of the holes a bend of its own" {
   }
 
   expect tab.texts(css(".marks button")) == ["27.8 cm", "25.3 cm", "16.1 cm"]
+}
+
+fn prop(tab: BrowserTab) -> List<Text> { tab.texts(css(".segmented [aria-pressed=true]")) }
+
+test "the bricks that the page picks keep a thrifty player within the target, and chosen ones stay" {
+  tab = open_pool()
+  run_fill(tab)
+  tab.type("Depth", "230")
+  for (side, loss) in [("6", "114 L"), ("9", "111 L")] {
+    tab.type("Side", side)
+    expect prop(tab) == ["1 brick"]
+    run_fill(tab)
+    expect tab.texts(css(".account dd"))[1..3] == ["0 L", loss]
+  }
+
+  expect tab.texts(css(".meter dd"))[0] == "525 L of 650 L"
+  tab.click("3 bricks")
+  tab.type("Side", "1")
+  expect prop(tab) == ["3 bricks"]
+
+  tab.visit("/?job=thumbtack&pool=0")
+  tab.type("Side", "6")
+  expect prop(tab) == ["2 bricks"]
 }
