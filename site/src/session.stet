@@ -148,7 +148,7 @@ pub fn plan_bricks(bricks: Bricks) { @plan.tilt.bricks = bricks }
 // Choosing a side of a flat pool would do nothing, so it also puts bricks there.
 pub fn plan_side(side: Hour) {
   @plan.tilt.side = side
-  if @plan.tilt.bricks == 0 { @plan.tilt.bricks = 2 }
+  if @plan.tilt.bricks == 0 { @plan.tilt.bricks = score.bricks_allowed(@game.pool) }
 }
 
 pub fn plan_telling_tilt() { @plan = Setup.brimming(@game.pool.telling_tilt) }

@@ -2,7 +2,7 @@
 import ./account { liters_lost, ml_per_liter }
 import ./game { Game }
 import ./pool { Pool }
-import ./tilt { ml_per_mm }
+import ./tilt { Bricks, ml_per_mm }
 import ./wall { rim }
 
 // A target is rounded up, so that it says little about where the holes are.
@@ -13,6 +13,9 @@ const tilt_margin = 60
 
 // Someone who's learning on one hole is allowed enough for two bricks, wherever they put them.
 const beginners_tilt_margin = 100
+
+// This is how many bricks the water target allows for.
+pub fn bricks_allowed(_pool: Pool) -> Bricks { 2 }
 
 // This allows for one flat fill to the brim, and two tilted ones that just cover the holes.
 pub fn liters_target(pool: Pool) -> Int {

@@ -1,7 +1,7 @@
 import ./fill { Setup }
 import ./jobs { Job, Seed }
 import ./pool { Hole }
-import ./tilt { Tilt }
+import ./tilt { Hour, Tilt }
 import ./wall { Spot }
 
 fn sealed_after(pool: Pool, setups: [Setup]) -> Game {
@@ -24,6 +24,22 @@ test "three thrifty fills show each hole's bend three times, and earn three star
   for fill in game.fills[..3] {
     expect pool.holes.all(hole => fill.bend_at(fill.setup.tilt.level_of(hole.spot)) > 0)
   }
+}
+
+test "the water target allows for a flat fill and a quarter turn with the page's own bricks" (
+  job: Job,
+  seed: Seed,
+  side: Hour,
+) {
+  pool = job.pool(seed)
+  first = Tilt { bricks: bricks_allowed(pool), side }
+  second = Tilt { ..first, side: (side + 2) % 12 + 1 }
+
+  // This is the least depth that wets the highest hole, even if that's right over the bricks.
+  highest = pool.holes.map(hole => Int(hole.spot.height)).max() else panic("a pool has a hole")
+  depth = (highest + first.lift() / 2 + 1).ceil_div(10) * 10
+  setups = [Setup {}, Setup { depth, tilt: first }, Setup { depth, tilt: second }]
+  expect first.bricks > 0 and is_within_water(sealed_after(pool, setups))
 }
 
 test "a star goes for each target that's missed, but not for one that's just met" {
