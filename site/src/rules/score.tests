@@ -1,5 +1,5 @@
 import ./fill { Setup }
-import ./jobs { Job, Seed }
+import ./jobs { Job, Seed, seed_count }
 import ./pool { Hole }
 import ./tilt { Hour, Tilt }
 import ./wall { Spot }
@@ -50,4 +50,22 @@ test "a star goes for each target that's missed, but not for one that's just met
   expect stars(sealed_after(pool, [Setup {}, Setup {}, Setup { depth: 321 }])) == 2
   expect stars(sealed_after(pool, List.filled(4, Setup { depth: 100 }))) == 2
   expect stars(sealed_after(pool, List.filled(4, Setup {}))) == 1
+}
+
+// Boils down all of a job's targets to one number, which a change to any of them would alter.
+fn fingerprint(job: Job) -> Int {
+  var print = 0
+  for seed in 0..seed_count {
+    pool = job.pool(seed)
+    for target in [liters_target(pool), fills_target(pool)] {
+      print = (print * 10_007 + target) % 1_000_000_007
+    }
+  }
+
+  print
+}
+
+test "every link has the targets that it always had" {
+  set_time_limit(120s)
+  expect Job.all.map(fingerprint) == [726823545, 477816105, 810120535, 498507528, 414957510]
 }
