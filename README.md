@@ -42,7 +42,7 @@ These are proved in site/src/rules, for every call that returns. A fill is prove
 - The sizes of the two targets, and how near a line has to pass for the map to count it.
 - That the jobs' holes and the map's cursor keep to whole centimeters.
 - Telling whose line is whose. After three fills, lines of different holes can meet where there's no hole. On sample pools, after seven fills they meet exactly only within reach of a hole.
-- That each of the 500,000 links gives a pool, and the same one as in the first version. On sample seeds, that a pool has the holes that its job describes, and that three fills can show all its bends within both targets.
+- That each of the 500,000 links gives a pool, and the same one as in the first version, and that its targets don't change. On sample seeds, that a pool has the holes that its job describes, that three fills can show all its bends within both targets, and that the water target allows for the bricks that the page picks.
 - That the saved stars are never behind the game, which is checked after each event in the page tests, and that a win's stars don't show until its playback ends.
 - Saving diaries in the tab as text and reading them back, including one in the first version's format.
 - The page: its figures, curve, grid, waterlines and patches are read back and compared with answers worked out by hand. Other tests try the tags' places, the controls, the playback, the advice, links and reloading. The words on the canvases and most of the scenery have only been looked at.
@@ -53,6 +53,7 @@ Any index, range or overflow that isn't proved is checked at run time.
 
 - A hole leaks at a steady 20, 35 or 50 liters an hour, however deep it is. A real one slows as the water over it falls, which would blur the bends.
 - Holes are in the wall, and never in the floor. The level is measured at the deep end.
+- Choosing a side of a flat pool puts there as many bricks as the job's water target allows for: two for the thumbtack, and one for every other job. Bricks that the player has chosen stay.
 - A fill runs until it stops leaking. What's left goes back in the tank, and isn't lost.
 - A patch reaches 2 cm up and down, and 20 minutes of the clock each way. Patches work in test fills too, and can be moved between fills, even after a final fill that leaked.
 - A reload keeps the fills, marks and patches, but sets the controls back to flat and full. Starting another job wipes the game that it replaces.

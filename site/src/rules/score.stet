@@ -8,14 +8,19 @@ import ./wall { rim }
 // A target is rounded up, so that it says little about where the holes are.
 const target_step_liters = 50
 
+// The water target allows for this many bricks, by adding `margin` millimeters to a tilted fill.
 // One brick moves a bend 25 mm either way, and a fill has to start a little above the top bend.
-const tilt_margin = 60
+table Allowance | bricks: Bricks | margin: Int {
+  usual         | 1              | 60
+  beginners     | 2              | 100
+}
 
-// Someone who's learning on one hole is allowed enough for two bricks, wherever they put them.
-const beginners_tilt_margin = 100
+// Someone who's learning on one hole is allowed more.
+fn allowance(pool: Pool) -> Allowance {
+  if pool.holes.size == 1 { :beginners } else { :usual }
+}
 
-// This is how many bricks the water target allows for.
-pub fn bricks_allowed(_pool: Pool) -> Bricks { 2 }
+pub fn bricks_allowed(pool: Pool) -> Bricks { allowance(pool).bricks }
 
 // This allows for one flat fill to the brim, and two tilted ones that just cover the holes.
 pub fn liters_target(pool: Pool) -> Int {
@@ -23,8 +28,7 @@ pub fn liters_target(pool: Pool) -> Int {
 
   heights = pool.holes.map(hole => Int(hole.spot.height)).sorted()
   (lowest, highest) = (heights[0], heights[heights.size - 1])
-  margin = if heights.size == 1 { beginners_tilt_margin } else { tilt_margin }
-  millimeters = (rim - lowest) + 2 * (highest - lowest + margin)
+  millimeters = (rim - lowest) + 2 * (highest - lowest + allowance(pool).margin)
   (millimeters * ml_per_mm / ml_per_liter).ceil_div(target_step_liters) * target_step_liters
 }
 

@@ -11,12 +11,16 @@ test "the controls prop up the pool" {
   expect tab.name_of(css("#scene")) == "The pool on the roof: 3 bricks at 7 o’clock"
 }
 
-test "a click on the left of a flat pool puts bricks under 9 o'clock" {
-  tab = open_tab("/")
+fn click_left_of_pool(tab: BrowserTab) {
   box = tab.bounding_box(css("#scene"))
   tab.point_at(css("#scene"), box.width * 0.19, box.height * 0.36)
   tab.pointer_down()
   tab.pointer_up()
+}
+
+test "a click on the left of a flat pool puts bricks under 9 o'clock" {
+  tab = open_tab("/")
+  click_left_of_pool(tab)
   expect tab.name_of(css("#scene")) == "The pool on the roof: 2 bricks at 9 o’clock"
   expect tab.value("Side") == "9"
 }
@@ -56,4 +60,14 @@ test "the bricks that the page picks keep a thrifty player within the target, an
   tab.visit("/?job=thumbtack&pool=0")
   tab.type("Side", "6")
   expect prop(tab) == ["2 bricks"]
+}
+
+test "beyond the first job, the slider and the picture both put one brick under a flat pool" {
+  set_time_limit(120s)
+  tab = open_pool(address: "/?job={each("skewers", "darts", "cat", "cactus")}&pool=0")
+  tab.type("Side", "6")
+  expect prop(tab) == ["1 brick"]
+  tab.click("Flat")
+  click_left_of_pool(tab)
+  expect prop(tab) == ["1 brick"] and tab.value("Side") == "9"
 }

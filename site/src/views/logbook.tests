@@ -28,6 +28,7 @@ test "each fill keeps its own account of the water" {
   tab.type("Depth", "250")
   run_fill(tab)
   tab.type("Depth", "380")
+  tab.click("2 bricks")
   tab.type("Side", "8")
   expect tab.is_visible("30 L will slop over the rim.")
   run_fill(tab)

@@ -54,6 +54,7 @@ test "a part of a liter counts as lost, and the total is rounded only once" {
 test "what slops over is on the meter at once, and the total ends right if nothing is skipped" {
   tab = open_pool()
   tab.type("Depth", "380")
+  tab.click("2 bricks")
   tab.type("Side", "8")
   tab.click("Run a test fill")
   expect tab.texts(css(".meter strong")) == ["30 L", "1"]

@@ -19,6 +19,7 @@ test "the waterlines of a flat fill and a tilted one both pass through the hole"
   for hour in [2.5, 5.5, 7.667] { expect is_near(color_at(tab, hour, 10.0), first_ink) }
 
   // The hole is 40 degrees from the bricks, so it rises by 8.8 cm of their 10.
+  tab.click("2 bricks")
   tab.type("Side", "9")
   run_fill(tab)
   click_graph(tab, 0.877, 0.94)
@@ -42,6 +43,7 @@ test "the waterlines of a flat fill and a tilted one both pass through the hole"
 test "the map shades the part of the wall that the next fill will wet" {
   tab = open_pool()
   tab.type("Depth", "200")
+  tab.click("2 bricks")
   tab.type("Side", "9")
   expect color_at(tab, 3.2, 24.0).a > 0 and color_at(tab, 3.2, 26.0).a == 0
   expect color_at(tab, 9.2, 14.0).a > 0 and color_at(tab, 9.2, 16.0).a == 0
