@@ -71,3 +71,41 @@ test "beyond the first job, the slider and the picture both put one brick under 
   click_left_of_pool(tab)
   expect prop(tab) == ["1 brick"] and tab.value("Side") == "9"
 }
+
+const flat_and_full = "400 mm, Flat, side 3"
+
+fn settings(tab: BrowserTab) -> Text {
+  "{tab.value("Depth")} mm, {prop(tab).join(" and ")}, side {tab.value("Side")}"
+}
+
+fn set_a_shallow_tilt(tab: BrowserTab) {
+  tab.type("Depth", "250")
+  tab.click("1 brick")
+  tab.type("Side", "6")
+}
+
+test "controls that haven't been run outlast a reload and a visit to another pool" {
+  tab = open_pool()
+  set_a_shallow_tilt(tab)
+  tab.reload()
+  expect settings(tab) == "250 mm, 1 brick, side 6"
+  expect tab.is_visible("The deep end starts at 27.5 cm.")
+  tab.visit("/?job=skewers&pool=3")
+  expect settings(tab) == flat_and_full
+  tab.back()
+  run_fill(tab)
+  expect tab.texts(css(".meter strong")) == ["134 L", "1"]
+}
+
+test "a new pool starts flat and full, and so does the link of the one that was left" {
+  tab = open_pool()
+  set_a_shallow_tilt(tab)
+  run_fill(tab)
+  tab.click("The cat, 0 stars")
+  tab.click("Leave")
+  expect settings(tab) == flat_and_full
+  tab.reload()
+  expect settings(tab) == flat_and_full
+  tab.visit(playing.two_holes)
+  expect settings(tab) == flat_and_full
+}
