@@ -1,3 +1,4 @@
+import random
 import test_tabs { BrowserTab, css, open_tab }
 import ../playing { open_pool, run_fill }
 
@@ -108,4 +109,35 @@ test "a new pool starts flat and full, and so does the link of the one that was 
   expect settings(tab) == flat_and_full
   tab.visit(playing.two_holes)
   expect settings(tab) == flat_and_full
+}
+
+type Change = depth | bricks | side | flat | picture | suggestion | fill
+
+test "after any use of the controls, the whole page comes back as it was left" {
+  set_time_limit(180s)
+  tab = open_pool()
+  var rng = random.new(each(1, 2))
+  for change in rng.sample(Change.all, Change.all.size) {
+    match change {
+      :depth => tab.type("Depth", "{80 + 10 * rng.below(33)}")
+      :bricks => tab.click((1 + rng.below(3)).with_noun("brick", "bricks"))
+      :side => tab.type("Side", "{1 + rng.below(12)}")
+      :flat => tab.click("Flat")
+      :picture => click_left_of_pool(tab)
+      :suggestion => tab.click("Suggest a tilt")
+      :fill => run_fill(tab)
+    }
+
+    tab.hover(css("h1"))
+    left = tab.screen()
+    if rng.below(2) == 0 {
+      tab.reload()
+    } else {
+      tab.visit("/?job=skewers&pool=3")
+      tab.type("Side", "{1 + rng.below(12)}")
+      tab.back()
+    }
+
+    expect tab.screen() == left
+  }
 }
