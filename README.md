@@ -31,7 +31,7 @@ These are proved in site/src/rules, for every call that returns. A fill is prove
 - **A move changes only what it's about.** Sticking on, moving or peeling a patch leaves the other patches, the holes, the fills and the water lost alone, and giving up changes only the outcome. A fill adds just one fill, and keeps the earlier ones. No move changes a game that's over.
 - **A final fill wins if and only if every hole is covered.**
 - **Adding a game to the best stars gives its job the higher of the two scores,** and leaves the other jobs alone. So they never fall, and a pool that isn't sealed adds none. That each win is added, to its own job, is only tested.
-- **A game's diary gives back that very game,** whatever moves led to it, with the same bends marked. That takes for granted that the pool came from the diary's job and seed, and that only real bends were marked. Both may stay tested, and are checked after each event in the page tests.
+- **A game's diary gives back that very game,** whatever moves led to it, with the same bends marked and the same settings for the controls. That takes for granted that the pool came from the diary's job and seed, and that only real bends were marked. Both may stay tested, and are checked after each event in the page tests.
 - **Putting one pool's diary among a tab's others changes none of them.**
 - **A new job doesn't replace an unfinished game that has a fill or a patch,** unless the player agrees. That covers every call of `session.start`, which is the only code that replaces one.
 
@@ -56,7 +56,8 @@ Any index, range or overflow that isn't proved is checked at run time.
 - Choosing a side of a flat pool puts there as many bricks as the job's water target allows for: two for the thumbtack, and one for every other job. Bricks that the player has chosen stay.
 - A fill runs until it stops leaking. What's left goes back in the tank, and isn't lost.
 - A patch reaches 2 cm up and down, and 20 minutes of the clock each way. Patches work in test fills too, and can be moved between fills, even after a final fill that leaked.
-- A reload keeps the fills, marks and patches, but sets the controls back to flat and full. Starting another job wipes the game that it replaces.
+- The depth, bricks and side belong to the pool's game, like its fills, marks and patches. They come back as last set, run or not, after a reload or a visit to another pool's address. A new pool starts flat and full, and so does a game that was saved without them.
+- Starting another job wipes the game that it replaces. It doesn't ask first if only the controls have been set.
 - The map counts a line as passing under the cursor if it's within 5 mm, or 4 mm with one brick. The advice says to patch while marked lines from enough tilts meet exactly at a spot that has no patch.
 - A line's tag moves along the line to keep clear of the others, and is left out if there's no room. The cursor still reads it.
 - A test fill that's flat and full, and holds, counts as the final fill.

@@ -32,7 +32,7 @@ pub fn all_lines(game: Game) -> List<Bend> {
 pub fn open_marked_pool(job: Job, seed: Seed, tilts: [Tilt]) -> BrowserTab {
   var game = Game(job.pool(seed))
   for tilt in tilts { game.run_fill(Setup { tilt }) }
-  shelf = Shelf { diaries: [Diary.of(job, seed, game, all_lines(game))] }
+  shelf = Shelf { diaries: [Diary.of(job, seed, game, all_lines(game), Setup {})] }
   tab = open_pool(address: "/?job={job.name}&pool={seed}")
   tab.store(:session, "diaries", json.encode(shelf), is_heard: false)
   tab.reload()

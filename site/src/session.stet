@@ -45,7 +45,7 @@ var stars_before_fill = 0
 pub var shown = max(0, @game.fills.size - 1)
 
 // This is how the next test fill will be set up.
-pub var plan = Setup {}
+pub var plan = @opening.plan
 
 pub live can_act = not @is_draining and not @game.is_over()
 pub live replay = replay_of(@shown)
@@ -83,7 +83,7 @@ task name_pool_in_address {
   router.replace("?job={@job.name}&pool={@seed}")
 }
 
-live diary = Diary.of(@job, @seed, @game, @marks)
+live diary = Diary.of(@job, @seed, @game, @marks, @plan)
 
 // These are all that the proofs about the diary take for granted.
 tested claim @game.pool == @job.pool(@seed)

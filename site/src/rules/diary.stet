@@ -2,6 +2,7 @@
 // has been saved, the restored game keeps the rules.
 import json { Json }
 import ./bends { Bend, bends_in }
+import ./fill { Setup }
 import ./game { Game, Run, differ_only_in_patches }
 import ./jobs { Job, Seed }
 import ./pool { Pool }
@@ -9,6 +10,7 @@ import ./wall { Spot }
 
 pub data Mark { fill: Int, level: Int }
 
+// `plan` is how the controls were last set, whether or not that fill was run.
 pub data Diary {
   job: Job,
   seed: Seed,
@@ -16,13 +18,14 @@ pub data Diary {
   patches: List<Spot> = [],
   marks: List<Mark> = [],
   has_given_up: Bool = false,
+  plan: Setup = Setup {},
 }
 
 Diary is Json
 
 fn mark_of(bend: Bend) -> Mark { Mark { fill: bend.fill, level: bend.level } }
 
-pub fn Diary.of(job: Job, seed: Seed, game: Game, marks: [Bend]) -> Diary {
+pub fn Diary.of(job: Job, seed: Seed, game: Game, marks: [Bend], plan: Setup) -> Diary {
   Diary {
     job,
     seed,
@@ -30,13 +33,15 @@ pub fn Diary.of(job: Job, seed: Seed, game: Game, marks: [Bend]) -> Diary {
     patches: game.patches,
     marks: marks.map(mark_of),
     has_given_up: game.outcome == :given_up,
+    plan,
   }
 }
 
-// Whatever moves led to a game, its diary gives back that very game.
-pub proof fn restores_the_game(job: Job, seed: Seed, game: Game, marks: [Bend]) {
+// Whatever moves led to a game, its diary gives back that very game, and its controls.
+pub proof fn restores_the_game(job: Job, seed: Seed, game: Game, marks: [Bend], plan: Setup) {
   require game.pool == job.pool(seed)
-  claim Diary.of(job, seed, game, marks).game() == game
+  claim Diary.of(job, seed, game, marks, plan).game() == game
+  claim Diary.of(job, seed, game, marks, plan).plan == plan
 }
 
 spec fn can_be_played(runs: [Run], pool: Pool) -> Bool {
@@ -112,7 +117,7 @@ pub fn Diary.marked_bends(self, game: Game) -> List<Bend> {
 }
 
 // The same bends are marked too, though they may be listed in another order.
-pub proof fn restores_the_marks(job: Job, seed: Seed, game: Game, marks: [Bend], bend: Bend) {
+pub proof fn restores_the_marks(job: Job, seed: Seed, game: Game, marks: [Bend], plan: Setup, bend: Bend) {
   require every mark in marks { is_bend_of(game, mark) }
-  claim Diary.of(job, seed, game, marks).marked_bends(game).has(bend) == marks.has(bend)
+  claim Diary.of(job, seed, game, marks, plan).marked_bends(game).has(bend) == marks.has(bend)
 }

@@ -1,5 +1,3 @@
-import ./fill { Setup }
-
 // A place is a hole's number. Any higher number is a spot that misses them all.
 type Place = Int where 0 <= it <= 5
 type Move = fill(Setup) | final_fill | stick(Place) | drag(Place, Place) | peel(Place) | patch_all
@@ -29,6 +27,7 @@ test "a game comes back from its saved text after every move" (
   seed: Seed,
   moves: Moves,
   gives_up: Bool,
+  plan: Setup,
 ) {
   var game = Game(job.pool(seed))
   for i, move in moves {
@@ -39,8 +38,8 @@ test "a game comes back from its saved text after every move" (
       marks += bends_in(fill, number).filter(bend => (bend.size + number) % 2 == 0)
     }
 
-    saved = json.decode<Diary>(json.encode(Diary.of(job, seed, game, marks)))
-    expect saved.game() == game and saved.marked_bends(game) == marks
+    saved = json.decode<Diary>(json.encode(Diary.of(job, seed, game, marks, plan)))
+    expect saved.game() == game and saved.marked_bends(game) == marks and saved.plan == plan
   }
 }
 
@@ -56,6 +55,7 @@ test "a game that the first version saved is still restored" {
   expect game.fills.map(fill => fill.lost()) == [200_000, 231_000]
   expect game.patches == [Spot { bearing: 10, height: 200 }] and game.outcome == :given_up
   expect diary.marked_bends(game).map(bend => (bend.fill, bend.size)) == [(1, 35)]
+  expect diary.plan.depth == 400 and diary.plan.tilt.bricks == 0
 }
 
 test "a forged diary gets no extra patch, and no mark that isn't a bend" {

@@ -141,3 +141,16 @@ test "after any use of the controls, the whole page comes back as it was left" {
     expect tab.screen() == left
   }
 }
+
+const saved_without_controls = `{"diaries":[{"job":"skewers","seed":2,"runs":[`
+  + `{"setup":{"depth":380,"tilt":{"bricks":2,"side":8}},"patches":[]}],`
+  + `"patches":[{"bearing":10,"height":200}],"marks":[{"fill":0,"level":199}],"has_given_up":false}]}`
+
+test "a game that was saved without its controls opens flat and full, with all that it had" {
+  tab = open_pool()
+  tab.store(:session, "diaries", saved_without_controls, is_heard: false)
+  tab.reload()
+  expect settings(tab) == flat_and_full
+  expect tab.texts(css(".meter strong, .marks button, .kit"))
+    == ["231 L", "1", "19.9 cm", "1 patch left"]
+}
