@@ -117,7 +117,14 @@ pub fn Diary.marked_bends(self, game: Game) -> List<Bend> {
 }
 
 // The same bends are marked too, though they may be listed in another order.
-pub proof fn restores_the_marks(job: Job, seed: Seed, game: Game, marks: [Bend], plan: Setup, bend: Bend) {
+pub proof fn restores_the_marks(
+  job: Job,
+  seed: Seed,
+  game: Game,
+  marks: [Bend],
+  plan: Setup,
+  bend: Bend,
+) {
   require every mark in marks { is_bend_of(game, mark) }
   claim Diary.of(job, seed, game, marks, plan).marked_bends(game).has(bend) == marks.has(bend)
 }

@@ -59,3 +59,16 @@ test "a held arrow goes on moving, but a held Enter doesn't deny the bend that i
   hold_key(tab, "enter")
   expect marks(tab) == ["20 cm"] and tab.is_visible("20 cm, leaking 35 L/h")
 }
+
+test "the browser's shortcuts don't move the graph's cursor or mark a bend" {
+  tab = open_pool()
+  tab.type("Depth", "210")
+  run_fill(tab)
+  tab.press("alt+right")
+  expect not tab.has_text(css(".logbook"), "leaking")
+  tab.press("shift+down")
+  tab.press("ctrl+enter")
+  expect tab.is_visible("20 cm, leaking 35 L/h") and marks(tab).is_empty()
+  tab.press("enter")
+  expect marks(tab) == ["20 cm"]
+}

@@ -118,3 +118,15 @@ test "a key that's held down doesn't peel off the patch that it stuck on" {
   hold_key(tab, each("enter", "space"))
   expect tab.is_visible("1 patch left")
 }
+
+test "the browser's shortcuts don't move the wall's cursor or stick on a patch" {
+  tab = open_pool()
+  point_at(tab, 4.0, 30.0)
+  for key in ["alt+left", "meta+right", "ctrl+shift+left", "ctrl+enter"] {
+    tab.press_in(css("#wall"), key)
+    expect tab.is_visible("4:00, 30 cm up") and tab.is_visible("2 patches left")
+  }
+
+  tab.press("shift+left")
+  expect tab.is_visible("3:00, 30 cm up")
+}
