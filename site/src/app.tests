@@ -177,3 +177,23 @@ test "a reload doesn't undo giving up, and the next pool keeps nothing from the 
   tab.reload()
   expect tab.texts(css(".meter strong")) == ["0 L", "0"] and tab.is_visible("1 patch left")
 }
+
+test "no key that's pressed with Alt, Ctrl or Meta changes anything, on either canvas" {
+  set_time_limit(180s)
+  tab = open_pool()
+  tab.type("Depth", "210")
+  run_fill(tab)
+
+  // From here every arrow would move the cursor, and Enter or Space would mark or patch.
+  tab.press_in(css(each("#graph", "#wall")), "shift+down")
+  before = tab.screen()
+  for held in ["alt", "ctrl", "meta", "alt+shift", "ctrl+shift", "meta+shift", "ctrl+alt"] {
+    for key in ["left", "right", "up", "down", "enter", "space"] {
+      tab.press("{held}+{key}")
+      expect tab.screen() == before
+    }
+  }
+
+  tab.press("enter")
+  expect tab.is_visible("Erase the mark at 20 cm") != tab.is_visible("1 patch left")
+}

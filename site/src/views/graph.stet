@@ -8,6 +8,7 @@ import ../rules/fill { Reading }
 import ../rules/wall { rim }
 import ../session
 import ../words
+import ./keys
 
 // A bend is marked if the cursor is within this many pixels of it.
 const marking_reach = 16.0
@@ -63,7 +64,7 @@ fn press(event: KeyEvent) {
     else => return
   }
 
-  event.prevent_default()
+  keys.keep_from_browser(event)
 }
 
 fn pixels_from(reading: Reading, level: Int) -> F64 {

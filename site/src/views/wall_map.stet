@@ -5,6 +5,7 @@ import ../paint/unrolled_wall { Frame }
 import ../rules/wall { Spot, rim, spot_near, steps_around, steps_per_hour }
 import ../session
 import ../words
+import ./keys
 
 // A press that moves fewer pixels than this is a click.
 const drag_threshold = 5.0
@@ -104,7 +105,7 @@ fn press(event: KeyEvent) {
     else => return
   }
 
-  event.prevent_default()
+  keys.keep_from_browser(event)
 }
 
 fn stick_or_peel(spot: Spot) {
