@@ -34,6 +34,7 @@ These are proved in site/src/rules, for every call that returns. A fill is prove
 - **A game's diary gives back that very game,** whatever moves led to it, with the same bends marked and the same settings for the controls. That takes for granted that the pool came from the diary's job and seed, and that only real bends were marked. Both may stay tested, and are checked after each event in the page tests.
 - **Putting one pool's diary among a tab's others changes none of them.**
 - **A new job doesn't replace an unfinished game that has a fill or a patch,** unless the player agrees. That covers every call of `session.start`, which is the only code that replaces one.
+- **The graph and the wall never keep a key from the browser while Alt, Ctrl or Meta is held.** That covers every call of `keys.keep_from_browser`, which is how both keep theirs. That such a key does nothing to the game or the cursor is only tested.
 
 ### Only tested
 
@@ -62,6 +63,7 @@ Any index, range or overflow that isn't proved is checked at run time.
 - A line's tag moves along the line to keep clear of the others, and is left out if there's no room. The cursor still reads it.
 - A test fill that's flat and full, and holds, counts as the final fill.
 - Stars are earned and saved as soon as the winning fill is run, however the player then leaves. The tab that's playing it back shows them once that ends. A job's best stars are the most that any sealed pool of that job has earned in this browser.
+- On the graph and the wall, a key that's pressed with Alt, Ctrl or Meta does nothing, and is left to the browser. Shift alone goes faster.
 - Different holes' lines can meet by chance. That's part of the puzzle, and the page warns of it.
 - The meter rounds the exact total up once, and each account rounds up by itself. So three fills that each lose 70.6 L show 71 L each, and 212 L in all.
 - A game ends with its tab. A link can be played afresh for stars, even by a player who has seen its holes, since the stars are the player's own record.

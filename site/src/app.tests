@@ -1,4 +1,4 @@
-import test_tabs { BrowserTab, TestColor, css, wait }
+import test_tabs { BrowserTab, TestColor, becomes_true, css, wait }
 import ./playing {
   click_graph, click_wall, is_near, on_wall, open_pool, patch_both_holes, run_fill, two_holes,
 }
@@ -196,4 +196,17 @@ test "no key that's pressed with Alt, Ctrl or Meta changes anything, on either c
 
   tab.press("enter")
   expect tab.is_visible("Erase the mark at 20 cm") != tab.is_visible("1 patch left")
+}
+
+test "the browser gets Alt+Down from a canvas, and scrolls, but doesn't get Down alone" {
+  tab = open_pool()
+  tab.resize(390, 400)
+  canvas = css(each("#graph", "#wall"))
+  tab.focus(canvas)
+  top = tab.bounding_box(canvas).y
+  tab.press("down")
+  wait(1s)
+  expect tab.bounding_box(canvas).y == top
+  tab.press("alt+down")
+  expect becomes_true(2s, () => tab.bounding_box(canvas).y < top)
 }

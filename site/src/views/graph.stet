@@ -56,6 +56,7 @@ fn step_cursor(millimeters: Int) {
 }
 
 fn press(event: KeyEvent) {
+  if keys.is_for_browser(event) { return }
   step = if event.shift { 10 } else { 1 }
   match event.key {
     "ArrowUp" | "ArrowLeft" => step_cursor(step)

@@ -93,7 +93,7 @@ fn put_back(event: PointerEvent) {
 }
 
 fn press(event: KeyEvent) {
-  if @grip is not none { return }
+  if keys.is_for_browser(event) or @grip is not none { return }
   spot = @cursor else spot_near(steps_around / 2, rim / 2)
   (around, up) = if event.shift { (steps_per_hour, 50) } else { (1, 10) }
   match event.key {
