@@ -19,7 +19,7 @@ It's written in Stet, whose pages are experimental, and it has been tried only i
 
 ### Proved
 
-These are proved in site/src/rules, for every call that returns. A fill is proved to end, without a panic.
+These are proved, most of them in site/src/rules, for every call that returns. A fill is proved to end, without a panic.
 
 - **A hole leaks only while it's under water,** and has no patch. The level falls only while such a hole is below it, and stops only when none is. Each millimeter takes as long as its water needs to leak, rounded down to a millisecond.
 - **The bends are the holes.** A fill's list of bends has each level at which the falling surface met an open hole, once, and no other. A bend's size is the sum of the leaks that stopped there.
@@ -45,7 +45,7 @@ These are proved in site/src/rules, for every call that returns. A fill is prove
 - Telling whose line is whose. After three fills, lines of different holes can meet where there's no hole. On sample pools, after seven fills they meet exactly only within reach of a hole.
 - That each of the 500,000 links gives a pool, and the same one as in the first version, and that its targets don't change. On sample seeds, that a pool has the holes that its job describes, that three fills can show all its bends within both targets, and that the water target allows for the bricks that the page picks.
 - That the saved stars are never behind the game, which is checked after each event in the page tests, and that a win's stars don't show until its playback ends.
-- Saving diaries in the tab as text and reading them back, including one in the first version's format.
+- Saving diaries in the tab as text and reading them back, including one in the first version's format, and setting the controls from one.
 - The page: its figures, curve, grid, waterlines and patches are read back and compared with answers worked out by hand. Other tests try the tags' places, the controls, the playback, the advice, links and reloading. The words on the canvases and most of the scenery have only been looked at.
 
 Any index, range or overflow that isn't proved is checked at run time.
