@@ -15,6 +15,21 @@ It's written in Stet, whose pages are experimental, and it has been tried only i
     stet test           # runs the tests, which need Chromium too
     stet release        # writes the site to site/dist
 
+## Chalk
+
+Chalk tries an idea without spending water. The wall has four tools: "Patch", which every pool opens with, and a chalk for each size of hole. Guesses are put on, dragged and rubbed out as patches are, and only when patches can be. There can be as many as there are holes. Any chalk handles any guess, which keeps its size. Chalk never touches a patch, nor "Patch" a guess.
+
+A guess *counts* in a fill if it started under water, and none of that fill's patches covered its spot. A line *suits* a size if its tag is that size, alone or plus any 20s, 35s and 50s.
+
+- **Explained lines.** In each fill where it counts, a guess belongs to the nearest marked line that suits it and that the map counts at its spot, or the higher on a tie. A line is explained when its guesses add up to exactly its tag. It then fades and loses its tag, and the wall counts it. While a chalk is chosen, lines that don't suit it fade too.
+- **Ruled out.** A fill that has been played back, and has no unmarked bend, rules out any guess that counts in it and belongs to none of its lines. The guess is struck through, with the first such fill's number. It still counts everywhere else.
+- **The chalk's curve.** While there's a guess, each played-back graph has a dashed curve: what that fill would have done, with its own patches, if the guesses were the only holes. The axes cut it off, and its bends can't be marked.
+- **The forecast.** While there's a guess, the controls say what the test fill as set would lose if the guesses were the only holes, with the patches that are on now.
+
+**Chalk promises nothing.** Wrong guesses can explain every line, and a guess that isn't ruled out may still be wrong. But it must never deny the truth, give away anything that the fills haven't shown, or change a fill, a patch, the water lost or a star.
+
+Guesses belong to the pool's game. They come back with it, and stay on show when it's over, and leaving an unfinished pool that has one asks first. New pools and older saved games have none.
+
 ## The rules that it keeps
 
 ### Proved
