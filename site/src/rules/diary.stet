@@ -5,7 +5,7 @@ import ./bends { Bend, bends_in }
 import ./fill { Setup }
 import ./game { Game, Run, differ_only_in_patches }
 import ./jobs { Job, Seed }
-import ./pool { Pool }
+import ./pool { Hole, Pool }
 import ./wall { Spot }
 
 pub data Mark { fill: Int, level: Int }
@@ -19,6 +19,7 @@ pub data Diary {
   marks: List<Mark> = [],
   has_given_up: Bool = false,
   plan: Setup = Setup {},
+  guesses: List<Hole> = [],
 }
 
 Diary is Json
@@ -34,6 +35,7 @@ pub fn Diary.of(job: Job, seed: Seed, game: Game, marks: [Bend], plan: Setup) ->
     marks: marks.map(mark_of),
     has_given_up: game.outcome == :given_up,
     plan,
+    guesses: game.guesses,
   }
 }
 
@@ -58,8 +60,12 @@ pub fn Diary.game(self) -> Game {
     result.patches == @patches
   }
 
+  claim if @guesses.size <= result.pool.holes.size { result.guesses == @guesses }
+
+  // The guesses go first, since a run may end the game.
   var game = Game(@job.pool(@seed))
   spec pool = game.pool
+  for guess in @guesses { _ = game.chalk_guess(guess) }
   for done, run in @runs {
     invariant game.pool == pool and game.outcome != :given_up
 

@@ -1,14 +1,27 @@
+import ./pool { HoleSize }
+
 // A place is a hole's number. Any higher number is a spot that misses them all.
 type Place = Int where 0 <= it <= 5
-type Move = fill(Setup) | final_fill | stick(Place) | drag(Place, Place) | peel(Place) | patch_all
-type Moves = List<Move> where it.size <= 16
+
+type Move =
+  | fill(Setup)
+  | final_fill
+  | stick(Place)
+  | drag(Place, Place)
+  | peel(Place)
+  | patch_all
+  | chalk(Place, HoleSize)
+  | drag_guess(Place, Place)
+  | rub_out(Place)
+
+type Moves = List<Move> where it.size <= 24
 
 fn spot_at(game: Game, place: Place) -> Spot {
   game.pool.holes.get(place)?.spot else Spot { bearing: 10 * place, height: 380 }
 }
 
 fn play(edit game: Game, move: Move) {
-  stuck = game.patches.size
+  (stuck, chalked) = (game.patches.size, game.guesses.size)
   match move {
     :fill(setup) => game.run_fill(setup)
     :final_fill => game.run_fill(Setup {})
@@ -19,6 +32,11 @@ fn play(edit game: Game, move: Move) {
       for _ in 0..stuck { game.peel_patch(0) }
       for place in 0..5 { _ = game.stick_patch(spot_at(game, place)) }
     }
+    :chalk(place, size) => _ = game.chalk_guess(Hole { spot: spot_at(game, place), size })
+    :drag_guess(guess, place) => if chalked > 0 {
+      game.move_guess(guess % chalked, spot_at(game, place))
+    }
+    :rub_out(guess) => if chalked > 0 { game.rub_out_guess(guess % chalked) }
   }
 }
 
@@ -56,6 +74,7 @@ test "a game that the first version saved is still restored" {
   expect game.patches == [Spot { bearing: 10, height: 200 }] and game.outcome == :given_up
   expect diary.marked_bends(game).map(bend => (bend.fill, bend.size)) == [(1, 35)]
   expect diary.plan.depth == 400 and diary.plan.tilt.bricks == 0
+  expect game.guesses.is_empty()
 }
 
 test "a forged diary gets no extra patch, and no mark that isn't a bend" {
@@ -71,4 +90,11 @@ test "a forged diary gets no extra patch, and no mark that isn't a bend" {
   game = diary.game()
   expect game.patches == patches[..1] and game.outcome == :searching and game.lost() == 160_000
   expect diary.marked_bends(game).is_empty()
+}
+
+test "a sealed game comes back with its guesses, but with no more of them than it has holes" {
+  hole = Job.thumbtack.pool(1).holes[0]
+  runs: List<Run> = [Run { setup: Setup {}, patches: [hole.spot] }]
+  game = Diary { job: :thumbtack, seed: 1, runs, guesses: [hole, hole] }.game()
+  expect game.outcome == :sealed and game.guesses == [hole]
 }

@@ -40,11 +40,38 @@ test "there's no third patch for two holes, until one is peeled off" {
 test "nothing changes once the game is over" {
   var game = new_game()
   _ = game.stick_patch(low)
+  _ = game.chalk_guess(Hole { spot: low, size: :small })
   game.give_up()
   before = copy game
   game.move_patch(0, high)
   game.peel_patch(0)
+  game.move_guess(0, high)
+  game.rub_out_guess(0)
   game.run_fill(Setup {})
+  expect game.chalk_guess(Hole { spot: high, size: :small }) is none
   expect game.stick_patch(high) is none
   expect game == before
+}
+
+test "there's no third guess for two holes, and guesses stop no leak" {
+  var game = new_game()
+  expect game.chalk_guess(Hole { spot: low, size: :large }) == 0 and game.is_under_way()
+  expect game.chalk_guess(Hole { spot: low, size: :medium }) == 1
+  expect game.chalk_guess(Hole { spot: low, size: :small }) is none
+  game.rub_out_guess(1)
+  expect game.chalk_guess(Hole { spot: low, size: :small }) == 1
+  game.move_guess(0, high)
+  game.run_fill(Setup {})
+  expect game.guesses == game.pool.holes and game.spare_patches == 2 and game.lost() == 300_000
+}
+
+test "of two guesses within reach, the nearer is picked up, or on a tie the one on top" {
+  var game = new_game()
+  for bearing in [71, 1] {
+    _ = game.chalk_guess(Hole { spot: Spot { bearing, height: 200 }, size: :small })
+  }
+
+  found = [68, 69, 71, 0, 1, 3, 4].map(bearing => game.guess_at(Spot { bearing, height: 220 }))
+  expect found == [none, 0, 0, 1, 1, 1, none]
+  expect game.guess_at(Spot { bearing: 1, height: 230 }) is none
 }
