@@ -126,14 +126,16 @@ main { display: grid; flex: 1; grid-template-columns: minmax(340px, 35%) minmax(
 /* The wall */
 
 .repairs { flex: 1 }
-.repairs header { flex-wrap: wrap }
+/* On a laptop this has to fit in one row, since a second would be taken from the map. */
+.repairs header { flex-wrap: wrap; column-gap: 8px }
 .repairs .plot { flex: 1; min-height: 215px }
 
 #wall { touch-action: none }
 
-.kit { display: flex; flex: 1; align-items: center; gap: 5px; white-space: nowrap }
+.kit { display: flex; flex: 1 0 150px; min-width: 0; align-items: center; gap: 3px; white-space: nowrap }
 .patch { width: 20px; height: 13px; border: 1.5px solid #a86a00; border-radius: 3px; background: var(--gold) }
 .patch.used { border: 1.5px dashed #b5a98f; background: none }
+.tools button { padding-inline: 5px; font-size: 0.78rem }
 .final { background: var(--gold); color: var(--ink); font-weight: 700 }
 
 /* Narrow screens */
@@ -170,5 +172,6 @@ main { display: grid; flex: 1; grid-template-columns: minmax(340px, 35%) minmax(
   .repairs > header { display: contents }
   .repairs .final { order: 1 }
   .repairs .ghost { order: 2 }
-  .repairs button { width: 100% }
+  .repairs button, .tools { width: 100% }
+  .kit { flex: none }
 }

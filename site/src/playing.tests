@@ -74,6 +74,16 @@ pub fn click_wall(tab: BrowserTab, hour: F64, centimeters: F64) {
   click_at(tab, "#wall", on_wall(tab, hour, centimeters))
 }
 
+pub fn point_at_wall(tab: BrowserTab, hour: F64, centimeters: F64) {
+  (x, y) = on_wall(tab, hour, centimeters)
+  tab.point_at(css("#wall"), x, y)
+}
+
+pub fn chalk(tab: BrowserTab, size: Int, hour: F64, centimeters: F64) {
+  tab.click("Chalk {size}")
+  click_wall(tab, hour, centimeters)
+}
+
 pub fn patch_both_holes(tab: BrowserTab) {
   click_wall(tab, 1.667, 20.0)
   click_wall(tab, 7.667, 10.0)

@@ -9,10 +9,12 @@ import ./rules/diary { Diary, is_bend_of }
 import ./rules/fill { Depth, Setup }
 import ./rules/game { Game, Outcome }
 import ./rules/jobs { Job, Seed, seed_count }
+import ./rules/pool { Hole }
 import ./rules/replay { Progress, Replay }
 import ./rules/score
 import ./rules/shelf { Shelf }
 import ./rules/tilt { Bricks, Hour }
+import ./rules/tool { Tool }
 import ./rules/wall { Spot }
 
 const settling_time = 600ms
@@ -46,6 +48,8 @@ pub var shown = max(0, @game.fills.size - 1)
 
 // This is how the next test fill will be set up.
 pub var plan = @opening.plan
+
+pub var tool = Tool.patch
 
 pub live can_act = not @is_draining and not @game.is_over()
 pub live replay = replay_of(@shown)
@@ -121,7 +125,7 @@ pub action choose(next_job: Job) {
 
   // While a winning fill is played back, the game is over but the player doesn't know it yet.
   if @game.is_under_way() or @is_draining {
-    detail = "You’ll lose its graphs and patches, and get a new pool."
+    detail = "You’ll lose its graphs, patches and guesses, and get a new pool."
     if not await dialog.confirm("Leave this pool?", detail: detail, accept: "Leave") { return }
   }
 
@@ -139,6 +143,7 @@ fn start(next_job: Job) {
   @is_draining = false
   @shown = 0
   @plan = Setup {}
+  @tool = :patch
 }
 
 pub fn plan_depth(depth: Depth) { @plan.depth = depth }
@@ -159,16 +164,24 @@ pub fn mark(bend: Bend) { @marks.push(bend) }
 
 pub fn erase_mark(bend: Bend) { @marks.retain(other => other != bend) }
 
-pub fn stick_patch(spot: Spot) -> Int? {
-  if @can_act { @game.stick_patch(spot) } else { none }
+pub fn pick_up(chosen: Tool) { @tool = chosen }
+
+pub fn put_on(spot: Spot) -> Int? {
+  if not @can_act { return none }
+  match @tool {
+    :patch => @game.stick_patch(spot)
+    :chalk(size) => @game.chalk_guess(Hole { spot, size })
+  }
 }
 
-pub fn move_patch(patch: Int, spot: Spot) {
-  if @can_act { @game.move_patch(patch, spot) }
+pub fn move(used: Tool, piece: Int, spot: Spot) {
+  if not @can_act { return }
+  if used is :patch { @game.move_patch(piece, spot) } else { @game.move_guess(piece, spot) }
 }
 
-pub fn peel_patch(patch: Int) {
-  if @can_act { @game.peel_patch(patch) }
+pub fn take_off(used: Tool, piece: Int) {
+  if not @can_act { return }
+  if used is :patch { @game.peel_patch(piece) } else { @game.rub_out_guess(piece) }
 }
 
 pub fn give_up() { @game.give_up() }

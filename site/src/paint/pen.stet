@@ -52,6 +52,14 @@ pub fn Pen.dot(self, center: Point, radius: F64, color: Str) {
   @oval(center, radius, radius, color)
 }
 
+pub fn Pen.ring(self, center: Point, radius: F64, color: Str, width: F64) {
+  @context.stroke_style = color
+  @context.line_width = width
+  @context.begin_path()
+  @context.arc(center.x, center.y, radius, 0, tau)
+  @context.stroke()
+}
+
 pub fn Pen.shape(self, points: [Point], color: Str) {
   @context.fill_style = color
   @follow(points)

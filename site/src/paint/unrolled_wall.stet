@@ -36,6 +36,10 @@ pub fn Frame.spot_at(self, point: Point) -> Spot {
   spot_near(bearing.round().to_int_clamped(0, steps_around), centimeters * 10)
 }
 
+pub fn Frame.has(self, point: Point) -> Bool {
+  left <= point.x <= @right and top <= point.y <= @bottom
+}
+
 // Leaves out whatever is drawn beyond the wall's edges.
 pub fn Frame.clip(self, pen: Pen, draw: fn()) {
   pen.context.save()
@@ -146,8 +150,10 @@ pub fn draw_hole(pen: Pen, frame: Frame, hole: Spot, is_patched: Bool) {
   }
 }
 
-pub fn draw_cursor(pen: Pen, frame: Frame, spot: Spot) {
+// Under a guess, the cursor's arms are long enough to stick out.
+pub fn draw_cursor(pen: Pen, frame: Frame, spot: Spot, is_under_guess: Bool) {
   point = frame.point_of(spot.bearing, spot.height)
-  pen.line([point.plus(-6.0, 0.0), point.plus(6.0, 0.0)], inks.dark, 1.5)
-  pen.line([point.plus(0.0, -6.0), point.plus(0.0, 6.0)], inks.dark, 1.5)
+  arm = if is_under_guess { 15.0 } else { 6.0 }
+  pen.line([point.plus(-arm, 0.0), point.plus(arm, 0.0)], inks.dark, 1.5)
+  pen.line([point.plus(0.0, -arm), point.plus(0.0, arm)], inks.dark, 1.5)
 }

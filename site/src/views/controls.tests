@@ -40,7 +40,9 @@ test "the suggested tilt gives each of the holes a bend of its own" {
   expect tab.texts(css(".marks button")) == ["27.8 cm", "25.3 cm", "16.1 cm"]
 }
 
-fn prop(tab: BrowserTab) -> List<Text> { tab.texts(css(".segmented [aria-pressed=true]")) }
+fn prop(tab: BrowserTab) -> List<Text> {
+  tab.texts(css(".controls .segmented [aria-pressed=true]"))
+}
 
 test "the bricks that the page picks keep a thrifty player within the target, and chosen ones stay" {
   tab = open_pool()

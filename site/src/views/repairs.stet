@@ -1,6 +1,8 @@
-// The map of the wall, and what's needed to patch it.
+// The map of the wall, and what's needed to chalk it and patch it.
 import widgets/dialog
 import ../rules/fill { Setup }
+import ../rules/pool { HoleSize }
+import ../rules/tool { Tool }
 import ../session
 import ./wall_map { WallMap }
 
@@ -25,6 +27,12 @@ pub view Repairs() {
         }
         "{@spare.with_noun("patch", "patches")} left"
       </p>
+      <div class="segmented tools" role="group" aria-label="Tool">
+        <ToolButton tool={Tool.patch}>"Patch"</ToolButton>
+        for size in HoleSize.all {
+          <ToolButton tool={Tool.chalk(size)}>"Chalk {size.liters_an_hour}"</ToolButton>
+        }
+      </div>
       <button class="ghost" disabled={not session.can_act} on.click={give_up()}>"Give up"</button>
       <button
         class="final"
@@ -36,4 +44,8 @@ pub view Repairs() {
     </header>
     <WallMap/>
   </section>
+}
+
+view ToolButton(tool: Tool, children: view()) {
+  <button aria-pressed={tool == session.tool} on.click={session.pick_up(tool)}>children()</button>
 }

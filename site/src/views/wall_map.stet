@@ -1,7 +1,9 @@
-// The canvas that shows the wall unrolled, where patches are stuck on, dragged and peeled off.
+// The canvas of the unrolled wall, where patches and guesses are put on, dragged and removed.
 import browser
+import ../paint/guesses
 import ../paint/pen { Extent, Pen, Point, at }
 import ../paint/unrolled_wall { Frame }
+import ../rules/tool { Tool }
 import ../rules/wall { Spot, rim, spot_near, steps_around, steps_per_hour }
 import ../session
 import ../words
@@ -10,10 +12,12 @@ import ./keys
 // A press that moves fewer pixels than this is a click.
 const drag_threshold = 5.0
 
-// This is a patch that a pointer is holding. `home` is where it was when it was pressed.
+// This is a piece that a pointer is holding. `home` is where it was when it was pressed, and `tool`
+// is what it was pressed with, since another can be chosen during a drag.
 data Grip {
   pointer: Int,
-  patch: Int,
+  tool: Tool,
+  piece: Int,
   pressed_at: Point,
   home: Spot,
   is_new: Bool,
@@ -27,10 +31,13 @@ var has_run_out = false
 
 live frame = Frame(@size)
 live lines_here = session.marks.filter(bend => @cursor is some(spot) and bend.passes_through(spot))
+live guess_here = if @cursor is some(spot) { session.game.guess_at(spot) } else { none }
+live holes_shown = if session.outcome == :searching { [] } else { session.game.pool.holes }
 live tags_here = @lines_here.map(bend => "{bend.size}").join(", ")
 
 live readout = match @cursor {
-  _ if @has_run_out => "No patches left. Drag one here."
+  _ if @has_run_out and session.tool is :patch => "No patches left. Drag one here."
+  _ if @has_run_out => "No chalk left. Drag a guess here."
   some(spot) if @lines_here.is_empty() => words.spot(spot)
   some(spot) => "{words.spot(spot)} · {@lines_here.size.with_noun("line", "lines")}: {@tags_here}"
   none => ""
@@ -41,16 +48,23 @@ fn move_cursor(spot: Spot) {
   @cursor = spot
 }
 
-// A new pool can start while a pointer still holds one of the old pool's patches.
+// A new pool can start while a pointer still holds one of the old pool's pieces.
 task drop_grip {
   restart on session.job, session.seed
 
   @grip = none
 }
 
-fn stick_patch(spot: Spot) -> Int? {
-  @has_run_out = session.can_act and session.game.spare_patches == 0
-  session.stick_patch(spot)
+task forget_refusal {
+  restart on session.tool
+
+  @has_run_out = false
+}
+
+fn put_on(spot: Spot) -> Int? {
+  piece = session.put_on(spot)
+  @has_run_out = session.can_act and piece is none
+  piece
 }
 
 fn take_hold(event: PointerEvent) {
@@ -58,10 +72,10 @@ fn take_hold(event: PointerEvent) {
   pressed_at = at(event.x, event.y)
   spot = @frame.spot_at(pressed_at)
   move_cursor(spot)
-  found = session.game.patch_at(spot)
-  patch = found else stick_patch(spot) else return
-  home = session.game.patches[patch]
-  @grip = Grip { pointer: event.id, patch, pressed_at, home, is_new: found is none }
+  found = session.tool.piece_at(session.game, spot)
+  piece = found else put_on(spot) else return
+  home = session.tool.spot_of(session.game, piece)
+  @grip = Grip { pointer: event.id, tool: session.tool, piece, pressed_at, home, is_new: found is none }
 }
 
 fn drag(event: PointerEvent) {
@@ -70,7 +84,7 @@ fn drag(event: PointerEvent) {
   held = @grip else return
   if held.pointer != event.id { return }
   if not held.has_moved and point.distance_to(held.pressed_at) < drag_threshold { return }
-  session.move_patch(held.patch, @frame.spot_at(point))
+  session.move(held.tool, held.piece, @frame.spot_at(point))
   @grip = Grip { ..held, has_moved: true }
 }
 
@@ -80,15 +94,15 @@ fn release(event: PointerEvent) -> Grip? {
 
 fn let_go(event: PointerEvent) {
   held = release(event) else return
-  if not held.is_new and not held.has_moved { session.peel_patch(held.patch) }
+  if not held.is_new and not held.has_moved { session.take_off(held.tool, held.piece) }
 }
 
 fn put_back(event: PointerEvent) {
   held = release(event) else return
   if held.is_new {
-    session.peel_patch(held.patch)
+    session.take_off(held.tool, held.piece)
   } else {
-    session.move_patch(held.patch, held.home)
+    session.move(held.tool, held.piece, held.home)
   }
 }
 
@@ -101,18 +115,18 @@ fn press(event: KeyEvent) {
     "ArrowRight" => move_cursor(spot_near(spot.bearing + around, spot.height))
     "ArrowUp" => move_cursor(spot_near(spot.bearing, spot.height + up))
     "ArrowDown" => move_cursor(spot_near(spot.bearing, spot.height - up))
-    "Enter" | " " => if not event.repeat { stick_or_peel(spot) }
+    "Enter" | " " => if not event.repeat { put_on_or_take_off(spot) }
     else => return
   }
 
   keys.keep_from_browser(event)
 }
 
-fn stick_or_peel(spot: Spot) {
-  if session.game.patch_at(spot) is some(patch) {
-    session.peel_patch(patch)
+fn put_on_or_take_off(spot: Spot) {
+  if session.tool.piece_at(session.game, spot) is some(piece) {
+    session.take_off(session.tool, piece)
   } else {
-    _ = stick_patch(spot)
+    _ = put_on(spot)
   }
 }
 
@@ -126,6 +140,7 @@ task repaint {
     @cursor,
     session.marks,
     session.game.patches,
+    session.game.guesses,
     session.plan,
     session.can_act,
     session.outcome
@@ -133,6 +148,7 @@ task repaint {
   if Pen.on(document.element("canvas#wall"), @size.width) is some(pen) {
     unrolled_wall.draw(pen, @frame)
     @frame.clip(pen, () => draw_on_wall(pen))
+    draw_guesses(pen)
   }
 }
 
@@ -148,22 +164,31 @@ fn draw_on_wall(pen: Pen) {
 
   unrolled_wall.draw_tags(pen, @frame, session.marks)
   for patch in session.game.patches { unrolled_wall.draw_patch(pen, @frame, patch) }
-  if session.outcome != :searching {
-    for hole in session.game.pool.holes {
-      unrolled_wall.draw_hole(pen, @frame, hole.spot, session.game.is_patched(hole))
-    }
+  for hole in @holes_shown {
+    unrolled_wall.draw_hole(pen, @frame, hole.spot, session.game.is_patched(hole))
   }
 
-  if @cursor is some(spot) { unrolled_wall.draw_cursor(pen, @frame, spot) }
+  if @cursor is some(spot) { unrolled_wall.draw_cursor(pen, @frame, spot, @guess_here is not none) }
+}
+
+// These aren't clipped, so that a guess at the map's edge still shows all of its size.
+fn draw_guesses(pen: Pen) {
+  for guess in session.game.guesses { guesses.draw(pen, @frame, guess, @holes_shown) }
 }
 
 pub view WallMap() {
+  live deed = if session.tool is :patch {
+    "sticks on a patch or peels it off"
+  } else {
+    "chalks a guess or rubs it out"
+  }
+
   <div class="plot">
     <canvas
       id="wall"
       role="application"
       tabindex="0"
-      aria-label="The wall, unrolled. The arrow keys move over it, and Enter sticks on a patch or peels it off."
+      aria-label="The wall, unrolled. The arrow keys move over it, and Enter {@deed}."
       on.pointerdown={take_hold(event)}
       on.pointermove={drag(event)}
       on.pointerup={let_go(event)}
