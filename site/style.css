@@ -132,7 +132,10 @@ main { display: grid; flex: 1; grid-template-columns: minmax(340px, 35%) minmax(
 
 #wall { touch-action: none }
 
-.kit { display: flex; flex: 1 0 150px; min-width: 0; align-items: center; gap: 3px; white-space: nowrap }
+/* There's always room for both lines, so that the map doesn't move under the first guess. */
+.tallies { display: flex; flex: 1 0 150px; flex-direction: column; justify-content: center; min-width: 0; min-height: 2lh; margin-left: 8px; line-height: 1.2; white-space: nowrap }
+.explained { font-size: 0.78rem; font-weight: 600 }
+.kit { display: flex; align-items: center; gap: 5px }
 .patch { width: 20px; height: 13px; border: 1.5px solid #a86a00; border-radius: 3px; background: var(--gold) }
 .patch.used { border: 1.5px dashed #b5a98f; background: none }
 .tools button { padding-inline: 5px; font-size: 0.78rem }
@@ -173,5 +176,5 @@ main { display: grid; flex: 1; grid-template-columns: minmax(340px, 35%) minmax(
   .repairs .final { order: 1 }
   .repairs .ghost { order: 2 }
   .repairs button, .tools { width: 100% }
-  .kit { flex: none }
+  .tallies { flex: none; margin: 0 }
 }

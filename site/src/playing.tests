@@ -28,10 +28,25 @@ pub fn all_lines(game: Game) -> List<Bend> {
   lines
 }
 
+pub const three_fills = [
+  Setup {},
+  Setup { depth: 330, tilt: Tilt { bricks: 2, side: 3 } },
+  Setup { depth: 330, tilt: Tilt { bricks: 2, side: 6 } },
+]
+
+pub fn game_after(job: Job, seed: Seed, setups: [Setup]) -> Game {
+  var game = Game(job.pool(seed))
+  for setup in setups { game.run_fill(setup) }
+  game
+}
+
 // Opens a saved game that has had a full fill at each of these tilts, with every bend marked.
 pub fn open_marked_pool(job: Job, seed: Seed, tilts: [Tilt]) -> BrowserTab {
-  var game = Game(job.pool(seed))
-  for tilt in tilts { game.run_fill(Setup { tilt }) }
+  open_marked_fills(job, seed, tilts.map(tilt => Setup { tilt }))
+}
+
+pub fn open_marked_fills(job: Job, seed: Seed, setups: [Setup]) -> BrowserTab {
+  game = game_after(job, seed, setups)
   shelf = Shelf { diaries: [Diary.of(job, seed, game, all_lines(game), Setup {})] }
   tab = open_pool(address: "/?job={job.name}&pool={seed}")
   tab.store(:session, "diaries", json.encode(shelf), is_heard: false)
@@ -79,7 +94,7 @@ pub fn point_at_wall(tab: BrowserTab, hour: F64, centimeters: F64) {
   tab.point_at(css("#wall"), x, y)
 }
 
-pub fn chalk(tab: BrowserTab, size: Int, hour: F64, centimeters: F64) {
+pub fn put_guess(tab: BrowserTab, size: Int, hour: F64, centimeters: F64) {
   tab.click("Chalk {size}")
   click_wall(tab, hour, centimeters)
 }

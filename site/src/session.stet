@@ -5,6 +5,7 @@ import widgets/dialog
 import ./rules/account
 import ./rules/bends { Bend, bends_in }
 import ./rules/best_stars { BestStars }
+import ./rules/chalk
 import ./rules/diary { Diary, is_bend_of }
 import ./rules/fill { Depth, Setup }
 import ./rules/game { Game, Outcome }
@@ -62,6 +63,10 @@ pub live unmarked = bends_of(@shown).filter(bend => not @marks.has(bend))
 pub live outcome = if @is_draining { Outcome.searching } else { @game.outcome }
 pub live lost = account.lost_so_far(@game, if @is_draining { @progress } else { 1.0 })
 pub live percent_lost = score.percent_of_water(@game.pool, @lost)
+live evidence = chalk.gather(@game, @marks, @is_draining)
+
+pub live has_guess = not @game.guesses.is_empty()
+pub live explained = chalk.explained_lines(@evidence, @game.guesses)
 
 fn bends_of(number: Int) -> List<Bend> {
   if @game.fills.get(number) is some(fill) { bends_in(fill, number) } else { [] }

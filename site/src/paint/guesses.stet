@@ -18,7 +18,7 @@ pub fn draw(pen: Pen, frame: Frame, guess: Hole, holes_shown: [Hole]) {
 }
 
 // 12 o'clock is at both ends of the map.
-fn points_of(frame: Frame, spot: Spot) -> List<Point> {
+pub fn points_of(frame: Frame, spot: Spot) -> List<Point> {
   bearings: List<Int> = if spot.bearing == 0 { [0, steps_around] } else { [spot.bearing] }
   bearings.map(bearing => frame.point_of(bearing, spot.height))
 }

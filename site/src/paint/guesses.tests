@@ -1,7 +1,7 @@
 import json
 import test_tabs { BrowserTab, TestColor, css, wait }
 import ../playing {
-  chalk, click_wall, hold_key, is_near, on_wall, open_pool, patch_both_holes, point_at_wall,
+  put_guess, click_wall, hold_key, is_near, on_wall, open_pool, patch_both_holes, point_at_wall,
   run_fill, two_holes,
 }
 import ../rules/shelf { Shelf }
@@ -28,9 +28,9 @@ fn chosen(tab: BrowserTab) -> List<Text> { tab.texts(css(".tools [aria-pressed=t
 test "there are two guesses for two holes, and any chalk drags one or rubs it out" {
   tab = open_pool()
   expect tab.texts(css(".tools button")) == ["Patch", "Chalk 20", "Chalk 35", "Chalk 50"]
-  chalk(tab, 20, 3.0, 30.0)
-  chalk(tab, 35, 6.0, 30.0)
-  chalk(tab, 50, 9.0, 30.0)
+  put_guess(tab, 20, 3.0, 30.0)
+  put_guess(tab, 35, 6.0, 30.0)
+  put_guess(tab, 50, 9.0, 30.0)
   expect tab.is_visible("No chalk left. Drag a guess here.") and tab.is_visible("2 patches left")
   expect [3.0, 6.0, 9.0].map(hour => has_slate_at(tab, hour, 30.0)) == [true, true, false]
 
@@ -45,17 +45,17 @@ test "there are two guesses for two holes, and any chalk drags one or rubs it ou
 
 test "chalk never touches a patch, nor Patch a guess, which is drawn on top" {
   tab = open_pool()
-  chalk(tab, 35, 3.0, 30.0)
+  put_guess(tab, 35, 3.0, 30.0)
   tab.click("Patch")
   click_wall(tab, 3.0, 30.0)
   expect tab.is_visible("1 patch left") and has_slate_at(tab, 3.0, 30.0)
-  chalk(tab, 20, 3.0, 30.0)
+  put_guess(tab, 20, 3.0, 30.0)
   expect tab.is_visible("1 patch left") and saved(tab).is_empty()
 }
 
 test "a drag keeps its own piece when another tool is chosen, and puts it back if it's interrupted" {
   tab = open_pool()
-  chalk(tab, 35, 3.0, 30.0)
+  put_guess(tab, 35, 3.0, 30.0)
   (from, to) = (on_wall(tab, 3.0, 30.0), on_wall(tab, 5.0, 10.0))
   tab.finger_down(css("#wall"), from.0, from.1)
   tab.press_in("Patch", "enter")
@@ -72,7 +72,7 @@ test "a drag keeps its own piece when another tool is chosen, and puts it back i
 
 test "guesses can't be changed while the pool drains, or once the game is over" {
   tab = open_pool()
-  chalk(tab, 20, 3.0, 30.0)
+  put_guess(tab, 20, 3.0, 30.0)
   for button in each(["Run a test fill"][..], ["Give up", "Show the holes"][..]) {
     tab.click(button)
   }
@@ -120,7 +120,7 @@ fn slates_on_holes(tab: BrowserTab) -> Int {
 test "chalk costs no star, and when the game is over a guess makes way for the hole under it" {
   tab = open_pool()
   patch_both_holes(tab)
-  chalk(tab, 50, 1.667, 20.0)
+  put_guess(tab, 50, 1.667, 20.0)
   run_fill(tab, button: "Try the final fill")
   tab.reload()
   (x, y) = on_wall(tab, 1.667, 20.0)

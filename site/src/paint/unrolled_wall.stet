@@ -90,38 +90,48 @@ pub fn label_plan(pen: Pen, frame: Frame) {
   )
 }
 
-pub fn draw_waterline(pen: Pen, frame: Frame, bend: Bend, is_bold: Bool) {
+fn opacity(is_faded: Bool) -> F64 {
+  if is_faded { 0.2 } else { 1.0 }
+}
+
+pub fn draw_waterline(pen: Pen, frame: Frame, bend: Bend, is_bold: Bool, is_faded: Bool) {
   width = if is_bold { 4.5 } else { 2.2 }
-  pen.line(waterline(frame, bend.tilt, bend.level), inks.of_fill(bend.fill), width)
+  line = waterline(frame, bend.tilt, bend.level)
+  pen.faded(opacity(is_faded), () => pen.line(line, inks.of_fill(bend.fill), width))
 }
 
 data Tag { bend: Bend, place: Point }
 
-pub fn draw_tags(pen: Pen, frame: Frame, bends: [Bend]) {
-  for tag in place_tags(frame, bends) {
-    corner = tag.place.plus(-tag_width / 2.0, -tag_height / 2.0)
-    pen.box(corner, tag_width, tag_height, inks.of_fill(tag.bend.fill), radius: tag_height / 2.0)
-    pen.write("{tag.bend.size}", tag.place.plus(0.0, 0.5), inks.paper)
-  }
+pub fn draw_tags(pen: Pen, frame: Frame, bends: [Bend], guesses: [Point], fades: fn(Bend) -> Bool) {
+  for tag in place_tags(frame, bends, guesses: guesses) { draw_tag(pen, tag, fades(tag.bend)) }
+}
+
+fn draw_tag(pen: Pen, tag: Tag, is_faded: Bool) {
+  (ink, radius) = (inks.of_fill(tag.bend.fill), tag_height / 2.0)
+  corner = tag.place.plus(-tag_width / 2.0, -tag_height / 2.0)
+  pen.faded(opacity(is_faded), () => pen.box(corner, tag_width, tag_height, ink, radius: radius))
+  lettering = if is_faded { inks.label } else { inks.paper }
+  pen.write("{tag.bend.size}", tag.place.plus(0.0, 0.5), lettering)
 }
 
 // A tag slides along its line from the crest until it has room, and is left out if there's none.
-fn place_tags(frame: Frame, bends: [Bend]) -> List<Tag> {
+fn place_tags(frame: Frame, bends: [Bend], guesses: [Point] = []) -> List<Tag> {
   var tags = List<Tag>()
   for bend in bends {
     line = waterline(frame, bend.tilt, bend.level)
     crest = if bend.tilt.bricks == 0 { 0 } else { bend.tilt.bearing() + steps_around / 2 }
     choices = List.filled_by(steps_around, step => line[(crest + step) % steps_around])
-    place = choices.first_where(choice => has_room(frame, choice, tags)) else continue
+    place = choices.first_where(choice => has_room(frame, choice, tags, guesses)) else continue
     tags.push(Tag { bend, place })
   }
 
   tags
 }
 
-fn has_room(frame: Frame, place: Point, tags: [Tag]) -> Bool {
+fn has_room(frame: Frame, place: Point, tags: [Tag], guesses: [Point]) -> Bool {
   left + tag_width / 2.0 <= place.x <= frame.right - tag_width / 2.0
     and top + tag_height / 2.0 <= place.y <= frame.bottom - tag_height / 2.0
+    and guesses.all(guess => guess.distance_to(place) >= tag_width)
     and tags.all(
       tag => (tag.place.x - place.x).abs() >= tag_width
         or (tag.place.y - place.y).abs() >= tag_height

@@ -47,3 +47,10 @@ test "fifteen lines in a bundle all have tags on a laptop, but a phone runs out 
   expect tags.size < 15
   for i, tag in tags { expect is_clear_of(tags[..i], tag.place) }
 }
+
+test "a tag moves along its line to keep clear of a guess" {
+  (frame, lines) = (Frame(on_phone), lines_from(:thumbtack, 1, [Tilt {}]))
+  usual = place_tags(frame, lines)[0].place
+  moved = place_tags(frame, lines, guesses: [usual])[0].place
+  expect moved.y == usual.y and 24.0 <= moved.x - usual.x < 28.0
+}

@@ -61,6 +61,7 @@ pub fn near_enough(tilt: Tilt) -> Int {
   if tilt.bricks == 1 { 4 } else { 5 }
 }
 
-pub fn Bend.passes_through(self, spot: Spot) -> Bool {
-  (@tilt.level_of(spot) - @level).abs() <= near_enough(@tilt)
-}
+// Says how many millimeters above or below the waterline a spot is.
+pub fn Bend.distance_to(self, spot: Spot) -> Int { (@tilt.level_of(spot) - @level).abs() }
+
+pub fn Bend.passes_through(self, spot: Spot) -> Bool { @distance_to(spot) <= near_enough(@tilt) }

@@ -21,12 +21,19 @@ pub view Repairs() {
   <section class="sheet repairs">
     <header>
       <h2><span class="step">"3"</span>"Patch the wall"</h2>
-      <p class="kit">
-        for patch in 0..session.game.pool.holes.size {
-          <span class="patch" class.used={patch >= @spare}></span>
-        }
-        "{@spare.with_noun("patch", "patches")} left"
-      </p>
+      <div class="tallies">
+        <p class="kit">
+          for patch in 0..session.game.pool.holes.size {
+            <span class="patch" class.used={patch >= @spare}></span>
+          }
+          "{@spare.with_noun("patch", "patches")} left"
+        </p>
+        <p class="explained" aria-live="polite">
+          if session.has_guess {
+            "{session.explained.size} of {session.marks.size.with_noun("line", "lines")} explained"
+          }
+        </p>
+      </div>
       <div class="segmented tools" role="group" aria-label="Tool">
         <ToolButton tool={Tool.patch}>"Patch"</ToolButton>
         for size in HoleSize.all {

@@ -3,6 +3,8 @@ import browser
 import ../paint/guesses
 import ../paint/pen { Extent, Pen, Point, at }
 import ../paint/unrolled_wall { Frame }
+import ../rules/bends { Bend }
+import ../rules/chalk
 import ../rules/tool { Tool }
 import ../rules/wall { Spot, rim, spot_near, steps_around, steps_per_hour }
 import ../session
@@ -31,9 +33,10 @@ var has_run_out = false
 
 live frame = Frame(@size)
 live lines_here = session.marks.filter(bend => @cursor is some(spot) and bend.passes_through(spot))
+live tags_here = @lines_here.map(bend => "{bend.size}").join(", ")
+live unexplained = session.marks.filter(bend => not session.explained.has(bend))
 live guess_here = if @cursor is some(spot) { session.game.guess_at(spot) } else { none }
 live holes_shown = if session.outcome == :searching { [] } else { session.game.pool.holes }
-live tags_here = @lines_here.map(bend => "{bend.size}").join(", ")
 
 live readout = match @cursor {
   _ if @has_run_out and session.tool is :patch => "No patches left. Drag one here."
@@ -75,7 +78,14 @@ fn take_hold(event: PointerEvent) {
   found = session.tool.piece_at(session.game, spot)
   piece = found else put_on(spot) else return
   home = session.tool.spot_of(session.game, piece)
-  @grip = Grip { pointer: event.id, tool: session.tool, piece, pressed_at, home, is_new: found is none }
+  @grip = Grip {
+    pointer: event.id,
+    tool: session.tool,
+    piece,
+    pressed_at,
+    home,
+    is_new: found is none,
+  }
 }
 
 fn drag(event: PointerEvent) {
@@ -139,6 +149,7 @@ task repaint {
   restart on @size,
     @cursor,
     session.marks,
+    session.tool,
     session.game.patches,
     session.game.guesses,
     session.plan,
@@ -152,6 +163,11 @@ task repaint {
   }
 }
 
+fn is_faded(bend: Bend) -> Bool {
+  is_unsuited = session.tool is :chalk(hole_size) and not chalk.suits(bend, hole_size)
+  is_unsuited or session.explained.has(bend)
+}
+
 fn draw_on_wall(pen: Pen) {
   if session.can_act {
     unrolled_wall.draw_plan(pen, @frame, session.plan)
@@ -159,16 +175,19 @@ fn draw_on_wall(pen: Pen) {
   }
 
   for bend in session.marks {
-    unrolled_wall.draw_waterline(pen, @frame, bend, @lines_here.has(bend))
+    unrolled_wall.draw_waterline(pen, @frame, bend, @lines_here.has(bend), is_faded(bend))
   }
 
-  unrolled_wall.draw_tags(pen, @frame, session.marks)
+  slates = session.game.guesses.flat_map(guess => guesses.points_of(@frame, guess.spot))
+  unrolled_wall.draw_tags(pen, @frame, @unexplained, slates, bend => is_faded(bend))
   for patch in session.game.patches { unrolled_wall.draw_patch(pen, @frame, patch) }
   for hole in @holes_shown {
     unrolled_wall.draw_hole(pen, @frame, hole.spot, session.game.is_patched(hole))
   }
 
-  if @cursor is some(spot) { unrolled_wall.draw_cursor(pen, @frame, spot, @guess_here is not none) }
+  if @cursor is some(spot) {
+    unrolled_wall.draw_cursor(pen, @frame, spot, @guess_here is not none)
+  }
 }
 
 // These aren't clipped, so that a guess at the map's edge still shows all of its size.

@@ -1,7 +1,9 @@
 import test_tabs { BrowserTab, TestColor, css, wait }
 import ../playing {
-  click_graph, first_ink, is_near, on_wall, open_marked_pool, open_pool, run_fill, second_ink,
+  all_lines, click_graph, first_ink, game_after, is_near, on_wall, open_marked_fills,
+  open_marked_pool, open_pool, point_at_wall, put_guess, run_fill, second_ink, three_fills,
 }
+import ../rules/bends { Bend }
 import ../rules/tilt { Tilt }
 
 with test_tabs
@@ -59,4 +61,81 @@ test "on a phone, one fill's tag doesn't cover another's" {
   (left, y) = on_wall(tab, 0.0, 20.0)
   row = List.filled_by(40, i => tab.color_at(css("#wall"), left + 6.0 * F64(i), y - 6.0))
   expect row.any(color => is_near(color, first_ink))
+}
+
+// Looks at the three places where a line is farthest from the others. Lines that are 2 mm apart
+// overlap all the way, so it looks at both edges, which takes a fine screen.
+fn is_unfaded(tab: BrowserTab, lines: [Bend], line: Bend) -> Bool {
+  others = lines.filter(other => other != line)
+  clearest = List
+    .filled_by(66, step => step + 3)
+    .sorted_by(
+      bearing => others
+        .map(other => (height_at(other, bearing) - height_at(line, bearing)).abs())
+        .sorted()
+    )
+  clearest[63..].all(
+    bearing => [-0.1, 0.1].all(
+      edge => color_at(tab, F64(bearing) / 6.0, F64(height_at(line, bearing)) / 10.0 + edge).a > 200
+    )
+  )
+}
+
+fn height_at(line: Bend, bearing: Int) -> Int { line.level - line.tilt.rise_at(bearing) }
+
+fn tally(tab: BrowserTab) -> Text { tab.texts(css(".explained")).join("") }
+
+test "lines fade if they don't suit the chalk, or once they're explained" {
+  set_time_limit(120s)
+  tab = open_marked_fills(:cactus, 4242, three_fills)
+  tab.resize(1366, 768, pixel_ratio: 3.0)
+  lines = all_lines(game_after(:cactus, 4242, three_fills))
+  for (tool, count) in [("Chalk 20", 3), ("Chalk 35", 6), ("Chalk 50", 6), ("Patch", 14)] {
+    tab.click(tool)
+    expect lines.count(line => is_unfaded(tab, lines, line)) == count and tally(tab) == ""
+  }
+
+  twins = lines.first_where(line => line.size == 85) else panic("two holes are 20 cm up")
+  put_guess(tab, 35, 11.833, 20.0)
+  expect tally(tab) == "2 of 14 lines explained" and is_unfaded(tab, lines, twins)
+  put_guess(tab, 50, 3.0, 20.0)
+  expect tally(tab) == "5 of 14 lines explained" and not is_unfaded(tab, lines, twins)
+  expect tab.is_visible("3:00, 20 cm up · 3 lines: 85, 50, 50")
+
+  put_guess(tab, 20, 6.5, 10.0)
+  put_guess(tab, 35, 4.667, 24.0)
+  put_guess(tab, 50, 7.167, 26.0)
+  tab.click("Patch")
+  expect tally(tab) == "14 of 14 lines explained"
+  expect not lines.any(line => is_unfaded(tab, lines, line))
+  expect tab.texts(css(".meter strong, .kit")) == ["725 L", "3", "5 patches left"]
+}
+
+test "an explained line loses its tag, but one that doesn't suit the chalk keeps a faded one" {
+  tab = open_marked_pool(:skewers, 2, [Tilt {}])
+  tab.type("Depth", "80")
+  (x, y) = on_wall(tab, 0.333, 20.0)
+  expect tab.color_at(css("#wall"), x, y - 6.0).a == 255
+  tab.click("Chalk 35")
+  expect 0 < tab.color_at(css("#wall"), x, y - 6.0).a < 100
+  put_guess(tab, 50, 6.0, 20.0)
+  expect tab.color_at(css("#wall"), x, y - 6.0).a == 0
+}
+
+test "a guess where lines meet by chance explains three, and dragging it to the hole explains the rest" {
+  tab = open_marked_fills(:cat, 59, three_fills)
+  put_guess(tab, 50, 10.667, 18.0)
+  expect tally(tab) == "3 of 12 lines explained"
+  expect tab.is_visible("10:40, 18 cm up · 3 lines: 50, 50, 50")
+  for (hour, height) in [(9.167, 20.0), (11.167, 10.0), (1.667, 8.0), (6.0, 30.0)] {
+    put_guess(tab, 50, hour, height)
+  }
+
+  expect tab.is_visible("No chalk left. Drag a guess here.")
+  expect tally(tab) == "10 of 12 lines explained"
+  point_at_wall(tab, 10.667, 18.0)
+  tab.pointer_down()
+  point_at_wall(tab, 1.5, 18.0)
+  tab.pointer_up()
+  expect tally(tab) == "12 of 12 lines explained"
 }
