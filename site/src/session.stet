@@ -68,6 +68,9 @@ live evidence = chalk.gather(@game, @marks, @is_draining)
 pub live has_guess = not @game.guesses.is_empty()
 pub live explained = chalk.explained_lines(@evidence, @game.guesses)
 
+// For each guess, this is the first fill that rules it out.
+pub live ruled_out_by = @game.guesses.map(guess => chalk.ruled_out_by(@evidence, guess))
+
 fn bends_of(number: Int) -> List<Bend> {
   if @game.fills.get(number) is some(fill) { bends_in(fill, number) } else { [] }
 }

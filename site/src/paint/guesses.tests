@@ -6,6 +6,7 @@ import ../playing {
 }
 import ../rules/shelf { Shelf }
 import ../words
+import ./pen { Extent }
 
 with test_tabs
 
@@ -140,4 +141,16 @@ test "the map is as large as it was before there was chalk, and a first guess do
   expect before.width >= least.0 and before.height >= least.1
   expect tab.bounding_box(css(".page")).height <= F64(window.1)
   expect not tab.overflows_horizontally(css("html, .sheet, .kit, .tools"))
+}
+
+test "the number of the fill that rules a guess out stays on the map, and clear of other guesses" {
+  guesses =
+    [30, 35, 50, 71].map(bearing => Hole { spot: Spot { bearing, height: 200 }, size: :small })
+  slates = lay_out(Frame(Extent { width: 338.0, height: 280.0 }), guesses, [2, none, 0, 1], [])
+  sides = slates.filter_map(
+    slate => slate.label.map(label => (label.fill, (label.place.x - slate.place.x).round()))
+  )
+
+  // The last has the map's edge on one side and a label on the other, so its own goes below.
+  expect sides == [(2, -29.0), (0, 29.0), (1, 0.0)]
 }

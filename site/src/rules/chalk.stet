@@ -1,19 +1,21 @@
 // What the fills say about the player's guesses.
-import ./bends { Bend }
+import ./bends { Bend, bends_in }
 import ./game { Game, Run }
 import ./pool { Hole, HoleSize }
 import ./wall { covers }
 
 // What the player has seen of one fill, where `lines` are its marked bends. Guesses are judged by
 // this alone, and it doesn't say where the holes are.
-pub data Evidence { run: Run, lines: List<Bend> }
+pub data Evidence { run: Run, lines: List<Bend>, has_unmarked_bend: Bool }
 
 // Lists the fills that have been played back, in order.
 pub fn gather(game: Game, marks: [Bend], is_draining: Bool) -> List<Evidence> {
   var seen = List<Evidence>()
   for number, run in game.runs {
     if is_draining and number == game.runs.size - 1 { break }
-    seen.push(Evidence { run, lines: marks.filter(line => line.fill == number) })
+    lines = marks.filter(line => line.fill == number)
+    has_unmarked_bend = bends_in(game.fills[number], number).any(bend => not lines.has(bend))
+    seen.push(Evidence { run, lines, has_unmarked_bend })
   }
 
   seen
@@ -48,4 +50,13 @@ fn Evidence.explains(self, guesses: [Hole], line: Bend) -> Bool {
 
 pub fn explained_lines(seen: [Evidence], guesses: [Hole]) -> List<Bend> {
   seen.flat_map(fill => fill.lines.filter(line => fill.explains(guesses, line)))
+}
+
+fn Evidence.rules_out(self, guess: Hole) -> Bool {
+  not @has_unmarked_bend and @counts(guess) and @line_of(guess) is none
+}
+
+// Gives the number of the first fill that rules a guess out.
+pub fn ruled_out_by(seen: [Evidence], guess: Hole) -> Int? {
+  seen.find_where(fill => fill.rules_out(guess))
 }

@@ -10,7 +10,7 @@ fn guess_of(size: HoleSize, hour: Int, minutes: Int, centimeters: Int) -> Hole {
 fn flat_line(level: Level, size: Int) -> Bend { Bend { fill: 0, tilt: Tilt {}, level, size } }
 
 fn flat_fill(lines: [Bend]) -> Evidence {
-  Evidence { run: Run { setup: Setup {}, patches: [] }, lines }
+  Evidence { run: Run { setup: Setup {}, patches: [] }, lines, has_unmarked_bend: false }
 }
 
 test "a line suits a size just if its tag is that size, alone or plus any 20s, 35s and 50s" {
@@ -56,4 +56,12 @@ test "a line with no guess isn't explained, and nor is one with too many" {
   explained = explained_lines(gather(game, lines, false), guesses)
   left = lines.filter(line => not explained.has(line))
   expect left.map(line => (line.fill + 1, Int(line.level))) == [(2, 265), (2, 200)]
+}
+
+test "a guess is ruled out by the first fill that's played back and fully marked, and has no line for it" {
+  game = game_after(:skewers, 2, three_fills)
+  (lines, stray) = (all_lines(game), guess_of(:small, 3, 0, 5))
+  expect [0, 1, 3, 5].map(unmarked => ruled_out_by(gather(game, lines[unmarked..], false), stray))
+    == [0, 1, 2, none]
+  expect ruled_out_by(gather(game, lines[3..], true), stray) is none
 }

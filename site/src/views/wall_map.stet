@@ -37,13 +37,26 @@ live tags_here = @lines_here.map(bend => "{bend.size}").join(", ")
 live unexplained = session.marks.filter(bend => not session.explained.has(bend))
 live guess_here = if @cursor is some(spot) { session.game.guess_at(spot) } else { none }
 live holes_shown = if session.outcome == :searching { [] } else { session.game.pool.holes }
+live slates = guesses.lay_out(@frame, session.game.guesses, session.ruled_out_by, @holes_shown)
 
 live readout = match @cursor {
   _ if @has_run_out and session.tool is :patch => "No patches left. Drag one here."
   _ if @has_run_out => "No chalk left. Drag a guess here."
-  some(spot) if @lines_here.is_empty() => words.spot(spot)
-  some(spot) => "{words.spot(spot)} · {@lines_here.size.with_noun("line", "lines")}: {@tags_here}"
+  some(spot) => describe(spot)
   none => ""
+}
+
+fn describe(spot: Spot) -> Text {
+  var text = words.spot(spot)
+  if not @lines_here.is_empty() {
+    text += " · {@lines_here.size.with_noun("line", "lines")}: {@tags_here}"
+  }
+
+  if @guess_here is some(guess) and session.ruled_out_by[guess] is some(fill) {
+    text += " · ruled out by fill {fill + 1}"
+  }
+
+  text
 }
 
 fn move_cursor(spot: Spot) {
@@ -151,7 +164,8 @@ task repaint {
     session.marks,
     session.tool,
     session.game.patches,
-    session.game.guesses,
+    session.explained,
+    @slates,
     session.plan,
     session.can_act,
     session.outcome
@@ -159,7 +173,9 @@ task repaint {
   if Pen.on(document.element("canvas#wall"), @size.width) is some(pen) {
     unrolled_wall.draw(pen, @frame)
     @frame.clip(pen, () => draw_on_wall(pen))
-    draw_guesses(pen)
+
+    // These aren't clipped, so that a guess at the map's edge still shows all of its size.
+    guesses.draw(pen, @slates)
   }
 }
 
@@ -178,8 +194,8 @@ fn draw_on_wall(pen: Pen) {
     unrolled_wall.draw_waterline(pen, @frame, bend, @lines_here.has(bend), is_faded(bend))
   }
 
-  slates = session.game.guesses.flat_map(guess => guesses.points_of(@frame, guess.spot))
-  unrolled_wall.draw_tags(pen, @frame, @unexplained, slates, bend => is_faded(bend))
+  chalked = @slates.flat_map(slate => slate.places())
+  unrolled_wall.draw_tags(pen, @frame, @unexplained, chalked, bend => is_faded(bend))
   for patch in session.game.patches { unrolled_wall.draw_patch(pen, @frame, patch) }
   for hole in @holes_shown {
     unrolled_wall.draw_hole(pen, @frame, hole.spot, session.game.is_patched(hole))
@@ -188,11 +204,6 @@ fn draw_on_wall(pen: Pen) {
   if @cursor is some(spot) {
     unrolled_wall.draw_cursor(pen, @frame, spot, @guess_here is not none)
   }
-}
-
-// These aren't clipped, so that a guess at the map's edge still shows all of its size.
-fn draw_guesses(pen: Pen) {
-  for guess in session.game.guesses { guesses.draw(pen, @frame, guess, @holes_shown) }
 }
 
 pub view WallMap() {
