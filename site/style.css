@@ -102,6 +102,8 @@ main { display: grid; flex: 1; grid-template-columns: minmax(340px, 35%) minmax(
 .readout { position: absolute; top: 10px; right: 12px; padding: 3px 10px; border-radius: 6px; background: var(--ink); color: white; font-variant-numeric: tabular-nums; pointer-events: none }
 .readout:empty { padding: 0 }
 .blank { position: absolute; top: 38%; left: 50%; translate: -50%; padding: 8px 14px; background: white; color: var(--muted-foreground); text-align: center }
+.legend { position: absolute; bottom: 42px; left: 58px; display: flex; align-items: center; gap: 5px; font-size: 0.75rem; font-weight: 600; pointer-events: none }
+.legend::before { content: ""; width: 26px; border-top: 2px dashed }
 .skip { position: absolute; top: 10px; right: 12px }
 
 .logbook { flex: 1 }

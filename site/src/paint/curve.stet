@@ -42,6 +42,16 @@ pub fn draw(pen: Pen, frame: Frame, replay: Replay, color: Str) {
   if replay.progress < 1.0 { pen.dot(nib, 5.0, color) }
 }
 
+// Its dashes have a pale edge, so that they show where it lies on the real curve.
+pub fn draw_chalked(pen: Pen, frame: Frame, fill: Fill) {
+  end = frame.point_of(fill.last())
+  points = fill.readings.map(reading => frame.point_of(reading)) + [end.plus(frame.right, 0.0)]
+  pen.clipped(at(left, top), at(frame.right, frame.bottom), () => {
+    pen.dashes(points, inks.paper, 4.0, gap: 9.0)
+    pen.dashes(points, inks.dark, 2.2, gap: 9.0)
+  })
+}
+
 // The faster the leak, the darker the shade under the curve, which gives away the gentlest bends.
 fn shade_stretches(pen: Pen, frame: Frame, readings: [Reading], color: Str) {
   var start = 0

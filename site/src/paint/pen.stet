@@ -73,8 +73,8 @@ pub fn Pen.line(self, points: [Point], color: Str, width: F64) {
   @context.stroke()
 }
 
-pub fn Pen.dashes(self, points: [Point], color: Str, width: F64) {
-  @context.set_line_dash([4.0, 5.0])
+pub fn Pen.dashes(self, points: [Point], color: Str, width: F64, gap: F64 = 5.0) {
+  @context.set_line_dash([4.0, gap])
   @line(points, color, width)
   @context.set_line_dash(List<F64>())
 }
@@ -95,6 +95,16 @@ pub fn Pen.write(self, text: Str, place: Point, color: Str, align: CanvasTextAli
 pub fn Pen.faded(self, opacity: F64, draw: fn()) {
   @context.save()
   @context.global_alpha = @context.global_alpha * opacity
+  draw()
+  @context.restore()
+}
+
+// Leaves out whatever is drawn beyond a box's edges.
+pub fn Pen.clipped(self, corner: Point, opposite: Point, draw: fn()) {
+  @context.save()
+  @context.begin_path()
+  @context.rect(corner.x, corner.y, opposite.x - corner.x, opposite.y - corner.y)
+  @context.clip()
   draw()
   @context.restore()
 }

@@ -42,12 +42,7 @@ pub fn Frame.has(self, point: Point) -> Bool {
 
 // Leaves out whatever is drawn beyond the wall's edges.
 pub fn Frame.clip(self, pen: Pen, draw: fn()) {
-  pen.context.save()
-  pen.context.begin_path()
-  pen.context.rect(left, top - 1.0, @right - left, @bottom - top + 1.0)
-  pen.context.clip()
-  draw()
-  pen.context.restore()
+  pen.clipped(at(left, top - 1.0), at(@right, @bottom), draw)
 }
 
 pub fn draw(pen: Pen, frame: Frame) {

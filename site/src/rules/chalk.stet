@@ -1,5 +1,6 @@
 // What the fills say about the player's guesses.
 import ./bends { Bend, bends_in }
+import ./fill { Fill }
 import ./game { Game, Run }
 import ./pool { Hole, HoleSize }
 import ./wall { covers }
@@ -59,4 +60,10 @@ fn Evidence.rules_out(self, guess: Hole) -> Bool {
 // Gives the number of the first fill that rules a guess out.
 pub fn ruled_out_by(seen: [Evidence], guess: Hole) -> Int? {
   seen.find_where(fill => fill.rules_out(guess))
+}
+
+// Gives what a fill that's been played back would have done, if the guesses were the only holes.
+pub fn curve(seen: [Evidence], guesses: [Hole], number: Int) -> Fill? {
+  if guesses.is_empty() { return none }
+  (try seen.get(number)).run.fill(guesses)
 }

@@ -28,17 +28,17 @@ pub type Game {
   }
   // The fills follow from the runs, and so does a win. That's why a diary needs only the runs.
   claim @fills.size == @runs.size
-  claim every i, run in @runs { @fills[i] == run.fill(@pool) }
+  claim every i, run in @runs { @fills[i] == run.fill(@pool.holes) }
   claim (@outcome == :sealed) == (@runs.last() is some(run) and run.seals(@pool))
   claim every i in 0..@runs.size - 1 { not @runs[i].seals(@pool) }
   claim every run in @runs { run.patches.size <= @pool.holes.size }
   claim if @outcome == :sealed { @runs.last() is some(run) and run.patches == @patches }
 
-fn Run.open_holes(self, pool: Pool) -> List<Hole> {
-  pool.holes.filter(hole => not @patches.any(patch => covers(patch, hole.spot)))
+fn Run.open_holes(self, holes: [Hole]) -> List<Hole> {
+  holes.filter(hole => not @patches.any(patch => covers(patch, hole.spot)))
 }
 
-pub fn Run.fill(self, pool: Pool) -> Fill { Fill.run(@setup, @open_holes(pool)) }
+pub fn Run.fill(self, holes: [Hole]) -> Fill { Fill.run(@setup, @open_holes(holes)) }
 
 pub spec fn Run.seals(self, pool: Pool) -> Bool {
   wets_whole_wall(@setup) and every hole in pool.holes {
@@ -119,7 +119,7 @@ pub fn Game.run_fill(edit self, setup: Setup) {
 
   if @is_over() { return }
   run = Run { setup, patches: @patches }
-  fill = run.fill(@pool)
+  fill = run.fill(@pool.holes)
   if wets_whole_wall(setup) and fill.lost() == 0 { @outcome = :sealed }
   @runs.push(run)
   @fills.push(fill)

@@ -96,7 +96,7 @@ fn watch_size(canvas: HTMLCanvasElement) {
 
 task repaint {
   run while @size.width > 0.0
-  restart on @size, @cursor, session.replay, session.shown, session.shown_marks
+  restart on @size, @cursor, session.replay, session.shown, session.shown_marks, session.chalk_curve
 
   if Pen.on(document.element("canvas#graph"), @size.width) is some(pen) { draw(pen) }
 }
@@ -106,6 +106,7 @@ fn draw(pen: Pen) {
   replay = session.replay else return
   color = inks.of_fill(session.shown)
   curve.draw(pen, @frame, replay, color)
+  if session.chalk_curve is some(fill) { curve.draw_chalked(pen, @frame, fill) }
   for bend in session.shown_marks {
     if replay.fill.reading_at(bend.level) is some(reading) {
       curve.draw_mark(pen, @frame, reading, color)
@@ -135,6 +136,7 @@ pub view Graph() {
       on.keydown={press(event)}
       on.mount={watch_size(element)}
     ></canvas>
+    if session.chalk_curve is not none { <p class="legend">"By your chalk"</p> }
     <p class="readout" aria-live="polite">{@readout}</p>
     if session.is_draining {
       <button class="small skip" on.click={skip()}>"Skip to the end"</button>
