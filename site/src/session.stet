@@ -68,6 +68,7 @@ live evidence = chalk.gather(@game, @marks, @is_draining)
 pub live has_guess = not @game.guesses.is_empty()
 pub live explained = chalk.explained_lines(@evidence, @game.guesses)
 pub live chalk_curve = chalk.curve(@evidence, @game.guesses, @shown)
+pub live forecast = chalk.forecast(@game, @plan)
 
 // For each guess, this is the first fill that rules it out.
 pub live ruled_out_by = @game.guesses.map(guess => chalk.ruled_out_by(@evidence, guess))

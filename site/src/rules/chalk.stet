@@ -1,6 +1,7 @@
 // What the fills say about the player's guesses.
+import ./account { liters_lost }
 import ./bends { Bend, bends_in }
-import ./fill { Fill }
+import ./fill { Fill, Setup }
 import ./game { Game, Run }
 import ./pool { Hole, HoleSize }
 import ./wall { covers }
@@ -66,4 +67,10 @@ pub fn ruled_out_by(seen: [Evidence], guess: Hole) -> Int? {
 pub fn curve(seen: [Evidence], guesses: [Hole], number: Int) -> Fill? {
   if guesses.is_empty() { return none }
   (try seen.get(number)).run.fill(guesses)
+}
+
+// Gives the liters that the next fill would lose, if the guesses were the only holes.
+pub fn forecast(game: Game, setup: Setup) -> Int? {
+  if game.guesses.is_empty() { return none }
+  liters_lost(Run { setup, patches: game.patches }.fill(game.guesses).lost())
 }

@@ -60,13 +60,18 @@ pub view Controls() {
       <span>"{@plan.tilt.side} o’clock"</span>
     </div>
     <footer>
-      <p class.spill={@plan.spilled() > 0}>
-        if @plan.spilled() > 0 {
-          "{words.liters_lost(@plan.spilled())} will slop over the rim."
-        } else {
-          "The deep end starts at {words.centimeters(@plan.first_level())}."
+      <div class="outlook">
+        <p class.spill={@plan.spilled() > 0}>
+          if @plan.spilled() > 0 {
+            "{words.liters_lost(@plan.spilled())} will slop over the rim."
+          } else {
+            "The deep end starts at {words.centimeters(@plan.first_level())}."
+          }
+        </p>
+        if session.forecast is some(liters) {
+          <p class="forecast">"By your chalk, this loses {words.liters(liters)}."</p>
         }
-      </p>
+      </div>
       <button class="primary" on.click={session.run_fill(@plan)}>
         <Icon name={icons.droplets}/>"Run a test fill"
       </button>

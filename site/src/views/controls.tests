@@ -1,6 +1,6 @@
 import random
 import test_tabs { BrowserTab, css, open_tab }
-import ../playing { open_pool, run_fill }
+import ../playing { click_wall, open_pool, put_guess, run_fill }
 
 with test_tabs
 
@@ -155,4 +155,37 @@ test "a game that was saved without its controls opens flat and full, with all t
   expect settings(tab) == flat_and_full
   expect tab.texts(css(".meter strong, .marks button, .kit"))
     == ["231 L", "1", "19.9 cm", "1 patch left"]
+}
+
+fn forecast(tab: BrowserTab) -> List<Text> { tab.texts(css(".forecast")) }
+
+test "the forecast goes by the guesses, the controls and the patches that are on now" {
+  tab = open_pool()
+  expect forecast(tab).is_empty()
+  put_guess(tab, 50, 1.667, 20.0)
+  expect forecast(tab) == ["By your chalk, this loses 200 L."]
+  run_fill(tab)
+  expect tab.texts(css(".meter strong"))[0] == "300 L"
+  put_guess(tab, 35, 7.667, 10.0)
+  expect forecast(tab) == ["By your chalk, this loses 300 L."]
+  tab.click("2 bricks")
+  expect forecast(tab) == ["By your chalk, this loses 338 L."]
+  expect tab.is_visible("50 L will slop over the rim.")
+  tab.click("Patch")
+  click_wall(tab, 7.667, 10.0)
+  expect forecast(tab) == ["By your chalk, this loses 162 L."]
+  run_fill(tab)
+  expect tab.texts(css(".meter strong"))[0] == "462 L"
+}
+
+test "the forecast rounds up, as the fill's account does" {
+  // Three bricks at 2 o'clock leave the lower hole 10.1 cm above the deep end, so 48.2 L leaks.
+  tab = open_pool()
+  put_guess(tab, 35, 7.667, 10.0)
+  tab.type("Depth", "80")
+  tab.click("3 bricks")
+  tab.type("Side", "2")
+  expect forecast(tab) == ["By your chalk, this loses 49 L."]
+  run_fill(tab)
+  expect tab.texts(css(".account dd"))[2] == "49 L"
 }
