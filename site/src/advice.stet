@@ -46,7 +46,7 @@ pub table words(now: Stage, job: Job) -> Str {
   :starting      | :thumbtack => "A thumbtack has left one hole in the wall, too small to see. Run a test fill, flat and full, and watch where the water stops."
   :starting      | :skewers   => "Two skewers made two holes, of different sizes. A line’s tag is its hole’s leak in liters an hour, so match the tags."
   :starting      | :darts     => "Three darts missed the board. Two hit at the same height, so they’ll share one bend until you tilt the pool."
-  :starting      | :cat       => "Four claws made four holes, all the same size. The tags won’t tell them apart, and even three lines can meet by chance."
+  :starting      | :cat       => "Four claws made four holes of one size, so the tags won’t help. Even three lines can meet by chance: try guesses in chalk."
   :starting      | :cactus    => "Five spines made five holes, two of them at the same height. Patch the low ones early, and later fills will lose less."
   :draining      | _          => "The hours are flying by. If the surface drops past a hole, that hole stops leaking and the curve bends."
   :marking       | _          => "Click each bend in the curve, including the one where it goes flat. That draws its waterline on the wall below."
@@ -55,7 +55,7 @@ pub table words(now: Stage, job: Job) -> Str {
   :too_few_tilts | _          => "Two lines can cross in two places, and only one is the hole. Move the bricks a quarter of the way around, and test again."
   :too_few_lines | _          => "An open hole needs more lines. Mark any bends that you skipped, or fill deep enough to wet it and test at another tilt."
   :enough_tilts  | :thumbtack => "Look for a place where a line from every tilt meets, and click there on the wall to stick on a patch."
-  :enough_tilts  | _          => "Where the most lines meet, stick on a patch. Different holes’ lines can meet by chance, so if in doubt, test another tilt."
+  :enough_tilts  | _          => "Where the most lines meet, stick on a patch. Lines can also meet by chance, so if in doubt, chalk a guess or test another tilt."
   :patched       | _          => "Every patch is on. Drag one to move it, or click it to peel it off. When you’re sure, try the final fill."
   :still_leaking | _          => "It still leaks, so a patch has missed. This curve bends only for the open holes: mark them, and move a patch."
   :sealed        | _          => "Full to the brim, and not a drop lost. The holes are ringed on the map. Send a friend this page’s address to try the same pool."

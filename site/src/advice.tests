@@ -64,3 +64,9 @@ test "advice to patch comes with a warning, unless a patch holds wherever enough
     promising_spots(game, lines).all(spot => game.pool.holes.any(hole => covers(spot, hole.spot)))
   expect is_safe or words(:enough_tilts, play.job).contains("by chance")
 }
+
+test "advice that warns of chance meetings points to the chalk" {
+  advice = Stage.all.flat_map(now => Job.all.map(job => "{words(now, job)}"))
+  warnings = advice.filter(text => text.contains("by chance"))
+  expect warnings.size == 5 and warnings.all(text => text.contains("chalk"))
+}

@@ -137,7 +137,7 @@ test "a friend who opens the address of a new pool gets that pool, and a fresh g
 test "the help opens and closes" {
   tab = open_pool()
   tab.click("How to play")
-  expect tab.is_visible("Back to the roof")
+  expect tab.is_visible("Back to the roof") and tab.has_text(css(".help"), "Chalk a guess.")
   tab.press("escape")
   expect not tab.is_visible("Back to the roof")
 }

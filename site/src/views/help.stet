@@ -37,11 +37,22 @@ view Instructions() {
     </li>
   </ol>
   <p>
+    <strong>"Chalk a guess. "</strong>
+    "Chalk costs no water. Choose a size, and put on, drag or rub out a guess as you would a patch. "
+    "Lines that can’t have a hole of that size fade. A line is explained, and loses its tag, when "
+    "the guesses on it add up to that tag. Once a fill’s bends are all marked, it strikes out any "
+    "guess that should have made a line in it and didn’t."
+  </p>
+  <p>
+    "The dashed curve and the forecast show what would happen if your guesses were the only holes. "
+    "Chalk promises nothing, since wrong guesses can explain every line."
+  </p>
+  <p>
     "Whatever leaks or slops over ends up downstairs, and the rest goes back in the tank. "
     "Sealing the pool earns a star, and so does keeping within each of the two targets."
   </p>
   <p>
     "On the graph and the wall, the arrow keys move, " <kbd>"Shift"</kbd> " goes faster, and "
-    <kbd>"Enter"</kbd> " marks or patches."
+    <kbd>"Enter"</kbd> " marks, patches or chalks."
   </p>
 }
