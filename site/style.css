@@ -66,6 +66,7 @@ main { display: grid; flex: 1; grid-template-columns: minmax(340px, 35%) minmax(
 
 .controls footer { display: flex; align-items: center; justify-content: space-between; gap: 8px; color: var(--muted-foreground) }
 .controls footer button { flex: none }
+/* There's always room for the forecast, since on a phone it would push the map down. */
 .outlook { align-content: center; min-height: 2lh; line-height: 1.2 }
 .forecast { color: var(--ink) }
 .spill { color: #b23a12; font-weight: 600 }
@@ -172,7 +173,7 @@ main { display: grid; flex: 1; grid-template-columns: minmax(340px, 35%) minmax(
 
 @media (max-width: 660px) {
   .masthead h1 { font-size: 1.45rem }
-  .outlook { font-size: 0.78rem }
+  .controls footer { flex-direction: column; align-items: stretch; max-height: none }
   .logbook header { flex-wrap: wrap }
   .logbook [role=tablist] { flex-basis: 100% }
   .entry { flex-direction: column }

@@ -131,7 +131,11 @@ test "chalk costs no star, and when the game is over a guess makes way for the h
 }
 
 test "the map is as large as it was before there was chalk, and a first guess doesn't shift it" {
-  (window, least) = each(((1366, 768), (817.9, 236.0)), ((390, 2200), (338.0, 280.0)))
+  (window, least) = each(
+    ((1366, 768), (817.9, 236.0)),
+    ((390, 2200), (338.0, 280.0)),
+    ((320, 2200), (268.0, 280.0)),
+  )
   tab = open_pool(address: "/?job=cactus&pool=4242")
   tab.resize(window.0, window.1)
   tab.click("Chalk 50")
