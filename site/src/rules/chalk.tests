@@ -1,5 +1,9 @@
+import random
 import ../playing { all_lines, game_after, three_fills }
-import ./fill { Setup }
+import ./account { Account }
+import ./jobs { Job, Seed }
+import ./pool { Pool }
+import ./replay { Replay }
 import ./tilt { Level, Tilt }
 import ./wall { spot_near }
 
@@ -64,4 +68,114 @@ test "a guess is ruled out by the first fill that's played back and fully marked
   expect [0, 1, 3, 5].map(unmarked => ruled_out_by(gather(game, lines[unmarked..], false), stray))
     == [0, 1, 2, none]
   expect ruled_out_by(gather(game, lines[3..], true), stray) is none
+}
+
+// Runs four fills, each with its own patches, which are on the holes or just miss them.
+fn play(job: Job, seed: Seed) -> Game {
+  var game = Game(job.pool(seed)), rng = random.new(seed)
+  for _ in 0..4 {
+    while not game.patches.is_empty() { game.peel_patch(0) }
+    for hole in job.pool(seed).holes {
+      if rng.below(4) > 0 { continue }
+      _ = game.stick_patch(spot_near(hole.spot.bearing + rng.below(4), hole.spot.height))
+    }
+
+    tilt = Tilt { bricks: rng.below(4), side: 1 + rng.below(12) }
+    game.run_fill(Setup { depth: 390 - 10 * rng.below(24), tilt })
+  }
+
+  game
+}
+
+// This slow model follows the rules' words, and shares nothing with chalk.stet.
+fn model_adds_up(rest: Int) -> Bool {
+  rest == 0 or (rest > 0 and [20, 35, 50].any(size => model_adds_up(rest - size)))
+}
+
+type Standing = excused | lineless | belongs(Bend)
+
+fn model_standing(game: Game, marks: [Bend], number: Int, guess: Hole) -> Standing {
+  run = game.runs[number]
+  level = guess.spot.height + run.setup.tilt.rise_at(guess.spot.bearing)
+  if level >= game.fills[number].readings[0].level { return :excused }
+  if run.patches.any(patch => covers(patch, guess.spot)) { return :excused }
+  for away in 0..=(if run.setup.tilt.bricks == 1 { 4 } else { 5 }) {
+    for tried in [level + away, level - away] {
+      line = marks.first_where(mark => mark.fill == number and mark.level == tried) else continue
+      if model_adds_up(line.size - guess.size.liters_an_hour) { return :belongs(line) }
+    }
+  }
+
+  :lineless
+}
+
+test "guesses near the holes are judged as a slow model judges them" (job: Job, seed: Seed) {
+  game = play(job, seed)
+  var rng = random.stream(seed, 9), marks = List<Bend>(), guesses = List<Hole>()
+  played = 3 + rng.below(2)
+  for line in all_lines(game) {
+    if line.fill < played and rng.below(8) > 0 { marks.insert(rng.below(marks.size + 1), line) }
+  }
+
+  for _ in 0..job.holes {
+    hole = game.pool.holes[rng.below(job.holes)]
+    spot = spot_near(hole.spot.bearing + rng.below(5) - 2, hole.spot.height + rng.below(5) / 4 * 10)
+    guesses.push(Hole { spot, size: HoleSize.all.get(rng.below(9)) else hole.size })
+  }
+
+  seen = gather(game, marks, played == 3)
+  for line in all_lines(game) {
+    own = guesses.filter(guess => model_standing(game, marks, line.fill, guess) == :belongs(line))
+    is_explained = own.sum(guess => guess.size.liters_an_hour) == line.size
+    expect explained_lines(seen, guesses).count(other => other == line)
+      == if is_explained { 1 } else { 0 }
+  }
+
+  for guess in guesses {
+    expect ruled_out_by(seen, guess) == List
+      .filled_by(played, number => number)
+      .first_where(
+        number => all_lines(game).all(line => line.fill != number or marks.has(line))
+          and model_standing(game, marks, number, guess) == :lineless
+      )
+  }
+}
+
+test "the holes themselves, chalked in any order, agree with everything" (
+  job: Job,
+  seed: Seed,
+  next: Setup,
+) {
+  var game = play(job, seed), rng = random.new(seed)
+  for hole in rng.sample(game.pool.holes, job.holes) { _ = game.chalk_guess(hole) }
+  seen = gather(game, all_lines(game), false)
+  expect explained_lines(seen, game.guesses) == all_lines(game)
+  expect game.guesses.all(guess => ruled_out_by(seen, guess) is none)
+  for number, fill in game.fills { expect curve(seen, game.guesses, number) == fill }
+
+  foretold = forecast(game, next)
+  game.run_fill(next)
+  water = Account(Replay { fill: game.fills[4] })
+  expect foretold == water.spilled + water.leaked
+}
+
+test "a hole's mirror image explains every line, and gets the answers that it would if it were real" {
+  (hole, image) = (guess_of(:large, 1, 40, 20), guess_of(:large, 4, 20, 20))
+  answers = [hole, image].map(real => {
+    var game = Game(Pool.told_by(Tilt {}, [real]) else panic("one hole needs no spacing"))
+    _ = game.chalk_guess(image)
+
+    // The third fill tells the two apart, but it's still being played back.
+    for setup in three_fills { game.run_fill(setup) }
+    seen = gather(game, all_lines(game)[..2], true)
+    curves = [0, 1, 2].map(number => curve(seen, [image], number))
+    (
+      explained_lines(seen, [image]),
+      ruled_out_by(seen, image),
+      curves,
+      forecast(game, three_fills[2]),
+    )
+  })
+
+  expect answers[0] == answers[1] and answers[0].0.size == 2
 }
