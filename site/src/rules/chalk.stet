@@ -10,17 +10,20 @@ import ./wall { covers }
 // this alone, and it doesn't say where the holes are.
 pub data Evidence { run: Run, lines: List<Bend>, has_unmarked_bend: Bool }
 
+fn Evidence.of(game: Game, marks: [Bend], number: Int) -> Evidence {
+  lines = marks.filter(line => line.fill == number)
+  has_unmarked_bend = bends_in(game.fills[number], number).any(bend => not lines.has(bend))
+  Evidence { run: game.runs[number], lines, has_unmarked_bend }
+}
+
 // Lists the fills that have been played back, in order.
 pub fn gather(game: Game, marks: [Bend], is_draining: Bool) -> List<Evidence> {
-  var seen = List<Evidence>()
-  for number, run in game.runs {
-    if is_draining and number == game.runs.size - 1 { break }
-    lines = marks.filter(line => line.fill == number)
-    has_unmarked_bend = bends_in(game.fills[number], number).any(bend => not lines.has(bend))
-    seen.push(Evidence { run, lines, has_unmarked_bend })
-  }
+  require not is_draining or game.runs.size > 0
+  claim result.size == game.runs.size - if is_draining { 1 } else { 0 }
+  claim every number, fill in result { fill == Evidence.of(game, marks, number) }
 
-  seen
+  played = if is_draining { game.runs.size - 1 } else { game.runs.size }
+  List.filled_by(played, number => Evidence.of(game, marks, number))
 }
 
 // Says whether some 20s, 35s and 50s, or none at all, add up to this. Two 35s are a 20 and a 50,
@@ -33,6 +36,10 @@ pub fn suits(line: Bend, size: HoleSize) -> Bool {
   is_sum_of_sizes(line.size - size.liters_an_hour)
 }
 
+fn fits(line: Bend, guess: Hole) -> Bool {
+  suits(line, guess.size) and line.passes_through(guess.spot)
+}
+
 fn Evidence.counts(self, guess: Hole) -> Bool {
   @run.setup.tilt.level_of(guess.spot) < @run.setup.first_level()
     and not @run.patches.any(patch => covers(patch, guess.spot))
@@ -40,8 +47,19 @@ fn Evidence.counts(self, guess: Hole) -> Bool {
 
 // Finds the line that a guess belongs to in this fill.
 fn Evidence.line_of(self, guess: Hole) -> Bend? {
+  claim (result is none) == (not @counts(guess) or every line in @lines { not fits(line, guess) })
+  claim if result is some(chosen) { @lines.has(chosen) and fits(chosen, guess) }
+
+  // No line that fits is nearer, and none that's as near is higher.
+  claim if result is some(chosen) {
+    every line in @lines {
+      farther = line.distance_to(guess.spot) - chosen.distance_to(guess.spot)
+      not fits(line, guess) or farther > 0 or (farther == 0 and line.level <= chosen.level)
+    }
+  }
+
   if not @counts(guess) { return none }
-  near = @lines.filter(line => suits(line, guess.size) and line.passes_through(guess.spot))
+  near = @lines.filter(line => fits(line, guess))
   near.min_by(line => (line.distance_to(guess.spot), -line.level))
 }
 
@@ -73,4 +91,17 @@ pub fn curve(seen: [Evidence], guesses: [Hole], number: Int) -> Fill? {
 pub fn forecast(game: Game, setup: Setup) -> Int? {
   if game.guesses.is_empty() { return none }
   liters_lost(Run { setup, patches: game.patches }.fill(game.guesses).lost())
+}
+
+// Two games may have different holes, and a latest fill that's about to show it. Until it has, the
+// same marks and guesses get the same answers, since those come from the evidence alone.
+pub proof fn gives_nothing_away(a: Game, b: Game, marks: [Bend], is_draining: Bool, next: Setup) {
+  require not is_draining or a.runs.size > 0
+  require a.runs == b.runs and a.patches == b.patches and a.guesses == b.guesses
+  require every number, fill in a.fills {
+    fill == b.fills[number] or (is_draining and number == a.fills.size - 1)
+  }
+
+  claim gather(a, marks, is_draining) == gather(b, marks, is_draining)
+  claim forecast(a, next) == forecast(b, next)
 }
