@@ -10,7 +10,7 @@ import ./wall { covers }
 // this alone, and it doesn't say where the holes are.
 pub data Evidence { run: Run, lines: List<Bend>, has_unmarked_bend: Bool }
 
-fn Evidence.of(game: Game, marks: [Bend], number: Int) -> Evidence {
+pub fn Evidence.of(game: Game, marks: [Bend], number: Int) -> Evidence {
   lines = marks.filter(line => line.fill == number)
   has_unmarked_bend = bends_in(game.fills[number], number).any(bend => not lines.has(bend))
   Evidence { run: game.runs[number], lines, has_unmarked_bend }
@@ -28,25 +28,26 @@ pub fn gather(game: Game, marks: [Bend], is_draining: Bool) -> List<Evidence> {
 
 // Says whether some 20s, 35s and 50s, or none at all, add up to this. Two 35s are a 20 and a 50,
 // and two 50s are five 20s, so no sum needs more than one of either.
-fn is_sum_of_sizes(total: Int) -> Bool {
+pub fn is_sum_of_sizes(total: Int) -> Bool {
   [0, 35, 50, 85].any(others => total >= others and (total - others) % 20 == 0)
 }
 
 pub fn suits(line: Bend, size: HoleSize) -> Bool {
-  is_sum_of_sizes(line.size - size.liters_an_hour)
+  line.size >= size.liters_an_hour and is_sum_of_sizes(line.size - size.liters_an_hour)
 }
 
 fn fits(line: Bend, guess: Hole) -> Bool {
   suits(line, guess.size) and line.passes_through(guess.spot)
 }
 
-fn Evidence.counts(self, guess: Hole) -> Bool {
+pub fn Evidence.counts(self, guess: Hole) -> Bool {
   @run.setup.tilt.level_of(guess.spot) < @run.setup.first_level()
     and not @run.patches.any(patch => covers(patch, guess.spot))
 }
 
 // Finds the line that a guess belongs to in this fill.
-fn Evidence.line_of(self, guess: Hole) -> Bend? {
+pub fn Evidence.line_of(self, guess: Hole) -> Bend? {
+  claim never panics
   claim (result is none) == (not @counts(guess) or every line in @lines { not fits(line, guess) })
   claim if result is some(chosen) { @lines.has(chosen) and fits(chosen, guess) }
 
@@ -63,12 +64,20 @@ fn Evidence.line_of(self, guess: Hole) -> Bend? {
   near.min_by(line => (line.distance_to(guess.spot), -line.level))
 }
 
-fn Evidence.explains(self, guesses: [Hole], line: Bend) -> Bool {
-  own = guesses.filter(guess => @line_of(guess) == line)
-  own.sum(guess => guess.size.liters_an_hour) == line.size
+// Gives the liters an hour that a guess puts toward a line's tag.
+pub fn Evidence.share_of(self, guess: Hole, line: Bend) -> Int {
+  if @line_of(guess) == line { guess.size.liters_an_hour } else { 0 }
+}
+
+pub fn Evidence.explains(self, guesses: [Hole], line: Bend) -> Bool {
+  guesses.sum(guess => @share_of(guess, line)) == line.size
 }
 
 pub fn explained_lines(seen: [Evidence], guesses: [Hole]) -> List<Bend> {
+  claim every fill in seen {
+    every line in fill.lines { result.has(line) or not fill.explains(guesses, line) }
+  }
+
   seen.flat_map(fill => fill.lines.filter(line => fill.explains(guesses, line)))
 }
 

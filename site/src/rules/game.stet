@@ -34,7 +34,7 @@ pub type Game {
   claim every run in @runs { run.patches.size <= @pool.holes.size }
   claim if @outcome == :sealed { @runs.last() is some(run) and run.patches == @patches }
 
-fn Run.open_holes(self, holes: [Hole]) -> List<Hole> {
+pub fn Run.open_holes(self, holes: [Hole]) -> List<Hole> {
   holes.filter(hole => not @patches.any(patch => covers(patch, hole.spot)))
 }
 

@@ -1,0 +1,102 @@
+// The proofs that chalk never denies the truth.
+import ./bends { Bend, bends_in, each_wet_hole_has_a_line, sizes_are_the_leaks_that_stop }
+import ./chalk { Evidence, explained_lines, gather, is_sum_of_sizes, ruled_out_by, suits }
+import ./diary { is_bend_of }
+import ./game { Game, Run }
+import ./pool { Hole }
+import ./wall { covers }
+
+pub proof fn a_hole_is_never_ruled_out(game: Game, marks: [Bend], is_draining: Bool, hole: Hole) {
+  require not is_draining or game.runs.size > 0
+  require game.pool.holes.has(hole)
+  claim ruled_out_by(gather(game, marks, is_draining), hole) is none
+
+  if ruled_out_by(gather(game, marks, is_draining), hole) is some(number) {
+    belongs_to_its_own_line(Evidence.of(game, marks, number), game.pool.holes, number, hole)
+  }
+}
+
+proof fn belongs_to_its_own_line(fill: Evidence, holes: [Hole], number: Int, hole: Hole) {
+  require holes.has(hole)
+  require every bend in bends_in(fill.run.fill(holes), number) { fill.lines.has(bend) }
+  claim if fill.counts(hole) {
+    fill.line_of(hole) is some(line) and line.distance_to(hole.spot) == 0
+  }
+
+  if fill.counts(hole) {
+    spec open = fill.run.open_holes(holes)
+    each_wet_hole_has_a_line(fill.run.setup, open, number, hole)
+    sizes_are_the_leaks_that_stop(fill.run.setup, open, number)
+    spec found = bends_in(fill.run.fill(holes), number)
+      .first_where(line => line.tilt.level_of(hole.spot) == line.level)
+    prove found is not none
+    if found is some(own) {
+      the_others_add_up(open.filter(other => own.tilt.level_of(other.spot) == own.level), hole)
+      prove suits(own, hole.size)
+      prove fill.lines.has(own) and own.distance_to(hole.spot) == 0
+    }
+  }
+}
+
+proof fn the_others_add_up(holes: [Hole], one: Hole) {
+  spec total = holes.sum(hole => hole.size.liters_an_hour)
+  claim is_sum_of_sizes(total)
+  claim if holes.has(one) { is_sum_of_sizes(total - one.size.liters_an_hour) }
+
+  if holes.size > 0 { the_others_add_up(holes[1..], one) }
+}
+
+pub proof fn the_holes_explain_every_line(
+  game: Game,
+  marks: [Bend],
+  is_draining: Bool,
+  line: Bend,
+) {
+  require is_permutation(game.guesses, game.pool.holes)
+  require every mark in marks { is_bend_of(game, mark) }
+
+  // The line's own fill has been played back, and has no unmarked bend.
+  require marks.has(line) and not (is_draining and line.fill == game.fills.size - 1)
+  require every bend in bends_in(game.fills[line.fill], line.fill) { marks.has(bend) }
+  claim explained_lines(gather(game, marks, is_draining), game.guesses).has(line)
+
+  prove is_bend_of(game, line)
+
+  spec fill = Evidence.of(game, marks, line.fill)
+  its_holes_add_up_to_its_tag(fill, game.pool.holes, line)
+  permutation_sum(game.guesses, game.pool.holes, hole => fill.share_of(hole, line))
+  prove gather(game, marks, is_draining)[line.fill] == fill
+  prove fill.lines.has(line)
+}
+
+proof fn its_holes_add_up_to_its_tag(fill: Evidence, holes: [Hole], line: Bend) {
+  spec bends = bends_in(fill.run.fill(holes), line.fill)
+
+  require bends.has(line)
+  require every bend in bends { fill.lines.has(bend) }
+  require every marked in fill.lines { bends.has(marked) }
+
+  claim holes.sum(hole => fill.share_of(hole, line)) == line.size
+
+  prove every hole in holes {
+    fill.share_of(hole, line) == leak_stopped(fill.run, hole, line)
+  } by {
+    belongs_to_its_own_line(fill, holes, line.fill, hole)
+  }
+
+  sizes_are_the_leaks_that_stop(fill.run.setup, fill.run.open_holes(holes), line.fill)
+  leaks_add_up(fill.run, holes, line)
+  sum_same(holes, hole => fill.share_of(hole, line), hole => leak_stopped(fill.run, hole, line))
+}
+
+spec fn leak_stopped(run: Run, hole: Hole, line: Bend) -> Int {
+  is_open = not run.patches.any(patch => covers(patch, hole.spot))
+  if is_open and line.tilt.level_of(hole.spot) == line.level { hole.size.liters_an_hour } else { 0 }
+}
+
+proof fn leaks_add_up(run: Run, holes: [Hole], line: Bend) {
+  claim holes.sum(hole => leak_stopped(run, hole, line))
+    == run.open_holes(holes)
+      .filter(hole => line.tilt.level_of(hole.spot) == line.level)
+      .sum(hole => hole.size.liters_an_hour)
+}
