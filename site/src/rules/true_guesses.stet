@@ -1,9 +1,14 @@
 // The proofs that chalk never denies the truth.
+import ./account { Account }
 import ./bends { Bend, bends_in, each_wet_hole_has_a_line, sizes_are_the_leaks_that_stop }
-import ./chalk { Evidence, explained_lines, gather, is_sum_of_sizes, ruled_out_by, suits }
+import ./chalk {
+  Evidence, curve, explained_lines, forecast, gather, is_sum_of_sizes, ruled_out_by, suits,
+}
 import ./diary { is_bend_of }
+import ./fill { Setup, holes_drain_alike_in_any_order }
 import ./game { Game, Run }
 import ./pool { Hole }
+import ./replay { Replay }
 import ./wall { covers }
 
 pub proof fn a_hole_is_never_ruled_out(game: Game, marks: [Bend], is_draining: Bool, hole: Hole) {
@@ -99,4 +104,35 @@ proof fn leaks_add_up(run: Run, holes: [Hole], line: Bend) {
     == run.open_holes(holes)
       .filter(hole => line.tilt.level_of(hole.spot) == line.level)
       .sum(hole => hole.size.liters_an_hour)
+}
+
+pub proof fn the_holes_give_the_real_curve(
+  game: Game,
+  marks: [Bend],
+  is_draining: Bool,
+  number: Int,
+) {
+  require is_permutation(game.guesses, game.pool.holes)
+  require 0 <= number < game.fills.size - if is_draining { 1 } else { 0 }
+  claim curve(gather(game, marks, is_draining), game.guesses, number) == game.fills[number]
+
+  drain_alike(game.runs[number], game.pool.holes, game.guesses)
+}
+
+pub proof fn the_holes_give_the_real_loss(game: Game, setup: Setup) {
+  require is_permutation(game.guesses, game.pool.holes)
+
+  // This is the fill that `Game.run_fill` would add.
+  spec real = Run { setup, patches: game.patches }.fill(game.pool.holes)
+  spec water = Account(Replay { fill: real })
+  claim forecast(game, setup) == water.spilled + water.leaked
+
+  drain_alike(Run { setup, patches: game.patches }, game.pool.holes, game.guesses)
+}
+
+proof fn drain_alike(run: Run, holes: [Hole], guesses: [Hole]) {
+  require is_permutation(guesses, holes)
+  claim run.fill(guesses) == run.fill(holes)
+
+  holes_drain_alike_in_any_order(run.setup, run.open_holes(holes), run.open_holes(guesses))
 }
