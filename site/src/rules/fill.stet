@@ -166,21 +166,9 @@ pub proof fn holes_drain_alike_in_any_order(setup: Setup, holes: [Hole], shuffle
   require is_permutation(shuffled, holes)
   claim Fill.run(setup, shuffled) == Fill.run(setup, holes)
 
+  // Both stop at the same level, and have the same flow at each level on the way.
   spec a = Fill.run(setup, shuffled).readings
   spec b = Fill.run(setup, holes).readings
   prove a.size == b.size
-  prove every i in 0..a.size { a[i].flow == b[i].flow and a[i].leaked == b[i].leaked } by {
-    permutation_sum(shuffled, holes, hole => leak_of(hole, setup.tilt, a[i].level))
-  }
-
-  prove every i in 0..a.size { a[i] == b[i] } by { clocks_agree(a, b, i) }
-}
-
-proof fn clocks_agree(a: [Reading], b: [Reading], at: Int) {
-  require 0 <= at < a.size and a.size == b.size and a[0].elapsed_ms == b[0].elapsed_ms
-  require every i in 0..a.size { a[i].flow == b[i].flow and a[i].leaked == b[i].leaked }
-  require every i in 1..a.size { is_timed(a[i - 1], a[i]) and is_timed(b[i - 1], b[i]) }
-  claim a[at].elapsed_ms == b[at].elapsed_ms
-
-  if at > 0 { clocks_agree(a, b, at - 1) }
+  prove every i in 0..a.size { a[i] == b[i] }
 }

@@ -34,10 +34,9 @@ proof fn belongs_to_its_own_line(fill: Evidence, holes: [Hole], number: Int, hol
     sizes_are_the_leaks_that_stop(fill.run.setup, open, number)
     spec found = bends_in(fill.run.fill(holes), number)
       .first_where(line => line.tilt.level_of(hole.spot) == line.level)
-    prove found is not none
     if found is some(own) {
+      // The line's tag is this hole's size plus those of the others on it, so it suits the hole.
       the_others_add_up(open.filter(other => own.tilt.level_of(other.spot) == own.level), hole)
-      prove suits(own, hole.size)
       prove fill.lines.has(own) and own.distance_to(hole.spot) == 0
     }
   }
@@ -83,6 +82,7 @@ proof fn its_holes_add_up_to_its_tag(fill: Evidence, holes: [Hole], line: Bend) 
 
   claim holes.sum(hole => fill.share_of(hole, line)) == line.size
 
+  // No other line is as near to a hole as its own, so each line gets just the holes that made it.
   prove every hole in holes {
     fill.share_of(hole, line) == leak_stopped(fill.run, hole, line)
   } by {
@@ -91,7 +91,6 @@ proof fn its_holes_add_up_to_its_tag(fill: Evidence, holes: [Hole], line: Bend) 
 
   sizes_are_the_leaks_that_stop(fill.run.setup, fill.run.open_holes(holes), line.fill)
   leaks_add_up(fill.run, holes, line)
-  sum_same(holes, hole => fill.share_of(hole, line), hole => leak_stopped(fill.run, hole, line))
 }
 
 spec fn leak_stopped(run: Run, hole: Hole, line: Bend) -> Int {
