@@ -4,7 +4,7 @@ A puzzle on a web page. The paddling pool on the roof has holes too small to see
 
 1. **Fill and tilt.** Choose a depth, and put up to three bricks under one side.
 2. **Read the bends.** The graph of the falling level bends as the surface passes each hole. Click a bend to draw that waterline on a map of the wall.
-3. **Patch the wall.** A hole's lines from different tilts meet at the hole. Stick on the patches, and try the final fill, which is flat and full.
+3. **Patch the wall.** A hole's lines from different tilts meet at the hole. Try a guess in chalk if you like. Then stick on the patches, and try the final fill, which is flat and full.
 
 There are five jobs, with one to five holes, and each gives a new pool every time. Sealing one earns a star, and so does keeping within each target, for water lost and for fills run. The address names the pool, so you can send it to a friend. A tab keeps your game through a reload or a visit to another pool's address, and the browser keeps your best stars. It works by mouse, touch or keyboard.
 
@@ -43,12 +43,16 @@ These are proved, most of them in site/src/rules, for every call that returns. A
 - **The bends can be separated.** Every pool has an allowed tilt at which a full, unpatched pool shows a bend for each hole, at least 2 cm from the others. "Suggest a tilt" sets it up, which is only tested.
 - **A hole's lines lead to a patch that holds.** If it has a line from each of some tilts that `locating.are_enough` accepts, a patch covers it from any spot where the map counts all of those lines. That's for a hole and a spot at whole centimeters of height, and for one hole's own lines. That any tilts are accepted is only tested.
 - **There are exactly as many patches as holes,** counting those on the wall and the spare ones. A patch covers just the area given below, and none can cover two holes.
-- **A move changes only what it's about.** Sticking on, moving or peeling a patch leaves the other patches, the holes, the fills and the water lost alone, and giving up changes only the outcome. A fill adds just one fill, and keeps the earlier ones. No move changes a game that's over.
+- **A move changes only what it's about.** Sticking on, moving or peeling a patch leaves the other patches, the guesses, the holes, the fills and the water lost alone, and giving up changes only the outcome. A fill adds just one fill, and keeps the earlier ones. No move changes a game that's over.
+- **Chalk changes no fill, patch or lost water,** nor the outcome, and so no star. Putting on, moving or rubbing out a guess changes just that guess, and a moved one keeps its size. One is refused only if the game is over, or has as many guesses as holes.
+- **Chalk never denies the truth.** A guess at a hole's own spot and size is never ruled out, whatever is marked. If the guesses are exactly the holes, in any order, each dashed curve has the real fill's readings, and the forecast is what the real fill's account would show. Each line is then explained once its fill has been played back and has every bend marked, given that only real bends were marked.
+- **Chalk gives nothing away.** Take two games with the same moves, whose fills had the same readings, apart from one that's still being played back. They get the same forecast, and the same `chalk.Evidence`. The explained lines, the ruling out and the dashed curves are worked out from just that and the guesses.
+- **Of the lines that fit a guess, it belongs to the nearest,** or the higher on a tie. Which lines fit it, and whether it counts, are only tested.
 - **A final fill wins if and only if every hole is covered.**
 - **Adding a game to the best stars gives its job the higher of the two scores,** and leaves the other jobs alone. So they never fall, and a pool that isn't sealed adds none. That each win is added, to its own job, is only tested.
 - **A game's diary gives back that very game,** whatever moves led to it, with the same bends marked and the same settings for the controls. That takes for granted that the pool came from the diary's job and seed, and that only real bends were marked. Both may stay tested, and are checked after each event in the page tests.
 - **Putting one pool's diary among a tab's others changes none of them.**
-- **A new job doesn't replace an unfinished game that has a fill or a patch,** unless the player agrees. That covers every call of `session.start`, which is the only code that replaces one.
+- **A new job doesn't replace an unfinished game that has a fill, a patch or a guess,** unless the player agrees. That covers every call of `session.start`, which is the only code that replaces one.
 - **The graph and the wall never keep a key from the browser while Alt, Ctrl or Meta is held.** That covers every call of `keys.keep_from_browser`, which is how both keep theirs. That such a key does nothing to the game or the cursor is only tested.
 
 ### Only tested
@@ -59,9 +63,11 @@ These are proved, most of them in site/src/rules, for every call that returns. A
 - That the jobs' holes and the map's cursor keep to whole centimeters.
 - Telling whose line is whose. After three fills, lines of different holes can meet where there's no hole. On sample pools, after seven fills they meet exactly only within reach of a hole.
 - That each of the 500,000 links gives a pool, and the same one as in the first version, and that its targets don't change. On sample seeds, that a pool has the holes that its job describes, that three fills can show all its bends within both targets, and that the water target allows for the bricks that the page picks.
+- What chalk says of a wrong guess. Where it counts, what it suits, what it explains and which fill rules it out are compared with a slow model, and its curve and forecast with worked examples.
+- That each tool handles only its own kind of piece, and none during playback, and that the map is as large as it was before chalk.
 - That the saved stars are never behind the game, which is checked after each event in the page tests, and that a win's stars don't show until its playback ends.
 - Saving diaries in the tab as text and reading them back, including one in the first version's format, and setting the controls from one.
-- The page: its figures, curve, grid, waterlines and patches are read back and compared with answers worked out by hand. Other tests try the tags' places, the controls, the playback, the advice, links and reloading. The words on the canvases and most of the scenery have only been looked at.
+- The page: its figures, curves, grid, waterlines, patches and guesses are read back and compared with answers worked out by hand. Other tests try the tags' places, the controls, the playback, the advice, links and reloading. The words on the canvases and most of the scenery have only been looked at.
 
 Any index, range or overflow that isn't proved is checked at run time.
 
@@ -75,7 +81,10 @@ Any index, range or overflow that isn't proved is checked at run time.
 - The depth, bricks and side belong to the pool's game, like its fills, marks and patches. They come back as last set, run or not, after a reload or a visit to another pool's address. A new pool starts flat and full, and so does a game that was saved without them.
 - Starting another job wipes the game that it replaces. It doesn't ask first if only the controls have been set.
 - The map counts a line as passing under the cursor if it's within 5 mm, or 4 mm with one brick. The advice says to patch while marked lines from enough tilts meet exactly at a spot that has no patch.
-- A line's tag moves along the line to keep clear of the others, and is left out if there's no room. The cursor still reads it.
+- A line's tag moves along the line to keep clear of the others and of the guesses, and is left out if there's no room. The cursor still reads it.
+- A guess can be picked up from as far away as a patch. If two are within reach, the cursor takes and reads the nearer.
+- A line that doesn't suit the chosen chalk keeps a faded tag. A tool can be chosen during playback and after the game, when all that it does is fade lines.
+- Once the holes are shown, a guess that would hide one is drawn beside it, with a ring at its own spot.
 - A test fill that's flat and full, and holds, counts as the final fill.
 - Stars are earned and saved as soon as the winning fill is run, however the player then leaves. The tab that's playing it back shows them once that ends. A job's best stars are the most that any sealed pool of that job has earned in this browser.
 - On the graph and the wall, a key that's pressed with Alt, Ctrl or Meta does nothing, and is left to the browser. Shift alone goes faster.
@@ -85,6 +94,6 @@ Any index, range or overflow that isn't proved is checked at run time.
 
 ## The code
 
-In site/src, rules/ has the rules, with no vars or views. session.stet has the state, paint/ draws on the canvases, and views/ has the markup and the handlers.
+In site/src, rules/ has the rules, with no vars or views. Chalk's are in rules/chalk.stet, and the proofs that it never denies the truth are in rules/true_guesses.stet. session.stet has the state, paint/ draws on the canvases, and views/ has the markup and the handlers.
 
 The page uses Stet's look, icons, dialog, tabs and tooltips. It leaves out widgets/shortcuts, because its only keys move a cursor in the canvas that has the focus, and widgets/toasts, because a message about a click belongs on the canvas that was clicked.
