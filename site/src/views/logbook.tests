@@ -70,6 +70,8 @@ test "the grid lines are at round levels and whole hours" {
 
 const chalk_ink = TestColor { r: 0x2f, g: 0x29, b: 0x50, a: 255 }
 
+fn legend(tab: BrowserTab) -> List<Text> { tab.texts(css(".legend")) }
+
 // Follows a stretch of that graph for a dash and a gap, and says whether some of it has this ink,
 // but not all. `fall` is in centimeters an hour.
 fn is_dashed(
@@ -103,7 +105,7 @@ test "the dashed curve is what the fill would have done with the guesses, and it
   expect is_dashed(tab, 3.782, 15.0, 3.5)
   tab.click("Run a test fill")
   tab.click("Fill 1")
-  expect is_dashed(tab, 3.782, 15.0, 3.5) and tab.is_visible("By your chalk")
+  expect is_dashed(tab, 3.782, 15.0, 3.5) and legend(tab) == ["By your chalk"]
 }
 
 test "the axes cut the dashed curve off, and it goes with the last guess" {
@@ -112,9 +114,9 @@ test "the axes cut the dashed curve off, and it goes with the last guess" {
   run_fill(tab)
   for hour in [3.0, 9.0] { put_guess(tab, 50, hour, 2.0) }
   expect is_dashed(tab, 3.0, 10.0, 10.0) and not is_dashed(tab, 3.17, 8.3, 10.0)
-  expect is_near(color_at(tab, 5.21, 10.0), first_ink) and tab.is_visible("By your chalk")
+  expect is_near(color_at(tab, 5.21, 10.0), first_ink) and legend(tab) == ["By your chalk"]
   for hour in [3.0, 9.0] { click_wall(tab, hour, 2.0) }
-  expect not is_dashed(tab, 3.0, 40.0, 0.0) and not tab.is_visible("By your chalk")
+  expect not is_dashed(tab, 3.0, 40.0, 0.0) and legend(tab).is_empty()
 }
 
 test "a fill has no dashed curve until it's been played back" {
@@ -124,7 +126,7 @@ test "a fill has no dashed curve until it's been played back" {
   tab.type("Depth", "100")
   tab.click("Run a test fill")
   wait(2s)
-  expect not tab.is_visible("By your chalk")
+  expect legend(tab).is_empty()
   wait(1s)
-  expect tab.is_visible("By your chalk") and account(tab) == ["100 L", "0 L", "0 L", "100 L"]
+  expect legend(tab) == ["By your chalk"] and account(tab) == ["100 L", "0 L", "0 L", "100 L"]
 }
