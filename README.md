@@ -4,7 +4,7 @@ A puzzle on a web page. The paddling pool on the roof has holes too small to see
 
 1. **Fill and tilt.** Choose a depth, and put up to three bricks under one side.
 2. **Read the bends.** The graph of the falling level bends as the surface passes each hole. Click a bend to draw that waterline on a map of the wall.
-3. **Patch the wall.** A hole's lines from different tilts meet at the hole. Try a guess in chalk if you like. Then stick on the patches, and try the final fill, which is flat and full.
+3. **Patch the wall.** A hole's lines from different tilts meet at the hole. Try a guess in chalk if you like. Then stick on the patches, by hand or with "Patch my guesses", and try the final fill, which is flat and full.
 
 There are five jobs, with one to five holes, and each gives a new pool every time. Sealing one earns a star, and so does keeping within each target, for water lost and for fills run. The address names the pool, so you can send it to a friend. A tab keeps your game through a reload or a visit to another pool's address, and the browser keeps your best stars. It works by mouse, touch or keyboard.
 
@@ -21,7 +21,7 @@ Chalk tries an idea without spending water. The wall has four tools: "Patch", wh
 
 A guess *counts* in a fill if it started under water, and none of that fill's patches covered its spot. A line *suits* a size if its tag is that size, alone or plus any 20s, 35s and 50s.
 
-- **Explained lines.** In each fill where it counts, a guess belongs to the nearest marked line that suits it and that the map counts at its spot, or the higher on a tie. A line is explained when its guesses add up to exactly its tag. It then fades and loses its tag, and the wall counts it. While a chalk is chosen, lines that don't suit it fade too.
+- **Explained lines.** In each fill where it counts, a guess belongs to the nearest marked line that suits it and that the map counts at its spot, or the higher on a tie. A line is explained when its guesses add up to exactly its tag. It then fades and loses its tag. The wall counts the explained lines while there's a guess and a marked line. While a chalk is chosen, lines that don't suit it fade too.
 - **Ruled out.** A fill that has been played back, and has no unmarked bend, rules out any guess that counts in it and belongs to none of its lines. The guess is struck through, with the first such fill's number. It still counts everywhere else.
 - **The chalk's curve.** While there's a guess, each played-back graph has a dashed curve: what that fill would have done, with its own patches, if the guesses were the only holes. The axes cut it off, and its bends can't be marked.
 - **The forecast.** While there's a guess, the controls say what the test fill as set would lose if the guesses were the only holes, with the patches that are on now.
@@ -29,6 +29,14 @@ A guess *counts* in a fill if it started under water, and none of that fill's pa
 **Chalk promises nothing.** Wrong guesses can explain every line, and a guess that isn't ruled out may still be wrong. But it must never deny the truth, give away anything that the fills haven't shown, or change a fill, a patch, the water lost or a star.
 
 Guesses belong to the pool's game. They come back with it, and stay on show when it's over, and leaving an unfinished pool that has one asks first. New pools and older saved games have none.
+
+### Patch my guesses
+
+This button sticks a patch on each guess that isn't ruled out and that no patch covers, exactly at the guess's spot. It takes the guesses in the order that they were chalked, which dragging doesn't change, so a guess that an earlier one's new patch covers gets none of its own. Patches that are already on stay where they are, so it stops when the spare ones run out. The wall then says how many it stuck on.
+
+These are ordinary patches, which stay put when a guess is moved or rubbed out. The button works with any tool, and leaves it chosen. It's disabled whenever it would stick on nothing: during playback, after the game, when no guess needs a patch, or when no patch is spare.
+
+It must never change a guess, a fill, the water lost or a star. It goes only by what the player has seen, so a wrong guess that isn't ruled out is patched like a right one.
 
 ## The rules that it keeps
 
