@@ -123,8 +123,8 @@ main { display: grid; flex: 1; grid-template-columns: minmax(340px, 35%) minmax(
 .account div:first-child { margin-bottom: 2px; border-bottom: 1px solid #ddd4c2 }
 .account dd { margin: 0; font-weight: 700 }
 
-.unexplained { padding: 4px 10px; border-radius: 8px; background: #ffecc2; font-weight: 600 }
-.unexplained.done { background: #d9f2df }
+.unmarked { padding: 4px 10px; border-radius: 8px; background: #ffecc2; font-weight: 600 }
+.unmarked.done { background: #d9f2df }
 .marks { display: flex; flex-wrap: wrap; gap: 4px }
 .marks button { gap: 1px; padding-inline: 4px; font-size: 0.75rem }
 

@@ -124,7 +124,7 @@ test "the first link and the last have their holes where they always had" {
 fn suggested_fill(tab: BrowserTab) -> List<Text> {
   tab.click("Suggest a tilt")
   run_fill(tab)
-  tab.texts(css("h3, .account dd, .unexplained, .meter dd"))
+  tab.texts(css("h3, .account dd, .unmarked, .meter dd"))
 }
 
 test "a friend who opens the address of a new pool gets that pool, and a fresh game" {

@@ -10,16 +10,16 @@ test "a click near a bend marks it, and one on a straight stretch doesn't" {
   run_fill(tab)
   click_graph(tab, 0.2, 0.35)
   expect tab.is_visible("There’s no new bend here.") and marks(tab).is_empty()
-  expect tab.is_visible("85 L/h still to explain")
+  expect tab.is_visible("85 L/h still to mark")
 
   click_graph(tab, 0.41, 0.66)
   click_graph(tab, 0.41, 0.66)
-  expect marks(tab) == ["20 cm"] and tab.is_visible("35 L/h still to explain")
+  expect marks(tab) == ["20 cm"] and tab.is_visible("35 L/h still to mark")
   click_graph(tab, 0.87, 0.95)
   expect marks(tab) == ["20 cm", "10 cm"] and tab.is_visible("Every bend is marked")
 
   tab.click("Erase the mark at 20 cm")
-  expect marks(tab) == ["10 cm"] and tab.is_visible("50 L/h still to explain")
+  expect marks(tab) == ["10 cm"] and tab.is_visible("50 L/h still to mark")
 }
 
 test "the keys follow the curve, and stop at its ends" {

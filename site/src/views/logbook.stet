@@ -57,10 +57,10 @@ view WaterAccount(replay: Replay) {
 }
 
 view Marks() {
-  live unexplained = session.unmarked.sum(bend => bend.size)
+  live unmarked = session.unmarked.sum(bend => bend.size)
 
-  <p class="unexplained" class.done={@unexplained == 0}>
-    if @unexplained == 0 { "Every bend is marked" } else { "{@unexplained} L/h still to explain" }
+  <p class="unmarked" class.done={@unmarked == 0}>
+    if @unmarked == 0 { "Every bend is marked" } else { "{@unmarked} L/h still to mark" }
   </p>
   <div class="marks" tabindex="-1">
     for bend in session.shown_marks key bend.level {

@@ -29,7 +29,7 @@ pub view Repairs() {
           "{@spare.with_noun("patch", "patches")} left"
         </p>
         <p class="explained" aria-live="polite">
-          if session.has_guess {
+          if session.has_guess and not session.marks.is_empty() {
             "{session.explained.size} of {session.marks.size.with_noun("line", "lines")} explained"
           }
         </p>

@@ -103,7 +103,7 @@ test "after a reload, each fill still has the patches that it was run with" {
   expect has_patch_at(tab, 7.667, 10.0) and not has_patch_at(tab, 1.667, 20.0)
   for fill, flow in [50, 35, 85] {
     tab.click("Fill {fill + 1}")
-    expect tab.is_visible("{flow} L/h still to explain")
+    expect tab.is_visible("{flow} L/h still to mark")
   }
 
   click_wall(tab, 1.667, 20.0)

@@ -85,6 +85,17 @@ fn height_at(line: Bend, bearing: Int) -> Int { line.level - line.tilt.rise_at(b
 
 fn tally(tab: BrowserTab) -> Text { tab.texts(css(".explained")).join("") }
 
+test "the wall counts lines only while one is marked" {
+  tab = open_pool()
+  put_guess(tab, 50, 1.667, 20.0)
+  run_fill(tab)
+  expect tally(tab) == "" and tab.is_visible("85 L/h still to mark")
+  click_graph(tab, 0.4, 0.65)
+  expect tally(tab) == "1 of 1 line explained" and tab.is_visible("35 L/h still to mark")
+  tab.click("Erase the mark at 20 cm")
+  expect tally(tab) == ""
+}
+
 test "lines fade if they don't suit the chalk, or once they're explained" {
   set_time_limit(120s)
   tab = open_marked_fills(:cactus, 4242, three_fills)
@@ -190,7 +201,7 @@ test "a fill that loses nothing rules out a guess that it wet, but not until it'
   expect verdict(tab, 4.0, 8.0) == "stands" and verdict(tab, 7.667, 10.0) == "stands"
   wait(1s)
   expect verdict(tab, 4.0, 8.0) == "fill 1" and verdict(tab, 7.667, 10.0) == "stands"
-  expect tally(tab) == "0 of 0 lines explained"
+  expect tally(tab) == ""
 }
 
 test "a guess is excused by the patches that a fill was run with, and not those that are on now" {
