@@ -132,7 +132,7 @@ main { display: grid; flex: 1; grid-template-columns: minmax(340px, 35%) minmax(
 
 .repairs { flex: 1 }
 /* On a laptop this has to fit in one row, since a second would be taken from the map. */
-.repairs header { flex-wrap: wrap; column-gap: 8px }
+.repairs header { flex-wrap: wrap; column-gap: 6px }
 .repairs .plot { flex: 1; min-height: 215px }
 
 #wall { touch-action: none }
@@ -140,11 +140,17 @@ main { display: grid; flex: 1; grid-template-columns: minmax(340px, 35%) minmax(
 /* There's always room for both lines, so that the map doesn't move under the first guess. */
 .tallies { display: flex; flex: 1 0 150px; flex-direction: column; justify-content: center; min-width: 0; min-height: 2lh; margin-left: 8px; line-height: 1.2; white-space: nowrap }
 .explained { font-size: 0.78rem; font-weight: 600 }
-.kit { display: flex; align-items: center; gap: 5px }
+.kit { display: flex; align-items: center; gap: 5px; white-space: nowrap }
 .patch { width: 20px; height: 13px; border: 1.5px solid #a86a00; border-radius: 3px; background: var(--gold) }
 .patch.used { border: 1.5px dashed #b5a98f; background: none }
 .tools button { padding-inline: 5px; font-size: 0.78rem }
 .final { background: var(--gold); color: var(--ink); font-weight: 700 }
+
+/* To fit in the row, the two longest labels take two lines each. */
+@media (min-width: 961px) {
+  .patch-guesses, .final { width: 5.4em; padding: 0; font-size: 0.78rem; line-height: 1.05; white-space: normal }
+  .repairs .ghost { padding-inline: 5px; font-size: 0.78rem }
+}
 
 /* Narrow screens */
 
@@ -179,7 +185,7 @@ main { display: grid; flex: 1; grid-template-columns: minmax(340px, 35%) minmax(
   .entry { flex-direction: column }
   .entry aside { width: auto }
   .repairs > header { display: contents }
-  .repairs .final { order: 1 }
+  .patch-guesses, .repairs .final { order: 1 }
   .repairs .ghost { order: 2 }
   .repairs button, .tools { width: 100% }
   .tallies { flex: none; margin: 0 }

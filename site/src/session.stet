@@ -10,6 +10,7 @@ import ./rules/diary { Diary, is_bend_of }
 import ./rules/fill { Depth, Setup }
 import ./rules/game { Game, Outcome }
 import ./rules/jobs { Job, Seed, seed_count }
+import ./rules/patching
 import ./rules/pool { Hole }
 import ./rules/replay { Progress, Replay }
 import ./rules/score
@@ -69,6 +70,7 @@ pub live has_guess = not @game.guesses.is_empty()
 pub live explained = chalk.explained_lines(@evidence, @game.guesses)
 pub live chalk_curve = chalk.curve(@evidence, @game.guesses, @shown)
 pub live forecast = chalk.forecast(@game, @plan)
+pub live can_patch_guesses = @can_act and not patching.spots_to_patch(@game, @evidence).is_empty()
 
 // For each guess, this is the first fill that rules it out.
 pub live ruled_out_by = @game.guesses.map(guess => chalk.ruled_out_by(@evidence, guess))
@@ -192,6 +194,12 @@ pub fn move(used: Tool, piece: Int, spot: Spot) {
 pub fn take_off(used: Tool, piece: Int) {
   if not @can_act { return }
   if used is :patch { @game.peel_patch(piece) } else { @game.rub_out_guess(piece) }
+}
+
+// Gives the number of patches that it stuck on.
+pub fn patch_guesses() -> Int {
+  if not @can_act { return 0 }
+  patching.patch_guesses(edit @game, @evidence)
 }
 
 pub fn give_up() { @game.give_up() }

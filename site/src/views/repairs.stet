@@ -4,7 +4,7 @@ import ../rules/fill { Setup }
 import ../rules/pool { HoleSize }
 import ../rules/tool { Tool }
 import ../session
-import ./wall_map { WallMap }
+import ./wall_map { WallMap, patch_guesses }
 
 action give_up() {
   skip if running
@@ -40,6 +40,13 @@ pub view Repairs() {
           <ToolButton tool={Tool.chalk(size)}>"Chalk {size.liters_an_hour}"</ToolButton>
         }
       </div>
+      <button
+        class="patch-guesses"
+        disabled={not session.can_patch_guesses}
+        on.click={patch_guesses()}
+      >
+        "Patch my guesses"
+      </button>
       <button class="ghost" disabled={not session.can_act} on.click={give_up()}>"Give up"</button>
       <button
         class="final"

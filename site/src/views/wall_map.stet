@@ -26,10 +26,13 @@ data Grip {
   has_moved: Bool = false,
 }
 
+// The wall says this in place of what's under the cursor, until the player moves on.
+type Notice = run_out | stuck_on(patches: Int)
+
 var size = Extent {}
 var cursor: Spot? = none
 var grip: Grip? = none
-var has_run_out = false
+var notice: Notice? = none
 
 live frame = Frame(@size)
 live lines_here = session.marks.filter(bend => @cursor is some(spot) and bend.passes_through(spot))
@@ -39,11 +42,11 @@ live guess_here = if @cursor is some(spot) { session.game.guess_at(spot) } else 
 live holes_shown = if session.outcome == :searching { [] } else { session.game.pool.holes }
 live slates = guesses.lay_out(@frame, session.game.guesses, session.ruled_out_by, @holes_shown)
 
-live readout = match @cursor {
-  _ if @has_run_out and session.tool is :patch => "No patches left. Drag one here."
-  _ if @has_run_out => "No chalk left. Drag a guess here."
-  some(spot) => describe(spot)
-  none => ""
+live readout = match @notice {
+  some(:run_out) if session.tool is :patch => "No patches left. Drag one here."
+  some(:run_out) => "No chalk left. Drag a guess here."
+  some(:stuck_on(patches)) => "Stuck on {patches.with_noun("patch", "patches")}."
+  none => if @cursor is some(spot) { describe(spot) } else { "" }
 }
 
 fn describe(spot: Spot) -> Text {
@@ -60,7 +63,7 @@ fn describe(spot: Spot) -> Text {
 }
 
 fn move_cursor(spot: Spot) {
-  if @cursor != spot { @has_run_out = false }
+  if @cursor != spot { @notice = none }
   @cursor = spot
 }
 
@@ -71,16 +74,28 @@ task drop_grip {
   @grip = none
 }
 
-task forget_refusal {
+task forget_notice {
   restart on session.tool
 
-  @has_run_out = false
+  @notice = none
 }
 
 fn put_on(spot: Spot) -> Int? {
   piece = session.put_on(spot)
-  @has_run_out = session.can_act and piece is none
+  @notice = if session.can_act and piece is none { :run_out } else { none }
   piece
+}
+
+fn take_off(tool: Tool, piece: Int) {
+  session.take_off(tool, piece)
+  @notice = none
+}
+
+pub fn patch_guesses() {
+  @notice = :stuck_on(session.patch_guesses())
+
+  // The button is now disabled. If the final fill got the focus, a held Enter would run it.
+  Window.focus("wall")
 }
 
 fn take_hold(event: PointerEvent) {
@@ -117,13 +132,13 @@ fn release(event: PointerEvent) -> Grip? {
 
 fn let_go(event: PointerEvent) {
   held = release(event) else return
-  if not held.is_new and not held.has_moved { session.take_off(held.tool, held.piece) }
+  if not held.is_new and not held.has_moved { take_off(held.tool, held.piece) }
 }
 
 fn put_back(event: PointerEvent) {
   held = release(event) else return
   if held.is_new {
-    session.take_off(held.tool, held.piece)
+    take_off(held.tool, held.piece)
   } else {
     session.move(held.tool, held.piece, held.home)
   }
@@ -147,7 +162,7 @@ fn press(event: KeyEvent) {
 
 fn put_on_or_take_off(spot: Spot) {
   if session.tool.piece_at(session.game, spot) is some(piece) {
-    session.take_off(session.tool, piece)
+    take_off(session.tool, piece)
   } else {
     _ = put_on(spot)
   }
@@ -225,7 +240,7 @@ pub view WallMap() {
       on.pointercancel={put_back(event)}
       on.pointerleave={@cursor = none}
       on.keydown={press(event)}
-      on.blur={@has_run_out = false}
+      on.blur={@notice = none}
       on.mount={watch_size(element)}
     ></canvas>
     <p class="readout" aria-live="polite">{@readout}</p>
