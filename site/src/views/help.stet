@@ -48,6 +48,10 @@ view Instructions() {
     "Chalk promises nothing, since wrong guesses can explain every line."
   </p>
   <p>
+    <strong>"Patch my guesses "</strong>
+    "sticks a patch on each guess that has none and isn’t struck out, while you have patches left."
+  </p>
+  <p>
     "Whatever leaks or slops over ends up downstairs, and the rest goes back in the tank. "
     "Sealing the pool earns a star, and so does keeping within each of the two targets."
   </p>
