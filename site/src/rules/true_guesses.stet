@@ -7,6 +7,7 @@ import ./chalk {
 import ./diary { is_bend_of }
 import ./fill { Setup, holes_drain_alike_in_any_order }
 import ./game { Game, Run }
+import ./patching { spots_to_patch }
 import ./pool { Hole }
 import ./replay { Replay }
 import ./wall { covers }
@@ -134,4 +135,19 @@ proof fn drain_alike(run: Run, holes: [Hole], guesses: [Hole]) {
   claim run.fill(guesses) == run.fill(holes)
 
   holes_drain_alike_in_any_order(run.setup, run.open_holes(holes), run.open_holes(guesses))
+}
+
+// With the holes chalked on a wall that has no patch, one press is all that the final fill needs.
+pub proof fn patching_the_holes_seals_the_pool(game: Game, marks: [Bend]) {
+  require is_permutation(game.guesses, game.pool.holes)
+  require game.patches.is_empty() and not game.is_over()
+
+  spec patches = spots_to_patch(game, gather(game, marks, false))
+  claim Run { setup: Setup {}, patches }.seals(game.pool)
+
+  prove every hole in game.pool.holes {
+    ruled_out_by(gather(game, marks, false), hole) is none
+  } by {
+    a_hole_is_never_ruled_out(game, marks, false, hole)
+  }
 }
