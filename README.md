@@ -56,6 +56,9 @@ These are proved, most of them in site/src/rules, for every call that returns. A
 - **Chalk never denies the truth.** A guess at a hole's own spot and size is never ruled out, whatever is marked. If the guesses are exactly the holes, in any order, each dashed curve has the real fill's readings, and the forecast is what the real fill's account would show. Each line is then explained once its fill has been played back and has every bend marked, given that only real bends were marked.
 - **Chalk gives nothing away.** Take two games with the same moves, whose fills had the same readings, apart from one that's still being played back. They get the same forecast, and the same `chalk.Evidence`. The explained lines, the ruling out and the dashed curves are worked out from just that and the guesses.
 - **Of the lines that fit a guess, it belongs to the nearest,** or the higher on a tie. Which lines fit it, and whether it counts, are only tested.
+- **"Patch my guesses" only adds patches.** It leaves those that are on, the guesses, the fills, the water lost and the stars alone, and its count is the number that it added.
+- **It wastes no patch, and misses no guess.** Each new patch is exactly on a guess that isn't ruled out and that no earlier patch covers. Afterward every guess is covered or ruled out, unless no patch is spare or the game is over. If the guesses are exactly the holes, in an unfinished game with no patch on, its patches seal the pool. That it goes in the order of chalking is only tested.
+- **It gives nothing away.** Two games with the same moves, outcome and spare patches, whose fills had the same readings and have all been played back, get the same new patches. That it's disabled during playback is only tested.
 - **A final fill wins if and only if every hole is covered.**
 - **Adding a game to the best stars gives its job the higher of the two scores,** and leaves the other jobs alone. So they never fall, and a pool that isn't sealed adds none. That each win is added, to its own job, is only tested.
 - **A game's diary gives back that very game,** whatever moves led to it, with the same bends marked and the same settings for the controls. That takes for granted that the pool came from the diary's job and seed, and that only real bends were marked. Both may stay tested, and are checked after each event in the page tests.
@@ -73,6 +76,7 @@ These are proved, most of them in site/src/rules, for every call that returns. A
 - That each of the 500,000 links gives a pool, and the same one as in the first version, and that its targets don't change. On sample seeds, that a pool has the holes that its job describes, that three fills can show all its bends within both targets, and that the water target allows for the bricks that the page picks.
 - What chalk says of a wrong guess. Where it counts, what it suits, what it explains and which fill rules it out are compared with a slow model, and its curve and forecast with worked examples.
 - That each tool handles only its own kind of piece, and none during playback, and that the map is as large as it was before chalk.
+- That "Patch my guesses" does what patching each guess by hand, in order, would do. The page tests also try when it's disabled, what the wall says, that the tool stays chosen, and that it covers none of the map.
 - That the saved stars are never behind the game, which is checked after each event in the page tests, and that a win's stars don't show until its playback ends.
 - Saving diaries in the tab as text and reading them back, including one in the first version's format, and setting the controls from one.
 - The page: its figures, curves, grid, waterlines, patches and guesses are read back and compared with answers worked out by hand. Other tests try the tags' places, the controls, the playback, the advice, links and reloading. The words on the canvases and most of the scenery have only been looked at.
@@ -92,6 +96,7 @@ Any index, range or overflow that isn't proved is checked at run time.
 - A line's tag moves along the line to keep clear of the others and of the guesses, and is left out if there's no room. The cursor still reads it.
 - A guess can be picked up from as far away as a patch. If two are within reach, the cursor takes and reads the nearer.
 - A line that doesn't suit the chosen chalk keeps a faded tag. A tool can be chosen during playback and after the game, when all that it does is fade lines.
+- After "Patch my guesses" the map has the focus, so a held Enter can't run the final fill. It says "Stuck on 2 patches." until the cursor or the focus moves, a piece is put on or taken off, or another tool is chosen.
 - Once the holes are shown, a guess that would hide one is drawn beside it, with a ring at its own spot.
 - A test fill that's flat and full, and holds, counts as the final fill.
 - Stars are earned and saved as soon as the winning fill is run, however the player then leaves. The tab that's playing it back shows them once that ends. A job's best stars are the most that any sealed pool of that job has earned in this browser.
@@ -102,6 +107,6 @@ Any index, range or overflow that isn't proved is checked at run time.
 
 ## The code
 
-In site/src, rules/ has the rules, with no vars or views. Chalk's are in rules/chalk.stet, and the proofs that it never denies the truth are in rules/true_guesses.stet. session.stet has the state, paint/ draws on the canvases, and views/ has the markup and the handlers.
+In site/src, rules/ has the rules, with no vars or views. Chalk's are in rules/chalk.stet, and the proofs that it never denies the truth are in rules/true_guesses.stet. "Patch my guesses" is in rules/patching.stet. session.stet has the state, paint/ draws on the canvases, and views/ has the markup and the handlers.
 
 The page uses Stet's look, icons, dialog, tabs and tooltips. It leaves out widgets/shortcuts, because its only keys move a cursor in the canvas that has the focus, and widgets/toasts, because a message about a click belongs on the canvas that was clicked.
