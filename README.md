@@ -42,29 +42,30 @@ It must never change a guess, a fill, the water lost or a star. It goes only by 
 
 ### Proved
 
-These are proved, most of them in site/src/rules, for every call that returns. A fill is proved to end, without a panic.
+These are proved of the code for the rules, most of which is in site/src/rules. That the page uses that code rightly, and shows and saves its answers, is only tested. A fill is proved to end without a panic, and the other proofs cover every call that returns.
 
 - **A hole leaks only while it's under water,** and has no patch. The level falls only while such a hole is below it, and stops only when none is. Each millimeter takes as long as its water needs to leak, rounded down to a millisecond.
-- **The bends are the holes.** A fill's list of bends has each level at which the falling surface met an open hole, once, and no other. A bend's size is the sum of the leaks that stopped there.
+- **The bends are the holes.** A fill has one bend at each level where the falling surface met an open hole, and no other. A bend's size is the sum of the leaks that stopped there.
 - **All lost water is counted.** At each millimeter of a fill, what was poured equals what's in the pool, what slopped over the rim and what has leaked. Nothing has leaked at the start, and nothing slops over unless the water reaches the rim. Each fill adds to the total exactly what was poured and is no longer there.
 - **It still adds up in whole liters, and during playback.** A fill's account balances at every moment, with its loss rounded up. The running total is the earlier fills' loss plus this one's so far. It never falls, and it ends at the game's total. The stars go by that total in whole liters, and by the number of fills.
 - **The bends can be separated.** Every pool has an allowed tilt at which a full, unpatched pool shows a bend for each hole, at least 2 cm from the others. "Suggest a tilt" sets it up, which is only tested.
-- **A hole's lines lead to a patch that holds.** If it has a line from each of some tilts that `locating.are_enough` accepts, a patch covers it from any spot where the map counts all of those lines. That's for a hole and a spot at whole centimeters of height, and for one hole's own lines. That any tilts are accepted is only tested.
-- **There are exactly as many patches as holes,** counting those on the wall and the spare ones. A patch covers just the area given below, and none can cover two holes.
-- **A move changes only what it's about.** Sticking on, moving or peeling a patch leaves the other patches, the guesses, the holes, the fills and the water lost alone, and giving up changes only the outcome. A fill adds just one fill, and keeps the earlier ones. No move changes a game that's over.
-- **Chalk changes no fill, patch or lost water,** nor the outcome, and so no star. Putting on, moving or rubbing out a guess changes just that guess, and a moved one keeps its size. One is refused only if the game is over, or has as many guesses as holes.
-- **Chalk never denies the truth.** A guess at a hole's own spot and size is never ruled out, whatever is marked. If the guesses are exactly the holes, in any order, each dashed curve has the real fill's readings, and the forecast is what the real fill's account would show. Each line is then explained once its fill has been played back and has every bend marked, given that only real bends were marked.
-- **Chalk gives nothing away.** Take two games with the same moves, whose fills had the same readings, apart from one that's still being played back. They get the same forecast, and the same `chalk.Evidence`. The explained lines, the ruling out and the dashed curves are worked out from just that and the guesses.
+- **A patch holds where one hole's own lines meet,** if they come from enough tilts. The hole and the patch must be at whole centimeters of height. Which tilts are enough is only tested, and different holes' lines can meet where there's no hole.
+- **There are exactly as many patches as holes,** counting those on the wall and the spare ones. A patch reaches just 2 cm up and down and 20 minutes each way, and none can cover two holes.
+- **A move changes only what it's about.** Sticking on, moving or peeling a patch leaves the other patches, the guesses, the holes, the fills and the water lost alone, and giving up changes only the outcome. Running a fill adds just that one, and keeps the earlier ones. None of these moves changes a game that's over.
+- **Chalk changes no fill, patch, lost water or star.** Putting on, moving or rubbing out a guess changes just that guess, and a moved one keeps its size. Between fills, a new guess is refused only if the game is over, or has as many guesses as holes.
+- **Chalk never denies the truth.** A guess at a hole's own spot and size is never ruled out, whatever is marked. If the guesses are exactly the holes, in any order, each dashed curve is the real curve, and the forecast is the real loss. They also explain every line of a fill that has been played back, once all its bends are marked. Until then, a line may stay unexplained.
+- **Chalk gives nothing away.** Two games with the same moves, whose played-back fills look the same, get the same forecast, wherever their holes are. Their guesses are also judged on the same facts, which are all that the explained lines, the ruling out and the dashed curves are given.
 - **Of the lines that fit a guess, it belongs to the nearest,** or the higher on a tie. Which lines fit it, and whether it counts, are only tested.
-- **"Patch my guesses" only adds patches.** It leaves those that are on, the guesses, the fills, the water lost and the stars alone, and its count is the number that it added.
-- **It wastes no patch, and misses no guess.** Each new patch is exactly on a guess that isn't ruled out and that no earlier patch covers. Afterward every guess is covered or ruled out, unless no patch is spare or the game is over. If the guesses are exactly the holes, in an unfinished game with no patch on, its patches seal the pool. That it goes in the order of chalking is only tested.
-- **It gives nothing away.** Two games with the same moves, outcome and spare patches, whose fills had the same readings and have all been played back, get the same new patches. That it's disabled during playback is only tested.
+- **"Patch my guesses" only adds patches.** It leaves those that are on, the guesses, the fills, the water lost and the stars alone, and its count is the number that it added. On the page, though, a double click on it can also land on the map (REVIEWS.md, bug 2).
+- **It patches just the guesses that need it, right or wrong.** Each new patch is exactly on a guess that isn't ruled out and that no earlier patch covers. Afterward every guess is covered or ruled out, unless no patch is spare or the game is over. If the guesses are exactly the holes, in an unfinished game with no patch on, its patches seal the pool. That it goes in the order of chalking is only tested.
+- **It gives nothing away.** Two games that have looked the same so far get the same new patches, wherever their holes are. That it's disabled during playback is only tested.
 - **A final fill wins if and only if every hole is covered.**
-- **Adding a game to the best stars gives its job the higher of the two scores,** and leaves the other jobs alone. So they never fall, and a pool that isn't sealed adds none. That each win is added, to its own job, is only tested.
-- **A game's diary gives back that very game,** whatever moves led to it, with the same bends marked and the same settings for the controls. That takes for granted that the pool came from the diary's job and seed, and that only real bends were marked. Both may stay tested, and are checked after each event in the page tests.
-- **Putting one pool's diary among a tab's others changes none of them.**
-- **A new job doesn't replace an unfinished game that has a fill, a patch or a guess,** unless the player agrees. That covers every call of `session.start`, which is the only code that replaces one.
-- **The graph and the wall never keep a key from the browser while Alt, Ctrl or Meta is held.** That covers every call of `keys.keep_from_browser`, which is how both keep theirs. That such a key does nothing to the game or the cursor is only tested.
+- **A job's best stars never fall.** Adding a game to them keeps the higher of the two scores, and leaves the other jobs alone. A pool that isn't sealed adds none. That each win is added, to its own job, is only tested.
+- **A game's diary, which is what a tab saves of it, gives back that very game,** with the same bends marked and the same settings for the controls. Saving one pool's diary changes no other pool's. It isn't proved that the page shows a pool's latest diary, and after Back it can show an older game and save that over the newer one (REVIEWS.md, bug 1).
+- **Choosing a job asks before it replaces the game on show,** if that's unfinished and has a fill, a patch or a guess. That nothing else replaces a game isn't proved.
+- **The graph and the wall leave a key to the browser while Alt, Ctrl or Meta is held.** That's proved of the one function by which both keep keys. That such a key does nothing to the game or the cursor is only tested.
+
+The proofs about diaries and explained lines take for granted that only real bends are marked, and those about diaries that the pool came from the diary's job and seed. The page tests check both after each event.
 
 ### Only tested
 
