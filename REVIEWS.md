@@ -48,3 +48,46 @@ These look deliberate, or README.md names them, but each can hurt a player.
 - Double clicks on "Next job" and "Show the holes", a held Enter on four buttons, keys with Alt, Ctrl and Meta, and a drag that ends off the map.
 - Back and Forward between two pools that were each opened once, saves that were cut short, and the last pool's number.
 - A cactus game of 100 fills and 492 marked lines, which loads and takes a patch in under a second each.
+
+## 2027-01-08, second review, of e65dec8
+
+I looked where the first review didn't, and found two more bugs, both in the page and both smaller than bug 1. They're numbered on from the first review's, whose two I didn't try again. I saw them in Chromium, in the site that `stet build` writes, with touch emulated.
+
+### Bugs
+
+**3. A click right on a hole can put the last patch 3 to 5 cm too low, so that it misses.**
+
+Set the browser's font size to "Large" (20 pixels), and open `?job=skewers&pool=2` in a page of 1280 by 720.
+
+1. Run 40 cm flat, 40 cm with 1 brick at 3 o'clock, and 40 cm with 1 brick at 6 o'clock, and mark every bend.
+2. Scroll just far enough to see all of the map, and click 1:40, 20 cm.
+3. Click 7:40, 10 cm, letting the mouse slip one pixel sideways while the button is down.
+4. Try the final fill.
+
+*The right answer* is a patch at 7:40, 10 cm, and a sealed pool. That's where the player clicked and where the hole's lines meet, and it's what happens at 1366 by 768.
+
+*The page* moves the map up 14 pixels during the press, and the patch ends at 7:40, 7 cm. The final fill loses 300 L.
+
+With that font, the patch ends at 7 cm at 1200 by 800, even after only the flat fill, and at 5 cm at 1024 by 768. With the default font, it ends at 6 cm at 965 by 700, but I saw it only at widths of 961 and 965, and not at 972 or more. A mouse that keeps quite still puts the patch in the right place.
+
+**4. A double tap on a dialog's button can stick on a patch or peel one off.**
+
+On an upright phone (390 by 664), open `?job=skewers&pool=2`, run a test fill, and stick a patch at 3:50, 17 cm. Tap "Give up", and double-tap the middle of "Cancel".
+
+*The right answer* is the game as it was, since the player cancelled.
+
+*The page* peels off the patch, and says nothing. If there's no patch under the button, it sticks one on. A double click on the help's "Back to the roof", at 1920 by 950, sticks one on too. This is like bug 2, but it doesn't involve "Patch my guesses".
+
+### For the owner to decide
+
+- **Should a key change a guess just after "Patch my guesses"?** README.md says that the map then has the focus. Chalk a guess by keyboard, go to the button, and press Enter twice: the second press rubs the guess out. Or click the button, and press Space to scroll: that chalks a new guess at 6:00, 20 cm.
+- **Should "Show the holes" show them?** On a phone (390 by 664), the page scrolls away from the map, which ends up 520 pixels below the screen, and "Another like this" is in the middle. On a laptop that button has the focus, so Space, pressed to scroll, wipes the game and its holes without asking.
+- **Should a swipe over the map scroll a phone's page?** The map takes up two fifths of that screen. A swipe up it scrolls nothing, and sticks on a patch. One that began on a well-placed patch dragged it from 10 cm to 34 cm, and there's no undo.
+
+### What else I tried, and found right
+
+- 3,600 random presses, drags, cancelled touches and keys, including buttons pressed in the middle of a drag. Nothing panicked, and the meters, advice and controls were the same after each of 33 reloads.
+- Stars won in two pools with Back between them, which keeps both. The controls after Back, with the back/forward cache on and off.
+- A browser that blocks storage, where the game plays and says that it can't save. The site in a subfolder, and a link with a tracking tag and a fragment.
+- Double clicks or taps on "Give up", "Leave", "Run a test fill", "Skip to the end" and "Another like this", at seven sizes. A held Enter on a job and on "Give up", which never accepts the question.
+- Dark mode and forced colors, by eye.
