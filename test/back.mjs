@@ -62,3 +62,66 @@ for (const [buttons, expected] of [
     deepEqual(await tab.texts(".ending h2, .meter strong"), ["340 L", "1"])
   })
 }
+
+test("Back within one page, past a fragment, shows the pool that the address names", async t => {
+  const tab = await openTab(t)
+  await tab.visit(twoHoles)
+  await tab.visit(twoHoles + "#map")
+  await tab.press("The cat")
+  await tab.runFill()
+  const cats = await tallies(tab)
+  await tab.go(-1)
+  deepEqual(await tallies(tab), ["0 L", "0", "2 patches left"])
+  await tab.go(1)
+  deepEqual(await tallies(tab), cats)
+})
+
+test("Back keeps a game that couldn't be saved, and the tool", async t => {
+  const tab = await openTab(t)
+  await tab.visit(twoHoles)
+  await tab.runFill()
+  await tab.run(() => { Storage.prototype.setItem = () => { throw new Error("full") } })
+  await tab.runFill()
+  await tab.press("Chalk 35")
+  await tab.visit(cat)
+  await tab.runFill()
+  await tab.go(-1)
+  deepEqual(await tab.texts(".meter strong, .tools [aria-pressed=true]"), ["600 L", "2", "Chalk 35"])
+})
+
+// Reads all that belongs to the pool's game, including the marks of its latest fill.
+const game = tab => tab.texts(".meters, .setting, .setting [aria-pressed=true], .outlook, .ending, .entry aside, .tallies")
+
+for (const seed of [1, 2, 3]) {
+  test(`however a tab returns to a pool, it's as it was last seen (walk ${seed})`, async t => {
+    let state = seed
+    const below = count => (state = state * 48271 % 2147483647) % count
+    const pick = choices => choices[below(choices.length)]
+    const tab = await openTab(t)
+    const moves = [
+      () => tab.runFill(),
+      () => tab.press(pick(["Flat", "1 brick", "2 bricks"])),
+      () => tab.press(pick(["Patch", "Chalk 35"])).then(() => tab.clickWall(1 + below(10), 30)),
+      () => tab.markBends(),
+    ]
+
+    const lastSeen = new Map()
+    let cached = 0
+    await tab.visit(twoHoles)
+    for (let step = 0; step < 16; step++) {
+      const address = await tab.run(() => location.search)
+      if (lastSeen.has(address)) deepEqual(await game(tab), lastSeen.get(address), `step ${step}`)
+      await pick(moves)()
+      lastSeen.set(address, await game(tab))
+
+      // The first entry is the blank page that the tab opened with.
+      const { currentIndex, entries } = await tab.send("Page.getNavigationHistory")
+      const place = 1 + below(entries.length - 1)
+      if (step < 4 || below(5) == 0) await tab.visit(address == cat ? twoHoles : cat)
+      else if (place == currentIndex) await tab.reload()
+      else cached += await tab.go(place - currentIndex)
+    }
+
+    ok(cached >= 3, "several pages came from the cache")
+  })
+}

@@ -105,6 +105,9 @@ live diary = Diary.of(@job, @seed, @game, @marks, @plan)
 tested claim @game.pool == @job.pool(@seed)
 tested claim every bend in @marks { is_bend_of(@game, bend) }
 
+// Whichever of the tab's pages saved it, the game on show is the one that's on the shelf.
+tested claim @diary == @saved.value.diary_of(@job, @seed)
+
 task save_diary {
   restart on @diary
 

@@ -1,6 +1,7 @@
+import json
 import random
-import test_tabs { css }
-import ./playing { click_graph, click_wall, open_pool }
+import test_tabs { BrowserTab, css, wait }
+import ./playing { all_lines, click_graph, click_wall, game_after, open_pool, three_fills }
 
 with test_tabs
 
@@ -57,4 +58,53 @@ test "the one game that an earlier version kept in the tab goes on" {
   click_wall(tab, 6.0, 10.0)
   tab.reload()
   expect tab.is_visible("2 patches left")
+}
+
+// A page test has no back/forward cache, so the event stands in for waking. test/back.mjs has one.
+fn save_behind_its_back(tab: BrowserTab, shelf: Str) {
+  tab.store(:session, "diaries", shelf, is_heard: false)
+  tab.fire_event(css("html"), "storage")
+}
+
+type Visit = left_blank | patched | chalked | gave_up | sealed
+
+fn Visit.diary(self) -> Diary {
+  if self == :left_blank { return Diary { job: :skewers, seed: 2 } }
+  var played = game_after(:skewers, 2, three_fills)
+  if self is :patched | :sealed {
+    for hole in copy played.pool.holes { _ = played.stick_patch(hole.spot) }
+  }
+
+  if self == :chalked { _ = played.chalk_guess(played.pool.holes[0]) }
+  if self == :gave_up { played.give_up() }
+  if self == :sealed { played.run_fill(Setup {}) }
+  Diary.of(:skewers, 2, played, all_lines(played), three_fills[1])
+}
+
+test "whatever a later visit saved, a page that was left in mid-move shows what a reload would" {
+  set_time_limit(180s)
+  visit = each(Visit.left_blank, :patched, :chalked, :gave_up, :sealed)
+  tab = open_pool()
+  click_wall(tab, 3.0, 30.0)
+  tab.pointer_down()
+  tab.press_in("Run a test fill", "enter")
+  later = json.encode(Shelf { diaries: [visit.diary()] })
+  save_behind_its_back(tab, later)
+  playing.point_at_wall(tab, 9.0, 10.0)
+  tab.pointer_up()
+  tab.hover(css("h1"))
+  wait(1s)
+  woken = tab.screen()
+  expect tab.stored(:session, "diaries") == later
+  tab.reload()
+  expect woken == tab.screen()
+}
+
+test "a job that happens to draw a pool that the tab has played keeps that game" {
+  // A test's random numbers are the same on every run.
+  played = Diary.of(:cat, 59800, game_after(:cat, 59800, three_fills), [], Setup {})
+  tab = open_pool()
+  save_behind_its_back(tab, json.encode(Shelf { diaries: [played] }))
+  tab.click("The cat, 0 stars")
+  expect tab.address() == "/?job=cat&pool=59800" and tab.texts(css(".meter strong"))[1] == "3"
 }

@@ -9,6 +9,7 @@ import { extname, join } from "node:path"
 import { after } from "node:test"
 import { setTimeout as sleep } from "node:timers/promises"
 
+const shift = 8
 const types = { ".html": "text/html", ".js": "text/javascript", ".svg": "image/svg+xml" }
 
 const server = createServer((request, response) => {
@@ -138,8 +139,8 @@ class Tab {
     await this.drawn()
   }
 
-  async key(key, windowsVirtualKeyCode, text = undefined) {
-    await this.send("Input.dispatchKeyEvent", { type: "keyDown", key, windowsVirtualKeyCode, text })
+  async key(key, windowsVirtualKeyCode, options = {}) {
+    await this.send("Input.dispatchKeyEvent", { type: "keyDown", key, windowsVirtualKeyCode, ...options })
     await this.send("Input.dispatchKeyEvent", { type: "keyUp", key, windowsVirtualKeyCode })
   }
 
@@ -149,13 +150,22 @@ class Tab {
       const buttons = [...(document.querySelector("dialog") ?? document).querySelectorAll("button")]
       buttons.find(button => (button.ariaLabel ?? button.textContent).trim().startsWith(start)).focus()
     }, label)
-    await this.key("Enter", 13, "\r")
+    await this.key("Enter", 13, { text: "\r" })
     await this.drawn()
   }
 
   async runFill(button = "Run a test fill") {
     await this.press(button)
     await this.press("Skip to the end")
+  }
+
+  // Goes down the whole curve on show, and tries to mark a bend at each centimeter.
+  async markBends() {
+    await this.run(() => document.querySelector("#graph").focus())
+    for (let step = 0; step < 40 && (await this.texts(".unmarked:not(.done)")).length > 0; step++) {
+      await this.key("ArrowDown", 40, { modifiers: shift })
+      await this.key("Enter", 13)
+    }
   }
 
   // Scrolls just far enough to show the map, and gives the place of a spot in the window.
