@@ -12,7 +12,7 @@ It's written in Stet, whose pages are experimental, and it has been tried only i
 
     stet run --watch    # serves it at http://127.0.0.1:8080
     stet prove          # proves the claims
-    stet test           # runs the tests, which need Chromium too
+    stet test --scripts # runs the tests, which need Chromium too
     stet release        # writes the site to site/dist
 
 ## Chalk
@@ -61,7 +61,7 @@ These are proved of the code for the rules, most of which is in site/src/rules. 
 - **It gives nothing away.** Two games that have looked the same so far get the same new patches, wherever their holes are. That it's disabled during playback is only tested.
 - **A final fill wins if and only if every hole is covered.**
 - **A job's best stars never fall.** Adding a game to them keeps the higher of the two scores, and leaves the other jobs alone. A pool that isn't sealed adds none. That each win is added, to its own job, is only tested.
-- **A game's diary, which is what a tab saves of it, gives back that very game,** with the same bends marked and the same settings for the controls. Saving one pool's diary changes no other pool's. It isn't proved that the page shows a pool's latest diary, and after Back it can show an older game and save that over the newer one (REVIEWS.md, bug 1).
+- **A game's diary, which is what a tab saves of it, gives back that very game,** with the same bends marked and the same settings for the controls. Saving one pool's diary changes no other pool's. That the page shows a pool's latest diary is only tested.
 - **Choosing a job asks before it replaces the game on show,** if that's unfinished and has a fill, a patch or a guess. That nothing else replaces a game isn't proved.
 - **The graph and the wall leave a key to the browser while Alt, Ctrl or Meta is held.** That's proved of the one function by which both keep keys. That such a key does nothing to the game or the cursor is only tested.
 
@@ -79,6 +79,7 @@ The proofs about diaries and explained lines take for granted that only real ben
 - That each tool handles only its own kind of piece, and none during playback, and that the map is as large as it was before chalk.
 - That "Patch my guesses" does what patching each guess by hand, in order, would do. The page tests also try when it's disabled, what the wall says, that the tool stays chosen, and that it covers none of the map.
 - That the saved stars are never behind the game, which is checked after each event in the page tests, and that a win's stars don't show until its playback ends.
+- That the game on show is the one that the tab has saved, which is checked after each event in the page tests. A script also tries Back, Forward and reloads at random, with the browser's back/forward cache on.
 - Saving diaries in the tab as text and reading them back, including one in the first version's format, and setting the controls from one.
 - The page: its figures, curves, grid, waterlines, patches and guesses are read back and compared with answers worked out by hand. Other tests try the tags' places, the controls, the playback, the advice, links and reloading. The words on the canvases and most of the scenery have only been looked at.
 
@@ -92,7 +93,9 @@ Any index, range or overflow that isn't proved is checked at run time.
 - A fill runs until it stops leaking. What's left goes back in the tank, and isn't lost.
 - A patch reaches 2 cm up and down, and 20 minutes of the clock each way. Patches work in test fills too, and can be moved between fills, even after a final fill that leaked.
 - The depth, bricks and side belong to the pool's game, like its fills, marks and patches. They come back as last set, run or not, after a reload or a visit to another pool's address. A new pool starts flat and full, and so does a game that was saved without them.
+- However a tab returns to a pool, by a link, a reload, Back or Forward, it shows that pool's latest game, marks and controls. That holds even if a job happens to draw the pool again. If the browser won't save, the page says so, and each visit keeps its own game.
 - Starting another job wipes the game that it replaces. It doesn't ask first if only the controls have been set.
+- A damaged link opens another pool, without a message.
 - The map counts a line as passing under the cursor if it's within 5 mm, or 4 mm with one brick. The advice says to patch while marked lines from enough tilts meet exactly at a spot that has no patch.
 - A line's tag moves along the line to keep clear of the others and of the guesses, and is left out if there's no room. The cursor still reads it.
 - A guess can be picked up from as far away as a patch. If two are within reach, the cursor takes and reads the nearer.
@@ -108,6 +111,6 @@ Any index, range or overflow that isn't proved is checked at run time.
 
 ## The code
 
-In site/src, rules/ has the rules, with no vars or views. Chalk's are in rules/chalk.stet, and the proofs that it never denies the truth are in rules/true_guesses.stet. "Patch my guesses" is in rules/patching.stet. session.stet has the state, paint/ draws on the canvases, and views/ has the markup and the handlers.
+In site/src, rules/ has the rules, with no vars or views. Chalk's are in rules/chalk.stet, and the proofs that it never denies the truth are in rules/true_guesses.stet. "Patch my guesses" is in rules/patching.stet. session.stet has the state, paint/ draws on the canvases, and views/ has the markup and the handlers. The scripts in test/ play the built site in Chromium, where a page test can't set up the browser.
 
 The page uses Stet's look, icons, dialog, tabs and tooltips. It leaves out widgets/shortcuts, because its only keys move a cursor in the canvas that has the focus, and widgets/toasts, because a message about a click belongs on the canvas that was clicked.

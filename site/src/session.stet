@@ -26,8 +26,14 @@ const holding_ms = 1800.0
 // A tab that an earlier version opened has its one game here.
 live lone_diary = storage.slot("diary", Diary { job: :thumbtack, seed: 0 }, area: :session)
 
-// Each tab keeps its own games, which outlast a reload or a visit to another pool's address.
-live saved = storage.slot("diaries", Shelf { diaries: [@lone_diary.value] }, area: :session)
+// Each tab keeps its own games, which outlast a reload or a visit to another pool's address. Back
+// can wake a page that the browser has kept, after the tab's other pages have played on.
+live saved = storage.slot(
+  "diaries",
+  Shelf { diaries: [@lone_diary.value] },
+  area: :session,
+  on.outside_change: catch_up(),
+)
 
 // All the browser's tabs share these.
 live best_stars = storage.slot("best-stars", BestStars {})
@@ -52,6 +58,9 @@ pub var shown = max(0, @game.fills.size - 1)
 pub var plan = @opening.plan
 
 pub var tool = Tool.patch
+
+// This goes up whenever another game takes the place of the one on show.
+pub var games_opened = 1
 
 pub live can_act = not @is_draining and not @game.is_over()
 pub live replay = replay_of(@shown)
@@ -126,7 +135,11 @@ fn save_stars() {
 }
 
 // An earlier version could save a sealed game without its stars.
-task save_restored_stars { save_stars() }
+task save_restored_stars {
+  restart on @games_opened
+
+  save_stars()
+}
 
 // Stars that the latest fill has earned would give away how it ends, so they wait for its playback.
 pub fn stars_shown(listed: Job) -> Int {
@@ -150,15 +163,32 @@ pub action choose(next_job: Job) {
 fn start(next_job: Job) {
   // The pool that's being left is wiped, so that its link can be played afresh.
   save(Diary { job: @job, seed: @seed })
+  open(@saved.value.diary_of(next_job, Random.below(seed_count)))
+}
 
-  @job = next_job
-  @seed = Random.below(seed_count)
-  @game = Game(@job.pool(@seed))
-  @marks = []
+fn catch_up() {
+  latest = diary_for_address()
+  if latest != @diary { open(latest) }
+}
+
+// Past a fragment, Back and Forward can come to another pool's address without loading a page.
+task follow_address {
+  loop {
+    await Window.wait_for(["popstate"])
+    catch_up()
+  }
+}
+
+fn open(latest: Diary) {
+  if latest.job != @job or latest.seed != @seed { @tool = :patch }
+  @job = latest.job
+  @seed = latest.seed
+  @game = latest.game()
+  @marks = latest.marked_bends(@game)
   @is_draining = false
-  @shown = 0
-  @plan = Setup {}
-  @tool = :patch
+  @shown = max(0, @game.fills.size - 1)
+  @plan = latest.plan
+  @games_opened += 1
 }
 
 pub fn plan_depth(depth: Depth) { @plan.depth = depth }

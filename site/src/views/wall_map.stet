@@ -67,15 +67,15 @@ fn move_cursor(spot: Spot) {
   @cursor = spot
 }
 
-// A new pool can start while a pointer still holds one of the old pool's pieces.
+// Another game can open while a pointer still holds one of the old one's pieces.
 task drop_grip {
-  restart on session.job, session.seed
+  restart on session.games_opened
 
   @grip = none
 }
 
 task forget_notice {
-  restart on session.tool
+  restart on session.tool, session.games_opened
 
   @notice = none
 }
