@@ -1,5 +1,7 @@
 import test_tabs { BrowserTab, css }
-import ../playing { click_graph, click_wall, on_wall, open_marked_pool, open_pool, run_fill }
+import ../playing {
+  click_graph, click_wall, on_wall, open_marked_pool, open_pool, point_at_wall, put_guess, run_fill,
+}
 import ../rules/tilt { Tilt }
 
 with test_tabs
@@ -94,4 +96,39 @@ test "the advice doesn't vouch for three lines that meet where there's no hole" 
   tab.point_at(css("#wall"), x, y)
   expect tab.is_visible("4:30, 18 cm up · 3 lines: 50, 50, 50")
   expect advises(tab, "by chance")
+}
+
+const patch_first = "hoose “Patch” first"
+
+test "after the guesses are patched, following the advice moves the patch and not the guess" {
+  tab = open_pool()
+  put_guess(tab, 50, 1.667, 20.0)
+  put_guess(tab, 35, 6.0, 10.0)
+  tab.click("Patch my guesses")
+  expect advises(tab, "peel it off") and advises(tab, patch_first)
+  run_fill(tab, button: "Try the final fill")
+  expect advises(tab, "move a patch") and advises(tab, patch_first)
+  expect tab.texts(css(".meter strong, .tools [aria-pressed=true]")) == ["300 L", "1", "Chalk 35"]
+
+  tab.click("Patch")
+  expect tab.texts(css(".advice")) == [
+    "It still leaks, so a patch has missed. This curve bends only for the open holes: mark them, and move a patch.",
+  ]
+  point_at_wall(tab, 6.0, 10.0)
+  tab.pointer_down()
+  point_at_wall(tab, 7.667, 10.0)
+  tab.pointer_up()
+  run_fill(tab, button: "Try the final fill")
+  expect tab.is_visible("It holds!") and tab.texts(css(".meter strong")) == ["300 L", "2"]
+}
+
+test "the advice to stick on a patch follows the tool" {
+  tilts = [Tilt {}, Tilt { bricks: 2, side: 3 }, Tilt { bricks: 2, side: 6 }]
+  tab = open_marked_pool(:thumbtack, 1, tilts)
+  plain = "Look for a place where a line from every tilt meets, and click there on the wall to stick on a patch."
+  expect tab.texts(css(".advice")) == [plain]
+  tab.click("Chalk 35")
+  expect advises(tab, "stick on a patch") and advises(tab, patch_first)
+  tab.click("Patch")
+  expect tab.texts(css(".advice")) == [plain]
 }
