@@ -3,6 +3,7 @@ import ./rules/bends { Bend, bends_in }
 import ./rules/game { Game }
 import ./rules/jobs { Job }
 import ./rules/locating
+import ./rules/tool { Tool }
 import ./rules/wall { Spot }
 
 pub type Stage =
@@ -42,7 +43,9 @@ fn count_directions(marks: [Bend]) -> Int {
   Set.of(marks.map(bend => if bend.tilt.bricks == 0 { -1 } else { bend.tilt.side % 6 })).size
 }
 
-pub table words(now: Stage, job: Job) -> Str {
+pub fn words(now: Stage, job: Job, _tool: Tool) -> Str { plain_words(now, job) }
+
+table plain_words(now: Stage, job: Job) -> Str {
   :starting      | :thumbtack => "A thumbtack has left one hole in the wall, too small to see. Run a test fill, flat and full, and watch where the water stops."
   :starting      | :skewers   => "Two skewers made two holes, of different sizes. A line’s tag is its hole’s leak in liters an hour, so match the tags."
   :starting      | :darts     => "Three darts missed the board. Two hit at the same height, so they’ll share one bend until you tilt the pool."

@@ -4,6 +4,8 @@ import ./rules/jobs { Seed }
 import ./rules/tilt { Hour, Tilt }
 import ./rules/wall { covers }
 
+const tools = [Tool.patch, :chalk(:small), :chalk(:medium), :chalk(:large)]
+
 type Prop = Int where 1 <= it <= 3
 type Few = Int where 0 <= it <= 4
 
@@ -62,11 +64,34 @@ test "advice to patch comes with a warning, unless a patch holds wherever enough
   if stage(game, lines, []) != :enough_tilts { return }
   is_safe =
     promising_spots(game, lines).all(spot => game.pool.holes.any(hole => covers(spot, hole.spot)))
-  expect is_safe or words(:enough_tilts, play.job).contains("by chance")
+  expect is_safe or tools.all(tool => words(:enough_tilts, play.job, tool).contains("by chance"))
 }
 
 test "advice that warns of chance meetings points to the chalk" {
-  advice = Stage.all.flat_map(now => Job.all.map(job => "{words(now, job)}"))
+  tool = tools[each(0..tools.size)]
+  advice = Stage.all.flat_map(now => Job.all.map(job => "{words(now, job, tool)}"))
   warnings = advice.filter(text => text.contains("by chance"))
   expect warnings.size == 5 and warnings.all(text => text.contains("chalk"))
+}
+
+// Any mention of a patch counts as advice to handle one, unless it's known to be harmless.
+fn handles_a_patch(advice: Str) -> Bool {
+  advice.lower_ascii().replace("if every patch is on", "").contains("patch")
+}
+
+test "with a chalk, just the advice that handles a patch changes, and says to choose Patch first" {
+  for now in Stage.all {
+    for job in Job.all {
+      plain = words(now, job, :patch)
+      expect not plain.contains("“Patch”")
+      for tool in tools[1..] {
+        chalked = words(now, job, tool)
+        if handles_a_patch(plain) {
+          expect chalked.lower_ascii().contains("choose “patch” first")
+        } else {
+          expect chalked == plain
+        }
+      }
+    }
+  }
 }

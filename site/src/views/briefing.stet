@@ -11,7 +11,7 @@ pub view Briefing() {
   }
 
   <div class="briefing">
-    <p class="advice" role="status">{advice.words(@stage, session.job)}</p>
+    <p class="advice" role="status">{advice.words(@stage, session.job, session.tool)}</p>
     <Meters/>
   </div>
 }
