@@ -17,7 +17,7 @@ It's written in Stet, whose pages are experimental, and it has been tried only i
 
 ## Chalk
 
-Chalk tries an idea without spending water. The wall has four tools: "Patch", which every pool opens with, and a chalk for each size of hole. Guesses are put on, dragged and rubbed out as patches are, and only when patches can be. There can be as many as there are holes. Any chalk handles any guess, which keeps its size. Chalk never touches a patch, nor "Patch" a guess.
+Chalk tries an idea without spending water. The wall has four tools: "Patch", which every pool opens with, and a chalk for each size of hole. Guesses are put on, dragged and rubbed out as patches are, and only when patches can be. There can be as many as there are holes. Any chalk handles any guess, which keeps its size. Chalk never touches a patch, nor "Patch" a guess. So while a chalk is chosen, any advice to stick on, move or peel a patch says to choose "Patch" first. The tool never changes by itself during a game.
 
 A guess *counts* in a fill if it started under water, and none of that fill's patches covered its spot. A line *suits* a size if its tag is that size, alone or plus any 20s, 35s and 50s.
 
@@ -26,7 +26,7 @@ A guess *counts* in a fill if it started under water, and none of that fill's pa
 - **The chalk's curve.** While there's a guess, each played-back graph has a dashed curve: what that fill would have done, with its own patches, if the guesses were the only holes. The axes cut it off, and its bends can't be marked.
 - **The forecast.** While there's a guess, the controls say what the test fill as set would lose if the guesses were the only holes, with the patches that are on now.
 
-**Chalk promises nothing.** Wrong guesses can explain every line, and a guess that isn't ruled out may still be wrong. But it must never deny the truth, give away anything that the fills haven't shown, or change a fill, a patch, the water lost or a star.
+**Chalk promises nothing.** Right guesses may leave a line unexplained until every bend is marked, wrong ones can explain every line, and a guess that isn't ruled out may still be wrong. But it must never deny the truth, give away anything that the fills haven't shown, or change a fill, a patch, the water lost or a star.
 
 Guesses belong to the pool's game. They come back with it, and stay on show when it's over, and leaving an unfinished pool that has one asks first. New pools and older saved games have none.
 
@@ -77,6 +77,7 @@ The proofs about diaries and explained lines take for granted that only real ben
 - That each of the 500,000 links gives a pool, and the same one as in the first version, and that its targets don't change. On sample seeds, that a pool has the holes that its job describes, that three fills can show all its bends within both targets, and that the water target allows for the bricks that the page picks.
 - What chalk says of a wrong guess. Where it counts, what it suits, what it explains and which fill rules it out are compared with a slow model, and its curve and forecast with worked examples.
 - That each tool handles only its own kind of piece, and none during playback, and that the map is as large as it was before chalk.
+- That the advice suits the tool. Every piece of advice is tried with every tool.
 - That "Patch my guesses" does what patching each guess by hand, in order, would do. The page tests also try when it's disabled, what the wall says, that the tool stays chosen, and that it covers none of the map.
 - That the saved stars are never behind the game, which is checked after each event in the page tests, and that a win's stars don't show until its playback ends.
 - That the game on show is the one that the tab has saved, which is checked after each event in the page tests. A script also tries Back, Forward and reloads at random, with the browser's back/forward cache on.
