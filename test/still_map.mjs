@@ -32,3 +32,38 @@ for (const [width, height, font] of [[1280, 720, 20], [1024, 768, 20], [965, 700
     deepEqual(await tab.texts(".ending h2, .meter strong"), ["It holds!", "903 L", "4"])
   })
 }
+
+// Phones, tablets and laptops, and each side of the widths at which the layout changes.
+const widths = [320, 360, 390, 480, 660, 661, 844, 960, 961, 1024, 1120, 1280, 1366, 1920]
+
+async function placesOfMap(tab) {
+  const places = {}
+  for (const width of widths) {
+    await tab.resize(width, 768)
+    places[width] = await tab.run(() => {
+      const { x, y, width, height } = document.querySelector("#wall").getBoundingClientRect()
+      return [x + scrollX, y + scrollY, width, height].map(pixels => pixels.toFixed(1)).join(" ")
+    })
+  }
+
+  return places
+}
+
+for (const font of [9, 16, 20, 24]) {
+  test(`no piece or tool moves the map, at any width in ${font}px`, async t => {
+    const tab = await openTab(t, { font })
+    async function expectNoShift(steps) {
+      const before = await placesOfMap(tab)
+      for (const step of steps) {
+        await (typeof step == "string" ? tab.press(step) : tab.clickWall(...step))
+        deepEqual({ step, ...await placesOfMap(tab) }, { step, ...before })
+      }
+    }
+
+    // These change the advice, the forecast, the count of lines and the number of patches left.
+    await markThreeFills(tab)
+    await expectNoShift([[1.667, 20], [5, 30], "Chalk 35", [7.667, 10], [1.667, 20]])
+    await tab.runFill("Try the final fill")
+    await expectNoShift([[7.667, 10], [1.667, 20], "Patch", [5, 30], [7.667, 10]])
+  })
+}

@@ -313,3 +313,33 @@ test "the button takes a tap, and covers none of the map, which keeps its size" 
   expect tab.bounding_box(css(".page")).height <= F64(window.1)
   expect not tab.overflows_horizontally(css("html, .repairs, .repairs header > *"))
 }
+
+test "a click acts where it was pressed, even if the page scrolls under it" {
+  tab = open_pool()
+  tab.resize(390, 664)
+  point_at(tab, 7.667, 10.0)
+  tab.pointer_down()
+  top = tab.bounding_box(css("#wall")).y
+  tab.press("up")
+  wait(1s)
+  scrolled = tab.bounding_box(css("#wall")).y - top
+  expect scrolled > 20.0
+
+  // In the window, this is one pixel from the press.
+  (x, y) = on_wall(tab, 7.667, 10.0)
+  tab.point_at(css("#wall"), x + 1.0, y - scrolled)
+  tab.pointer_up()
+  expect patches(tab) == ["7:40, 10 cm up"]
+}
+
+test "a press during playback holds no patch, since the map can move as that ends" {
+  tab = open_pool()
+  click_wall(tab, 3.0, 30.0)
+  tab.click("Run a test fill")
+  point_at(tab, 3.0, 30.0)
+  tab.pointer_down()
+  wait(6s)
+  point_at(tab, 3.0, each(30.0, 20.0))
+  tab.pointer_up()
+  expect tab.is_enabled("Run a test fill") and patches(tab) == ["3:00, 30 cm up"]
+}
