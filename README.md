@@ -38,6 +38,13 @@ These are ordinary patches, which stay put when a guess is moved or rubbed out. 
 
 It must never change a guess, a fill, the water lost or a star. It goes only by what the player has seen, so a wrong guess that isn't ruled out is patched like a right one.
 
+## Presses and keys
+
+- A click or tap on the map acts on the spot that was pressed. It becomes a drag once the pointer has moved 5 pixels in the window. A press during playback takes hold of nothing.
+- No piece or tool moves the map, at any size of window or font, since the advice and the forecast always have room for their longest words.
+- A swipe on the map handles pieces, and doesn't scroll.
+- Enter or Space on the focused map acts at its cursor.
+
 ## The rules that it keeps
 
 ### Proved
@@ -77,6 +84,7 @@ The proofs about diaries and explained lines take for granted that only real ben
 - That each of the 500,000 links gives a pool, and the same one as in the first version, and that its targets don't change. On sample seeds, that a pool has the holes that its job describes, that three fills can show all its bends within both targets, and that the water target allows for the bricks that the page picks.
 - What chalk says of a wrong guess. Where it counts, what it suits, what it explains and which fill rules it out are compared with a slow model, and its curve and forecast with worked examples.
 - That each tool handles only its own kind of piece, and none during playback, and that the map is as large as it was before chalk.
+- That a click acts where it was pressed, and that the map keeps still, which a script tries at 14 widths in 4 sizes of font.
 - That the advice suits the tool. Every piece of advice is tried with every tool.
 - That "Patch my guesses" does what patching each guess by hand, in order, would do. The page tests also try when it's disabled, what the wall says, that the tool stays chosen, and that it covers none of the map.
 - That the saved stars are never behind the game, which is checked after each event in the page tests, and that a win's stars don't show until its playback ends.

@@ -46,6 +46,12 @@ main { display: grid; flex: 1; grid-template-columns: minmax(340px, 35%) minmax(
 .sheet h2 { display: flex; align-items: center; gap: 8px; margin: 0; font-size: 1.2rem; white-space: nowrap }
 .sheet p { margin: 0 }
 
+/* Words that a press can change have room for their longest form, so that the map keeps still. */
+.roomy { display: grid; align-items: center }
+.roomy > * { grid-area: 1 / 1; margin: 0 }
+.room { visibility: hidden }
+[data-for]::before { content: attr(data-for) }
+
 .step { width: 22px; border-radius: 50%; background: var(--ink); color: var(--cream); font: 700 0.8rem/22px var(--font-sans); text-align: center }
 
 /* The building, and the controls below it */
@@ -66,8 +72,7 @@ main { display: grid; flex: 1; grid-template-columns: minmax(340px, 35%) minmax(
 
 .controls footer { display: flex; align-items: center; justify-content: space-between; gap: 8px; color: var(--muted-foreground) }
 .controls footer button { flex: none }
-/* There's always room for the forecast, since on a phone it would push the map down. */
-.outlook { align-content: center; min-height: 2lh; line-height: 1.2 }
+.outlook { line-height: 1.2; font-variant-numeric: tabular-nums }
 .forecast { color: var(--ink) }
 .spill { color: #b23a12; font-weight: 600 }
 
@@ -83,7 +88,7 @@ main { display: grid; flex: 1; grid-template-columns: minmax(340px, 35%) minmax(
 /* The advice and the meters */
 
 .briefing { display: flex; flex-wrap: wrap; align-items: center; gap: 8px 20px; min-height: 72px; padding: 6px 16px; border-radius: 14px; background: var(--dusk); color: var(--cream) }
-.advice { flex: 1 1 280px; margin: 0; font-size: 0.95rem; line-height: 1.3 }
+.briefing .roomy { flex: 1 1 280px; font-size: 0.95rem; line-height: 1.3 }
 
 .meters { display: flex; gap: 18px; margin: 0; font-variant-numeric: tabular-nums }
 .meter { display: block; min-width: 64px }
@@ -138,7 +143,7 @@ main { display: grid; flex: 1; grid-template-columns: minmax(340px, 35%) minmax(
 #wall { touch-action: none }
 
 /* There's always room for both lines, so that the map doesn't move under the first guess. */
-.tallies { display: flex; flex: 1 0 150px; flex-direction: column; justify-content: center; min-width: 0; min-height: 2lh; margin-left: 8px; line-height: 1.2; white-space: nowrap }
+.tallies { display: flex; flex: 1 0 150px; flex-direction: column; justify-content: center; min-width: 0; height: 2lh; margin-left: 8px; line-height: 1.2; white-space: nowrap }
 .explained { font-size: 0.78rem; font-weight: 600 }
 .kit { display: flex; align-items: center; gap: 5px; white-space: nowrap }
 .patch { width: 20px; height: 13px; border: 1.5px solid #a86a00; border-radius: 3px; background: var(--gold) }
@@ -168,7 +173,7 @@ main { display: grid; flex: 1; grid-template-columns: minmax(340px, 35%) minmax(
 
   /* The sheets are stacked here, so the advice stays in view above whichever is showing. */
   .briefing { position: sticky; top: 0; z-index: 1; order: -1; gap: 2px 20px; box-shadow: 0 2px 8px #0006 }
-  .advice { min-height: 3lh; align-content: center; font-size: 0.85rem }
+  .briefing .roomy { min-height: 3lh; font-size: 0.85rem }
   html { scroll-padding-top: 130px }
 }
 

@@ -11,7 +11,13 @@ pub view Briefing() {
   }
 
   <div class="briefing">
-    <p class="advice" role="status">{advice.words(@stage, session.job, session.tool)}</p>
+    <div class="roomy">
+      <p class="advice" role="status">{advice.words(@stage, session.job, session.tool)}</p>
+      for other in Stage.all {
+        <p class="room" data-for={advice.words(other, session.job, :patch)}></p>
+        <p class="room" data-for={advice.words(other, session.job, :chalk(:small))}></p>
+      }
+    </div>
     <Meters/>
   </div>
 }

@@ -6,6 +6,9 @@ import ../rules/wall { rim }
 import ../session
 import ../words
 
+// No fill loses more liters than a full pool holds.
+const widest_loss = 400
+
 pub view Controls() {
   live plan = session.plan
 
@@ -60,21 +63,32 @@ pub view Controls() {
       <span>"{@plan.tilt.side} o’clock"</span>
     </div>
     <footer>
-      <div class="outlook">
-        <p class.spill={@plan.spilled() > 0}>
-          if @plan.spilled() > 0 {
-            "{words.liters_lost(@plan.spilled())} will slop over the rim."
-          } else {
-            "The deep end starts at {words.centimeters(@plan.first_level())}."
-          }
-        </p>
-        if session.forecast is some(liters) {
-          <p class="forecast">"By your chalk, this loses {words.liters(liters)}."</p>
-        }
-      </div>
+      <Outlook/>
       <button class="primary" on.click={session.run_fill(@plan)}>
         <Icon name={icons.droplets}/>"Run a test fill"
       </button>
     </footer>
   </fieldset>
 }
+
+view Outlook() {
+  live spilled = session.plan.spilled()
+  live start = if @spilled > 0 {
+    "{words.liters_lost(@spilled)} will slop over the rim."
+  } else {
+    "The deep end starts at {words.centimeters(session.plan.first_level())}."
+  }
+
+  <div class="outlook roomy">
+    <div>
+      <p class.spill={@spilled > 0}>{@start}</p>
+      if session.forecast is some(liters) { <p class="forecast">{by_chalk(liters)}</p> }
+    </div>
+    <div class="room">
+      <p class.spill={@spilled > 0} data-for={@start}></p>
+      <p data-for={by_chalk(widest_loss)}></p>
+    </div>
+  </div>
+}
+
+fn by_chalk(liters: Int) -> Text { "By your chalk, this loses {words.liters(liters)}." }

@@ -15,7 +15,8 @@ import ./keys
 const drag_threshold = 5.0
 
 // This is a piece that a pointer is holding. `home` is where it was when it was pressed, and `tool`
-// is what it was pressed with, since another can be chosen during a drag.
+// is what it was pressed with, since another can be chosen during a drag. `pressed_at` is in the
+// window, so that a scroll doesn't turn a click into a drag.
 data Grip {
   pointer: Int,
   tool: Tool,
@@ -98,11 +99,13 @@ pub fn patch_guesses() {
   Window.focus("wall")
 }
 
+fn in_window(event: PointerEvent) -> Point { at(event.client_x, event.client_y) }
+
 fn take_hold(event: PointerEvent) {
   if event.button != 0 or @grip is not none { return }
-  pressed_at = at(event.x, event.y)
-  spot = @frame.spot_at(pressed_at)
+  spot = @frame.spot_at(at(event.x, event.y))
   move_cursor(spot)
+  if not session.can_act { return }
   found = session.tool.piece_at(session.game, spot)
   piece = found else put_on(spot) else return
   home = session.tool.spot_of(session.game, piece)
@@ -110,7 +113,7 @@ fn take_hold(event: PointerEvent) {
     pointer: event.id,
     tool: session.tool,
     piece,
-    pressed_at,
+    pressed_at: in_window(event),
     home,
     is_new: found is none,
   }
@@ -121,7 +124,10 @@ fn drag(event: PointerEvent) {
   move_cursor(@frame.spot_at(point))
   held = @grip else return
   if held.pointer != event.id { return }
-  if not held.has_moved and point.distance_to(held.pressed_at) < drag_threshold { return }
+  if not held.has_moved and in_window(event).distance_to(held.pressed_at) < drag_threshold {
+    return
+  }
+
   session.move(held.tool, held.piece, @frame.spot_at(point))
   @grip = Grip { ..held, has_moved: true }
 }
