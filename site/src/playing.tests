@@ -8,6 +8,7 @@ import ./rules/game { Game }
 import ./rules/jobs { Job, Seed }
 import ./rules/shelf { Shelf }
 import ./rules/tilt { Tilt }
+import ./words
 
 // This pool has a hole of 50 L/h at 1:40, 20 cm up, and one of 35 L/h at 7:40, 10 cm up.
 pub const two_holes = "/?job=skewers&pool=2"
@@ -109,4 +110,13 @@ pub fn hold_key(tab: BrowserTab, key: Str) {
   tab.key_down(key)
   tab.key_repeat(key)
   tab.key_up(key)
+}
+
+pub fn saved_diary(tab: BrowserTab, job: Job = :skewers, seed: Seed = 2) -> Diary {
+  shelf = json.decode<Shelf>(tab.stored(:session, "diaries") else panic("the game is saved"))
+  shelf.diary_of(job, seed)
+}
+
+pub fn patches(tab: BrowserTab, job: Job = :skewers, seed: Seed = 2) -> List<Text> {
+  saved_diary(tab, job: job, seed: seed).patches.map(words.spot)
 }

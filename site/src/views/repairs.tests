@@ -1,13 +1,9 @@
-import json
 import test_tabs { BrowserTab, TestColor, css, wait }
 import ../playing {
-  click_wall, hold_key, is_near, on_wall, open_marked_fills, open_pool, put_guess, run_fill,
+  click_wall, hold_key, is_near, on_wall, open_marked_fills, open_pool, patches, put_guess, run_fill, saved_diary,
   three_fills,
 }
 import ../rules/diary { Diary }
-import ../rules/jobs { Job, Seed }
-import ../rules/shelf { Shelf }
-import ../words
 
 with test_tabs
 
@@ -137,15 +133,6 @@ test "the browser's shortcuts don't move the wall's cursor or stick on a patch" 
 
   tab.press("shift+left")
   expect tab.is_visible("3:00, 30 cm up")
-}
-
-fn saved_diary(tab: BrowserTab, job: Job = :skewers, seed: Seed = 2) -> Diary {
-  shelf = json.decode<Shelf>(tab.stored(:session, "diaries") else panic("the game is saved"))
-  shelf.diary_of(job, seed)
-}
-
-fn patches(tab: BrowserTab, job: Job = :skewers, seed: Seed = 2) -> List<Text> {
-  saved_diary(tab, job: job, seed: seed).patches.map(words.spot)
 }
 
 fn readout(tab: BrowserTab) -> Text { tab.texts(css(".repairs .readout")).join("") }
