@@ -16,8 +16,9 @@ pub const two_holes = "/?job=skewers&pool=2"
 pub const first_ink = TestColor { r: 0x0b, g: 0x74, b: 0xad, a: 255 }
 pub const second_ink = TestColor { r: 0xd6, g: 0x45, b: 0x1b, a: 255 }
 
-pub fn open_pool(address: Str = two_holes) -> BrowserTab {
+pub fn open_pool(address: Str = two_holes, has_touch: Bool = false) -> BrowserTab {
   tab = open_blank_tab()
+  if has_touch { tab.add_touch_screen() }
   tab.visit(address)
   tab.set_frame_rate(10)
   tab

@@ -1,5 +1,7 @@
 import test_tabs { BrowserTab, css, wait }
-import ../playing { click_wall, open_pool, patches, put_guess, run_fill, saved_diary }
+import ../playing {
+  click_wall, open_marked_fills, three_fills, open_pool, patches, put_guess, run_fill, saved_diary,
+}
 import ../words
 
 with test_tabs
@@ -8,14 +10,15 @@ type Pointer = mouse | finger
 
 // Presses whatever is at this point of the window.
 fn press_at(tab: BrowserTab, pointer: Pointer, point: (F64, F64)) {
-  page = tab.bounding_box(css("html"))
-  (x, y) = (point.0 - page.x, point.1 - page.y)
+  top = css(if tab.count(css("dialog")) > 0 { "dialog" } else { "html" })
+  box = tab.bounding_box(top)
+  (x, y) = (point.0 - box.x, point.1 - box.y)
   if pointer == :mouse {
-    tab.point_at(css("html"), x, y)
+    tab.point_at(top, x, y)
     tab.pointer_down()
     tab.pointer_up()
   } else {
-    tab.finger_down(css("html"), x, y)
+    tab.finger_down(top, x, y)
     tab.finger_up()
   }
 }
@@ -39,7 +42,7 @@ test "a double press on Patch my guesses leaves the one guess, under its patch" 
   (width, height, pointer) =
     each((1366, 625, Pointer.mouse), (844, 390, Pointer.finger), (820, 1180, Pointer.finger))
   (hour, centimeters, spot) = each((1.667, 20.0, "1:40, 20 cm up"), (9.5, 25.0, "9:30, 25 cm up"))
-  tab = open_pool()
+  tab = open_pool(has_touch: pointer == :finger)
   tab.resize(width, height)
   put_guess(tab, 50, hour, centimeters)
   scroll_to(tab, "Patch my guesses", height)
@@ -49,7 +52,7 @@ test "a double press on Patch my guesses leaves the one guess, under its patch" 
 }
 
 test "a double tap on Cancel peels off no patch, but a tap a second later does" {
-  tab = open_pool()
+  tab = open_pool(has_touch: true)
   tab.resize(390, 664)
   run_fill(tab)
   click_wall(tab, 3.833, 17.0)
@@ -69,4 +72,83 @@ test "a double click on the help's button sticks on no patch" {
   tab.click("How to play")
   tab.double_click("Back to the roof")
   expect tab.is_visible("2 patches left") and not tab.is_visible("Back to the roof")
+}
+
+// One game can have all of these pressed, in this order.
+const buttons: List<Text> = [
+  "How to play",
+  "Back to the roof",
+  "Chalk 20",
+  "Patch my guesses",
+  "Fill 1",
+  "Erase the mark at 20 cm",
+  "Suggest a tilt",
+  "Run a test fill",
+  "Skip to the end",
+  "The darts, 0 stars",
+  "Cancel",
+  "Give up",
+  "Cancel",
+  "The skewers, 0 stars",
+  "Leave",
+]
+
+test "the second half of a double press changes nothing, whatever the button and the window" {
+  set_time_limit(180s)
+  (width, height, pointer) = each(
+    (1366, 625, Pointer.mouse),
+    (1920, 950, Pointer.mouse),
+    (390, 664, Pointer.finger),
+    (390, 900, Pointer.finger),
+    (844, 390, Pointer.finger),
+  )
+  tab = open_marked_fills(:skewers, 2, three_fills)
+  tab.resize(width, height)
+  put_guess(tab, 50, 1.667, 20.0)
+  for button in buttons {
+    wait(1s)
+    tab.hover(button)
+    (x, y) = press_middle(tab, pointer, button)
+    wait(150ms)
+    after_one = (button, tab.stored(:session, "diaries"), tab.count(css("dialog")))
+    press_at(tab, pointer, (x + 2.0, y - 2.0))
+    expect (button, tab.stored(:session, "diaries"), tab.count(css("dialog"))) == after_one
+  }
+}
+
+test "a second half that slips off a tool's button and onto the map chalks nothing" {
+  pointer = each(Pointer.mouse, :finger)
+  tab = open_pool()
+  (button, map) = (tab.bounding_box("Chalk 35"), tab.bounding_box(css("#wall")))
+  x = button.x + button.width / 2.0
+  press_at(tab, pointer, (x, button.y + button.height - 1.0))
+  wait(500ms)
+  press_at(tab, pointer, (x, map.y + 1.0))
+  expect saved_diary(tab).guesses.is_empty()
+  wait(500ms)
+  press_at(tab, pointer, (x, map.y + 1.0))
+  expect saved_diary(tab).guesses.size == 1
+}
+
+test "a double click beside the help closes it, and sticks on no patch" {
+  tab = open_pool()
+  map = tab.bounding_box(css("#wall"))
+  tab.click("How to play")
+  for _ in 0..2 {
+    press_at(tab, :mouse, (map.x + map.width - 60.0, map.y + 100.0))
+  }
+
+  expect tab.is_visible("2 patches left") and not tab.is_visible("Back to the roof")
+}
+
+test "quick presses on the map all count, even where a button has just been" {
+  pointer = each(Pointer.mouse, :finger)
+  tab = open_pool()
+  tab.resize(390, 664)
+  tab.click("Give up")
+  (x, y) = press_middle(tab, pointer, "Cancel")
+  for (point, count) in [((x + 80.0, y), 1), ((x, y), 2), ((x, y), 1), ((x, y), 2)] {
+    press_at(tab, pointer, point)
+    expect patches(tab).size == count
+  }
 }
