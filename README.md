@@ -42,6 +42,7 @@ It must never change a guess, a fill, the water lost or a star. It goes only by 
 
 - A click or tap on the map acts on the spot that was pressed. It becomes a drag once the pointer has moved 5 pixels in the window. A press during playback takes hold of nothing.
 - No piece or tool moves the map, at any size of window or font, since the advice and the forecast always have room for their longest words.
+- **The second half of a double press on a button reaches nothing else.** A press counts as one if it begins within 0.75 seconds of the click on the button, and within 16 pixels of it, or 32 by touch or pen. So a separate press that's so quick and near is lost, and a double press that's slower or farther apart counts as two. A click beside the help, which closes it, counts as a button's. Quick presses that are all on the map always count.
 - A swipe on the map handles pieces, and doesn't scroll.
 - Enter or Space on the focused map acts at its cursor.
 
@@ -63,7 +64,7 @@ These are proved of the code for the rules, most of which is in site/src/rules. 
 - **Chalk never denies the truth.** A guess at a hole's own spot and size is never ruled out, whatever is marked. If the guesses are exactly the holes, in any order, each dashed curve is the real curve, and the forecast is the real loss. They also explain every line of a fill that has been played back, once all its bends are marked. Until then, a line may stay unexplained.
 - **Chalk gives nothing away.** Two games with the same moves, whose played-back fills look the same, get the same forecast, wherever their holes are. Their guesses are also judged on the same facts, which are all that the explained lines, the ruling out and the dashed curves are given.
 - **Of the lines that fit a guess, it belongs to the nearest,** or the higher on a tie. Which lines fit it, and whether it counts, are only tested.
-- **"Patch my guesses" only adds patches.** It leaves those that are on, the guesses, the fills, the water lost and the stars alone, and its count is the number that it added. On the page, though, a double click on it can also land on the map (REVIEWS.md, bug 2).
+- **"Patch my guesses" only adds patches.** It leaves those that are on, the guesses, the fills, the water lost and the stars alone, and its count is the number that it added.
 - **It patches just the guesses that need it, right or wrong.** Each new patch is exactly on a guess that isn't ruled out and that no earlier patch covers. Afterward every guess is covered or ruled out, unless no patch is spare or the game is over. If the guesses are exactly the holes, in an unfinished game with no patch on, its patches seal the pool. That it goes in the order of chalking is only tested.
 - **It gives nothing away.** Two games that have looked the same so far get the same new patches, wherever their holes are. That it's disabled during playback is only tested.
 - **A final fill wins if and only if every hole is covered.**
@@ -85,6 +86,7 @@ The proofs about diaries and explained lines take for granted that only real ben
 - What chalk says of a wrong guess. Where it counts, what it suits, what it explains and which fill rules it out are compared with a slow model, and its curve and forecast with worked examples.
 - That each tool handles only its own kind of piece, and none during playback, and that the map is as large as it was before chalk.
 - That a click acts where it was pressed, and that the map keeps still, which a script tries at 14 widths in 4 sizes of font.
+- That the second half of a double press changes nothing, which is tried on each kind of button in five windows.
 - That the advice suits the tool. Every piece of advice is tried with every tool.
 - That "Patch my guesses" does what patching each guess by hand, in order, would do. The page tests also try when it's disabled, what the wall says, that the tool stays chosen, and that it covers none of the map.
 - That the saved stars are never behind the game, which is checked after each event in the page tests, and that a win's stars don't show until its playback ends.

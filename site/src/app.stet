@@ -5,6 +5,7 @@ import ./rules/game { Game }
 import ./session
 import ./views/briefing { Briefing }
 import ./views/controls { Controls }
+import ./views/double_press
 import ./views/ending { Ending }
 import ./views/help { Help }
 import ./views/job_picker { JobPicker }
@@ -20,7 +21,7 @@ claim before session.start(_) {
 }
 
 view Page() {
-  <div class="page light">
+  <div class="page light" on.mount={double_press.listen()}>
     <header class="masthead">
       <h1>"The Leaking Rooftop Pool"</h1>
       <JobPicker/>

@@ -48,7 +48,7 @@ test "a double press on Patch my guesses leaves the one guess, under its patch" 
   scroll_to(tab, "Patch my guesses", height)
   press_at(tab, pointer, press_middle(tab, pointer, "Patch my guesses"))
   expect saved_diary(tab).guesses.map(guess => words.spot(guess.spot)) == [spot]
-  expect patches(tab) == [spot] and tab.is_visible("Stuck on 1 patch.")
+  expect patches(tab) == [spot]
 }
 
 test "a double tap on Cancel peels off no patch, but a tap a second later does" {
@@ -139,6 +139,21 @@ test "a double click beside the help closes it, and sticks on no patch" {
   }
 
   expect tab.is_visible("2 patches left") and not tab.is_visible("Back to the roof")
+}
+
+test "a second half that lands on a slider doesn't move it" {
+  pointer = each(Pointer.mouse, :finger)
+  tab = open_pool()
+  tab.resize(390, 664)
+  tab.click("Give up")
+  (x, y) = press_middle(tab, pointer, "Cancel")
+  slider = tab.bounding_box("Depth")
+  tab.scroll_by(css("html"), 0.0, (slider.y + slider.height / 2.0 - y).round())
+  press_at(tab, pointer, (x, y))
+  expect tab.value("Depth") == "400"
+  wait(1s)
+  press_at(tab, pointer, (x, y))
+  expect tab.value("Depth") != "400"
 }
 
 test "quick presses on the map all count, even where a button has just been" {

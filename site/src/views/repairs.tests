@@ -1,7 +1,7 @@
 import test_tabs { BrowserTab, TestColor, css, wait }
 import ../playing {
-  click_wall, hold_key, is_near, on_wall, open_marked_fills, open_pool, patches, put_guess, run_fill, saved_diary,
-  three_fills,
+  click_wall, hold_key, is_near, on_wall, open_marked_fills, open_pool, patches, put_guess,
+  run_fill, saved_diary, three_fills,
 }
 import ../rules/diary { Diary }
 
