@@ -45,6 +45,7 @@ It must never change a guess, a fill, the water lost or a star. It goes only by 
 - **The second half of a double press on a button reaches nothing else.** A press counts as one if it begins within 0.75 seconds of the click on the button, and within 16 pixels of it, or 32 by touch or pen. So a separate press that's so quick and near is lost, and a double press that's slower or farther apart counts as two. A click beside the help, which closes it, counts as a button's. Quick presses that are all on the map always count.
 - A swipe on the map handles pieces, and doesn't scroll.
 - Enter or Space on the focused map acts at its cursor.
+- After giving up, or on coming back to a pool that was given up, the whole map is scrolled into view, clear of the advice, and has the focus. So no key starts a new pool until the player goes to a button. If the browser won't save, the notice of that can cover the foot of the map until it's dismissed. After a win, the focus goes to the button for the next pool.
 
 ## The rules that it keeps
 
@@ -87,6 +88,7 @@ The proofs about diaries and explained lines take for granted that only real ben
 - That each tool handles only its own kind of piece, and none during playback, and that the map is as large as it was before chalk.
 - That a click acts where it was pressed, and that the map keeps still, which a script tries at 14 widths in 4 sizes of font.
 - That the second half of a double press changes nothing, which is tried on each kind of button in five windows.
+- That giving up shows the whole map, which a script tries in seven windows and three sizes of font.
 - That the advice suits the tool. Every piece of advice is tried with every tool.
 - That "Patch my guesses" does what patching each guess by hand, in order, would do. The page tests also try when it's disabled, what the wall says, that the tool stays chosen, and that it covers none of the map.
 - That the saved stars are never behind the game, which is checked after each event in the page tests, and that a win's stars don't show until its playback ends.

@@ -177,7 +177,8 @@ main { display: grid; flex: 1; grid-template-columns: minmax(340px, 35%) minmax(
   html { scroll-padding-top: 130px }
 }
 
-@media (max-width: 960px) and (max-height: 600px) {
+/* In a low window, or a very large font, the advice would leave no room for the map. */
+@media (max-width: 960px) and (max-height: 600px), (max-width: 960px) and (max-height: 25em) {
   .briefing { position: static }
   html { scroll-padding-top: 0 }
 }

@@ -4,8 +4,8 @@ import { deepEqual, equal } from "node:assert/strict"
 import { test } from "node:test"
 import { openTab, twoHoles } from "./support/chromium.mjs"
 
-// Stacked, the advice sticks to the top of a window that's over 600 pixels high.
-const windows = [[320, 601], [390, 664], [568, 290], [820, 1180], [965, 500], [1366, 625]]
+// On a phone the advice sticks to the top, if the window is over 600 pixels and 25 ems high.
+const windows = [[320, 601], [320, 801], [390, 664], [568, 290], [820, 1180], [965, 500], [1366, 625]]
 
 // Gives what's on top at the middle of each edge of the map, which is nothing outside the window.
 const edgesOfMap = tab => tab.run(() => {

@@ -20,7 +20,11 @@ pub view Ending() {
         <button on.click={session.choose(session.job)}>"Another like this"</button>
         <button class="primary" autofocus on.click={session.choose(next)}>"Next job"</button>
       } else {
-        <button class="primary" autofocus on.click={session.choose(session.job)}>
+        <button
+          class="primary"
+          autofocus={session.outcome == :sealed}
+          on.click={session.choose(session.job)}
+        >
           "Another like this"
         </button>
       }

@@ -99,6 +99,20 @@ pub fn patch_guesses() {
   Window.focus("wall")
 }
 
+// With the focus on the map, no stray key can start a new pool.
+task show_holes {
+  run while session.outcome == :given_up
+
+  await next_draw()
+  canvas = document.element("canvas#wall")
+  canvas.focus(prevent_scroll: true)
+  canvas.scroll_into_view(block: :center)
+
+  // On a phone the advice sticks to the top, and in a large font it can reach the middle.
+  advice = document.element("div.briefing").get_bounding_client_rect()
+  if advice.bottom > canvas.get_bounding_client_rect().top { canvas.scroll_into_view(block: :end) }
+}
+
 fn in_window(event: PointerEvent) -> Point { at(event.client_x, event.client_y) }
 
 fn take_hold(event: PointerEvent) {
