@@ -42,7 +42,7 @@ It must never change a guess, a fill, the water lost or a star. It goes only by 
 
 - A click or tap on the map acts on the spot that was pressed. It becomes a drag once the pointer has moved 5 pixels in the window. A press during playback takes hold of nothing.
 - No piece or tool moves the map, at any size of window or font, since the advice and the forecast always have room for their longest words.
-- **The second half of a double press on a button reaches nothing else.** A press counts as one if it begins within 0.75 seconds of the click on the button, and within 16 pixels of it, or 32 by touch or pen. So a separate press that's so quick and near is lost, and a double press that's slower or farther apart counts as two. A click beside the help, which closes it, counts as a button's. Quick presses that are all on the map always count.
+- **The second half of a double press on a button reaches nothing else.** A press counts as one if it begins within 0.75 seconds of letting go of the button, and within 16 pixels, or 32 by touch or pen. So a separate press that's so quick and near is lost, unless it's on the same button, and a double press that's slower or farther apart counts as two. A click beside the help, which closes it, counts as a button's. Quick presses that are all on the map always count.
 - A swipe on the map handles pieces, and doesn't scroll.
 - Enter or Space on the focused map acts at its cursor.
 - After giving up, or on coming back to a pool that was given up, the whole map is scrolled into view, clear of the advice, and has the focus. So no key starts a new pool until the player goes to a button. If the browser won't save, the notice of that can cover the foot of the map until it's dismissed. After a win, the focus goes to the button for the next pool.

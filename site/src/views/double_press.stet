@@ -9,9 +9,9 @@ const longest_gap = 750ms
 const mouse_reach = 16.0
 const finger_reach = 32.0
 
-data Click { button: Element, point: Point }
+data Press { button: Element, point: Point }
 
-var first_half: Click? = none
+var first_half: Press? = none
 var is_second_half = false
 
 task await_second_half {
@@ -31,7 +31,7 @@ fn button_of(event: Event) -> Element? {
   if target.matches("dialog") { target } else { target.closest("button") }
 }
 
-fn strays_from(event: browser.PointerEvent, first: Click) -> Bool {
+fn is_stray_second_half(event: browser.PointerEvent, first: Press) -> Bool {
   reach = if event.pointer_type == "mouse" { mouse_reach } else { finger_reach }
   point_of(event).distance_to(first.point) <= reach
     and not first.button.is_same_node(button_of(event))
@@ -48,23 +48,30 @@ fn spare_sliders(event: Event) {
 }
 
 fn begin_press(event: browser.PointerEvent) {
-  @is_second_half = @first_half is some(first) and strays_from(event, first)
+  @is_second_half = @first_half is some(first) and is_stray_second_half(event, first)
   if not @is_second_half { @first_half = none }
   drop_second_half(event)
 }
 
 fn end_press(event: browser.PointerEvent) {
+  if not @is_second_half and button_of(event) is some(button) {
+    @first_half = Press { button, point: point_of(event) }
+  }
+}
+
+fn click(event: browser.PointerEvent) {
   is_by_key = event.detail == 0
   if is_by_key { return }
   drop_second_half(event)
-  if not @is_second_half and button_of(event) is some(button) {
-    @first_half = Click { button, point: point_of(event) }
-  }
+
+  // A tap that just misses a button can still click it.
+  end_press(event)
 }
 
 pub fn listen() {
   window.on_pointerdown(event => begin_press(event), capture: true)
-  window.on_click(event => end_press(event), capture: true)
+  window.on_pointerup(event => end_press(event), capture: true)
+  window.on_click(event => click(event), capture: true)
 
   // A tap would still move the focus, which it does with this event.
   window.on_mousedown(event => drop_second_half(event), capture: true)

@@ -116,10 +116,12 @@ test "the second half of a double press changes nothing, whatever the button and
   }
 }
 
-test "a second half that slips off a tool's button and onto the map chalks nothing" {
+test "a second half that slips off a button and onto the map does nothing, even if it's disabled" {
   pointer = each(Pointer.mouse, :finger)
   tab = open_pool()
-  (button, map) = (tab.bounding_box("Chalk 35"), tab.bounding_box(css("#wall")))
+  tab.press_in("Chalk 20", "enter")
+  (button, map) =
+    (tab.bounding_box(each("Chalk 35", "Patch my guesses")), tab.bounding_box(css("#wall")))
   x = button.x + button.width / 2.0
   press_at(tab, pointer, (x, button.y + button.height - 1.0))
   wait(500ms)
