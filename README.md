@@ -17,7 +17,7 @@ It's written in Stet, whose pages are experimental, and it has been tried only i
 
 ## Chalk
 
-Chalk tries an idea without spending water. The wall has four tools: "Patch", which every pool opens with, and a chalk for each size of hole. Guesses are put on, dragged and rubbed out as patches are, and only when patches can be. There can be as many as there are holes. Any chalk handles any guess, which keeps its size. Chalk never touches a patch, nor "Patch" a guess. So while a chalk is chosen, any advice to stick on, move or peel a patch says to choose "Patch" first. The tool never changes by itself during a game.
+Chalk tries an idea without spending water. The wall has four tools: "Patch", which every pool opens with, and a chalk for each size of hole. Guesses are put on, dragged and rubbed out as patches are, and only when patches can be. There can be as many as there are holes. Any chalk handles any guess, which keeps its size. Chalk never touches a patch, nor "Patch" a guess. So while a chalk is chosen, any advice to stick on, move or peel a patch says to choose "Patch" first. The tool never changes by itself during a game, but it isn't saved, so a reload opens with "Patch".
 
 A guess *counts* in a fill if it started under water, and none of that fill's patches covered its spot. A line *suits* a size if its tag is that size, alone or plus any 20s, 35s and 50s.
 
@@ -41,11 +41,11 @@ It must never change a guess, a fill, the water lost or a star. It goes only by 
 ## Presses and keys
 
 - A click or tap on the map acts on the spot that was pressed. It becomes a drag once the pointer has moved 5 pixels in the window. A press during playback takes hold of nothing.
-- No piece or tool moves the map, at any size of window or font, since the advice and the forecast always have room for their longest words.
+- No piece or tool moves the map, at any size of window or font, since the advice and the forecast always have room for their longest words. The player can still scroll while holding a piece.
 - **The second half of a double press on a button reaches nothing else.** A press counts as one if it begins within 0.75 seconds of letting go of the button, and within 16 pixels, or 32 by touch or pen. So a separate press that's so quick and near is lost, unless it's on the same button, and a double press that's slower or farther apart counts as two. A click beside the help, which closes it, counts as a button's. Quick presses that are all on the map always count.
 - A swipe on the map handles pieces, and doesn't scroll.
 - Enter or Space on the focused map acts at its cursor.
-- After giving up, or on coming back to a pool that was given up, the whole map is scrolled into view, clear of the advice, and has the focus. So no key starts a new pool until the player goes to a button. If the browser won't save, the notice of that can cover the foot of the map until it's dismissed. After a win, the focus goes to the button for the next pool.
+- After giving up, or on coming back to a pool that was given up, the whole map is scrolled into view, clear of the advice, and has the focus. So no key starts a new pool until the player goes to a button. If the browser won't save, the notice of that can cover the foot of the map until it's dismissed. After a win, the focus goes to the button for the next pool, unless the playback was skipped.
 
 ## The rules that it keeps
 
