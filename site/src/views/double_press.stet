@@ -1,5 +1,6 @@
 // Keeps the second half of a double press on a button from reaching anything else. The first half
 // may have closed a dialog or scrolled the page, and so put the map or another button there.
+// Stet drops some of these by itself (stet doc PAGES.unasked), but none on the map or a slider.
 import browser
 import ../paint/pen { Point, at }
 
