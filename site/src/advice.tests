@@ -1,6 +1,6 @@
-import ./playing { all_lines }
 import ./rules/fill { Depth, Setup }
 import ./rules/jobs { Seed }
+import ./rules/sample_games { all_lines }
 import ./rules/tilt { Hour, Tilt }
 import ./rules/wall { covers }
 

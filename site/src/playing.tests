@@ -1,11 +1,10 @@
 // What the page tests share.
 import json
 import test_tabs { BrowserTab, TestColor, css, open_blank_tab, wait }
-import ./rules/bends { Bend, bends_in }
 import ./rules/diary { Diary }
 import ./rules/fill { Setup }
-import ./rules/game { Game }
 import ./rules/jobs { Job, Seed }
+import ./rules/sample_games { all_lines, game_after }
 import ./rules/shelf { Shelf }
 import ./rules/tilt { Tilt }
 import ./words
@@ -22,24 +21,6 @@ pub fn open_pool(address: Str = two_holes, has_touch: Bool = false) -> BrowserTa
   tab.visit(address)
   tab.set_frame_rate(10)
   tab
-}
-
-pub fn all_lines(game: Game) -> List<Bend> {
-  var lines = List<Bend>()
-  for number, fill in game.fills { lines += bends_in(fill, number) }
-  lines
-}
-
-pub const three_fills = [
-  Setup {},
-  Setup { depth: 330, tilt: Tilt { bricks: 2, side: 3 } },
-  Setup { depth: 330, tilt: Tilt { bricks: 2, side: 6 } },
-]
-
-pub fn game_after(job: Job, seed: Seed, setups: [Setup]) -> Game {
-  var game = Game(job.pool(seed))
-  for setup in setups { game.run_fill(setup) }
-  game
 }
 
 // Opens a saved game that has had a full fill at each of these tilts, with every bend marked.

@@ -1,7 +1,8 @@
 import json
 import random
 import test_tabs { BrowserTab, css, wait }
-import ./playing { all_lines, click_graph, click_wall, game_after, open_pool, three_fills }
+import ./playing { click_graph, click_wall, open_pool }
+import ./rules/sample_games { all_lines, game_after, three_fills }
 
 with test_tabs
 

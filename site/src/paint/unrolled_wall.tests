@@ -1,15 +1,8 @@
-import ../playing { all_lines }
-import ../rules/game { Game }
 import ../rules/jobs { Job, Seed }
+import ../rules/sample_games { all_lines, game_after }
 
 const on_phone = Extent { width: 308.0, height: 280.0 }
 const on_laptop = Extent { width: 760.0, height: 215.0 }
-
-fn lines_from(job: Job, seed: Seed, tilts: [Tilt]) -> List<Bend> {
-  var game = Game(job.pool(seed))
-  for tilt in tilts { game.run_fill(Setup { tilt }) }
-  all_lines(game)
-}
 
 fn is_clear_of(tags: [Tag], place: Point) -> Bool {
   not tags.any(tag => (tag.place.x - place.x).abs() < 24.0 and (tag.place.y - place.y).abs() < 14.0)
@@ -26,7 +19,7 @@ test "each line has a tag that's on it and clear of the others, unless there's n
   seed: Seed,
   tilts: [Tilt; 7],
 ) {
-  lines = lines_from(job, seed, tilts)
+  lines = all_lines(game_after(job, seed, tilts.map(tilt => Setup { tilt })))
   for frame in [Frame(on_phone), Frame(on_laptop)] {
     tags = place_tags(frame, lines)
     for i, tag in tags {
@@ -41,7 +34,8 @@ test "each line has a tag that's on it and clear of the others, unless there's n
 }
 
 test "fifteen lines in a bundle all have tags on a laptop, but a phone runs out of room" {
-  lines = lines_from(:cactus, 23, List.filled(3, Tilt { bricks: 1, side: 7 }))
+  setups = List.filled(3, Setup { tilt: Tilt { bricks: 1, side: 7 } })
+  lines = all_lines(game_after(:cactus, 23, setups))
   expect place_tags(Frame(on_laptop), lines).size == 15
   tags = place_tags(Frame(on_phone), lines)
   expect tags.size < 15
@@ -49,7 +43,7 @@ test "fifteen lines in a bundle all have tags on a laptop, but a phone runs out 
 }
 
 test "a tag moves along its line to keep clear of a guess" {
-  (frame, lines) = (Frame(on_phone), lines_from(:thumbtack, 1, [Tilt {}]))
+  (frame, lines) = (Frame(on_phone), all_lines(game_after(:thumbtack, 1, [Setup {}])))
   usual = place_tags(frame, lines)[0].place
   moved = place_tags(frame, lines, guesses: [usual])[0].place
   expect moved.y == usual.y and 24.0 <= moved.x - usual.x < 28.0

@@ -1,14 +1,14 @@
 import random
-import ../playing { all_lines, game_after, three_fills }
 import ./account { Account }
 import ./jobs { Job, Seed }
 import ./pool { Pool }
 import ./replay { Replay }
+import ./sample_games { all_lines, game_after, spot_at, three_fills }
 import ./tilt { Level, Tilt }
 import ./wall { spot_near }
 
 fn guess_of(size: HoleSize, hour: Int, minutes: Int, centimeters: Int) -> Hole {
-  Hole { spot: spot_near(6 * hour + minutes / 10, 10 * centimeters), size }
+  Hole { spot: spot_at(hour, minutes, centimeters), size }
 }
 
 fn flat_line(level: Level, size: Int) -> Bend { Bend { fill: 0, tilt: Tilt {}, level, size } }

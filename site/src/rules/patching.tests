@@ -1,15 +1,11 @@
 import random
-import ../playing { all_lines, game_after, three_fills }
 import ./chalk { gather }
 import ./fill { Setup }
 import ./jobs { Job, Seed }
 import ./pool { HoleSize, Pool }
+import ./sample_games { all_lines, game_after, spot_at, three_fills }
 import ./tilt { Tilt }
 import ./wall { spot_near }
-
-fn spot_at(hour: Int, minutes: Int, centimeters: Int) -> Spot {
-  spot_near(6 * hour + minutes / 10, 10 * centimeters)
-}
 
 fn chalked(job: Job, seed: Seed, spots: [Spot]) -> Game {
   var game = Game(job.pool(seed))

@@ -1,7 +1,8 @@
 import test_tabs { BrowserTab, css, wait }
 import ../playing {
-  click_wall, open_marked_fills, three_fills, open_pool, patches, put_guess, run_fill, saved_diary,
+  click_wall, open_marked_fills, open_pool, patches, put_guess, run_fill, saved_diary,
 }
+import ../rules/sample_games { three_fills }
 import ../words
 
 with test_tabs

@@ -1,9 +1,10 @@
 import test_tabs { BrowserTab, TestColor, css, wait }
 import ../playing {
   click_wall, hold_key, is_near, on_wall, open_marked_fills, open_pool, patches, put_guess,
-  run_fill, saved_diary, three_fills,
+  run_fill, saved_diary,
 }
 import ../rules/diary { Diary }
+import ../rules/sample_games { three_fills }
 
 with test_tabs
 

@@ -1,9 +1,10 @@
 import test_tabs { BrowserTab, TestColor, css, wait }
 import ../playing {
-  all_lines, click_graph, click_wall, first_ink, game_after, is_near, on_wall, open_marked_fills,
-  open_marked_pool, open_pool, point_at_wall, put_guess, run_fill, second_ink, three_fills,
+  click_graph, click_wall, first_ink, is_near, on_wall, open_marked_fills, open_marked_pool,
+  open_pool, point_at_wall, put_guess, run_fill, second_ink,
 }
 import ../rules/bends { Bend }
+import ../rules/sample_games { all_lines, game_after, three_fills }
 import ../rules/tilt { Tilt }
 
 with test_tabs
