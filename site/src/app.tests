@@ -1,6 +1,7 @@
-import test_tabs { BrowserTab, TestColor, becomes_true, css, wait }
+import test_tabs { BrowserTab, becomes_true, css, wait }
 import ./playing {
-  click_graph, click_wall, is_near, on_wall, open_pool, patch_both_holes, run_fill, two_holes,
+  click_graph, click_wall, is_near, on_wall, open_hole_ink, open_pool, patch_both_holes, run_fill,
+  two_holes, wall_color,
 }
 import ./rules/jobs { Job }
 
@@ -89,13 +90,11 @@ test "leaving a pool that has only patches asks first too" {
 
 test "the holes show only once the player has given up" {
   tab = open_pool()
-  (x, y) = on_wall(tab, 7.667, 10.0)
-  red = TestColor { r: 0xd0, g: 0x20, b: 0x30, a: 255 }
   run_fill(tab)
-  expect not is_near(tab.color_at(css("#wall"), x, y), red)
+  expect not is_near(wall_color(tab, 7.667, 10.0), open_hole_ink)
   tab.click("Give up")
   tab.click("Show the holes")
-  expect is_near(tab.color_at(css("#wall"), x, y), red)
+  expect is_near(wall_color(tab, 7.667, 10.0), open_hole_ink)
   expect tab.is_visible("The pool wins this one") and tab.is_visible("The skewers, 0 stars")
   click_wall(tab, 7.667, 10.0)
   expect tab.is_visible("2 patches left")

@@ -14,6 +14,10 @@ pub const two_holes = "/?job=skewers&pool=2"
 
 pub const first_ink = TestColor { r: 0x0b, g: 0x74, b: 0xad, a: 255 }
 pub const second_ink = TestColor { r: 0xd6, g: 0x45, b: 0x1b, a: 255 }
+pub const chalk_ink = TestColor { r: 0x2f, g: 0x29, b: 0x50, a: 255 }
+pub const open_hole_ink = TestColor { r: 0xd0, g: 0x20, b: 0x30, a: 255 }
+pub const patched_hole_ink = TestColor { r: 0x15, g: 0x7a, b: 0x3c, a: 255 }
+const patch_ink = TestColor { r: 0xff, g: 0xc1, b: 0x45, a: 230 }
 
 pub fn open_pool(address: Str = two_holes, has_touch: Bool = false) -> BrowserTab {
   tab = open_blank_tab()
@@ -43,6 +47,19 @@ pub fn run_fill(tab: BrowserTab, button: Str = "Run a test fill") {
   wait(100ms)
 }
 
+// Holds a key for long enough that it repeats once.
+pub fn hold_key(tab: BrowserTab, key: Str) {
+  tab.key_down(key)
+  tab.key_repeat(key)
+  tab.key_up(key)
+}
+
+pub fn click_at(tab: BrowserTab, canvas: Str, point: (F64, F64)) {
+  tab.point_at(css(canvas), point.0, point.1)
+  tab.pointer_down()
+  tab.pointer_up()
+}
+
 pub fn is_near(a: TestColor, b: TestColor) -> Bool {
   [a.r - b.r, a.g - b.g, a.b - b.b, a.a - b.a].all(difference => difference.abs() < 40)
 }
@@ -53,28 +70,30 @@ pub fn on_graph(tab: BrowserTab, across: F64, down: F64) -> (F64, F64) {
   (50.0 + (box.width - 62.0) * across, 8.0 + (box.height - 30.0) * down)
 }
 
+pub fn click_graph(tab: BrowserTab, across: F64, down: F64) {
+  click_at(tab, "#graph", on_graph(tab, across, down))
+}
+
 pub fn on_wall(tab: BrowserTab, hour: F64, centimeters: F64) -> (F64, F64) {
   box = tab.bounding_box(css("#wall"))
   (50.0 + (box.width - 64.0) * hour / 12.0, 12.0 + (box.height - 34.0) * (1.0 - centimeters / 40.0))
 }
 
-pub fn click_at(tab: BrowserTab, canvas: Str, point: (F64, F64)) {
-  tab.point_at(css(canvas), point.0, point.1)
-  tab.pointer_down()
-  tab.pointer_up()
-}
-
-pub fn click_graph(tab: BrowserTab, across: F64, down: F64) {
-  click_at(tab, "#graph", on_graph(tab, across, down))
+pub fn point_at_wall(tab: BrowserTab, hour: F64, centimeters: F64) {
+  (x, y) = on_wall(tab, hour, centimeters)
+  tab.point_at(css("#wall"), x, y)
 }
 
 pub fn click_wall(tab: BrowserTab, hour: F64, centimeters: F64) {
   click_at(tab, "#wall", on_wall(tab, hour, centimeters))
 }
 
-pub fn point_at_wall(tab: BrowserTab, hour: F64, centimeters: F64) {
-  (x, y) = on_wall(tab, hour, centimeters)
-  tab.point_at(css("#wall"), x, y)
+// Each end is an hour and a height in centimeters.
+pub fn drag_on_wall(tab: BrowserTab, from: (F64, F64), to: (F64, F64)) {
+  point_at_wall(tab, from.0, from.1)
+  tab.pointer_down()
+  point_at_wall(tab, to.0, to.1)
+  tab.pointer_up()
 }
 
 pub fn put_guess(tab: BrowserTab, size: Int, hour: F64, centimeters: F64) {
@@ -87,18 +106,42 @@ pub fn patch_both_holes(tab: BrowserTab) {
   click_wall(tab, 7.667, 10.0)
 }
 
-// Holds a key for long enough that it repeats once.
-pub fn hold_key(tab: BrowserTab, key: Str) {
-  tab.key_down(key)
-  tab.key_repeat(key)
-  tab.key_up(key)
+// `offset` is in pixels from that spot, rightward and downward.
+pub fn wall_color(
+  tab: BrowserTab,
+  hour: F64,
+  centimeters: F64,
+  offset: (F64, F64) = (0.0, 0.0),
+) -> TestColor {
+  (x, y) = on_wall(tab, hour, centimeters)
+  tab.color_at(css("#wall"), x + offset.0, y + offset.1)
 }
+
+// Looks beside the cursor's arm.
+pub fn has_patch_at(tab: BrowserTab, hour: F64, centimeters: F64) -> Bool {
+  is_near(wall_color(tab, hour, centimeters, offset: (3.0, 6.0)), patch_ink)
+}
+
+// Looks beside the cursor's arm, and below the digits.
+pub fn has_slate_at(tab: BrowserTab, hour: F64, centimeters: F64) -> Bool {
+  is_near(wall_color(tab, hour, centimeters, offset: (3.0, 7.0)), chalk_ink)
+}
+
+pub fn wall_readout(tab: BrowserTab) -> Text { tab.texts(css(".repairs .readout")).join("") }
+
+pub fn tally(tab: BrowserTab) -> Text { tab.texts(css(".explained")).join("") }
+
+pub fn chosen_tool(tab: BrowserTab) -> List<Text> { tab.texts(css(".tools [aria-pressed=true]")) }
 
 pub fn saved_diary(tab: BrowserTab, job: Job = :skewers, seed: Seed = 2) -> Diary {
   shelf = json.decode<Shelf>(tab.stored(:session, "diaries") else panic("the game is saved"))
   shelf.diary_of(job, seed)
 }
 
-pub fn patches(tab: BrowserTab, job: Job = :skewers, seed: Seed = 2) -> List<Text> {
+pub fn saved_patches(tab: BrowserTab, job: Job = :skewers, seed: Seed = 2) -> List<Text> {
   saved_diary(tab, job: job, seed: seed).patches.map(words.spot)
+}
+
+pub fn saved_guesses(tab: BrowserTab) -> List<Text> {
+  saved_diary(tab).guesses.map(guess => "{guess.size.liters_an_hour} at {words.spot(guess.spot)}")
 }

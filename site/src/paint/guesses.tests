@@ -1,30 +1,12 @@
-import json
-import test_tabs { BrowserTab, TestColor, css, wait }
+import test_tabs { BrowserTab, css }
 import ../playing {
-  put_guess, click_wall, hold_key, is_near, on_wall, open_pool, patch_both_holes, point_at_wall,
-  run_fill, two_holes,
+  chalk_ink, chosen_tool, click_wall, drag_on_wall, has_slate_at, hold_key, is_near, on_wall,
+  open_pool, patch_both_holes, patched_hole_ink, put_guess, run_fill, saved_guesses, two_holes,
+  wall_color,
 }
-import ../rules/shelf { Shelf }
-import ../words
 import ./pen { Extent }
 
 with test_tabs
-
-const slate_ink = TestColor { r: 0x2f, g: 0x29, b: 0x50, a: 255 }
-
-// Looks beside the cursor's arm, and below the digits.
-fn has_slate_at(tab: BrowserTab, hour: F64, centimeters: F64) -> Bool {
-  (x, y) = on_wall(tab, hour, centimeters)
-  is_near(tab.color_at(css("#wall"), x + 3.0, y + 7.0), slate_ink)
-}
-
-fn saved(tab: BrowserTab) -> List<Text> {
-  shelf = json.decode<Shelf>(tab.stored(:session, "diaries") else panic("the game is saved"))
-  shelf.diary_of(:skewers, 2).guesses
-    .map(guess => "{guess.size.liters_an_hour} at {words.spot(guess.spot)}")
-}
-
-fn chosen(tab: BrowserTab) -> List<Text> { tab.texts(css(".tools [aria-pressed=true]")) }
 
 test "there are two guesses for two holes, and any chalk drags one or rubs it out" {
   tab = open_pool()
@@ -35,12 +17,9 @@ test "there are two guesses for two holes, and any chalk drags one or rubs it ou
   expect tab.is_visible("No chalk left. Drag a guess here.") and tab.is_visible("2 patches left")
   expect [3.0, 6.0, 9.0].map(hour => has_slate_at(tab, hour, 30.0)) == [true, true, false]
 
-  point_at_wall(tab, 3.0, 30.0)
-  tab.pointer_down()
-  point_at_wall(tab, 12.0, 10.0)
-  tab.pointer_up()
+  drag_on_wall(tab, (3.0, 30.0), (12.0, 10.0))
   click_wall(tab, 6.2, 31.0)
-  expect saved(tab) == ["20 at 12:00, 10 cm up"] and not has_slate_at(tab, 6.0, 30.0)
+  expect saved_guesses(tab) == ["20 at 12:00, 10 cm up"] and not has_slate_at(tab, 6.0, 30.0)
   expect has_slate_at(tab, 0.0, 10.0) and has_slate_at(tab, 12.0, 10.0)
 }
 
@@ -51,7 +30,7 @@ test "chalk never touches a patch, nor Patch a guess, which is drawn on top" {
   click_wall(tab, 3.0, 30.0)
   expect tab.is_visible("1 patch left") and has_slate_at(tab, 3.0, 30.0)
   put_guess(tab, 20, 3.0, 30.0)
-  expect tab.is_visible("1 patch left") and saved(tab).is_empty()
+  expect tab.is_visible("1 patch left") and saved_guesses(tab).is_empty()
 }
 
 test "a drag keeps its own piece when another tool is chosen, and puts it back if it's interrupted" {
@@ -61,14 +40,14 @@ test "a drag keeps its own piece when another tool is chosen, and puts it back i
   tab.finger_down(css("#wall"), from.0, from.1)
   tab.press_in("Patch", "enter")
   tab.finger_move(css("#wall"), to.0, to.1)
-  expect chosen(tab) == ["Patch"] and saved(tab) == ["35 at 5:00, 10 cm up"]
+  expect chosen_tool(tab) == ["Patch"] and saved_guesses(tab) == ["35 at 5:00, 10 cm up"]
   tab.cancel_touch()
 
   tab.click("Chalk 50")
   tab.finger_down(css("#wall"), to.0, to.1)
-  expect saved(tab).size == 2
+  expect saved_guesses(tab).size == 2
   tab.cancel_touch()
-  expect saved(tab) == ["35 at 3:00, 30 cm up"] and tab.is_visible("2 patches left")
+  expect saved_guesses(tab) == ["35 at 3:00, 30 cm up"] and tab.is_visible("2 patches left")
 }
 
 test "guesses can't be changed while the pool drains, or once the game is over" {
@@ -79,11 +58,9 @@ test "guesses can't be changed while the pool drains, or once the game is over" 
   }
 
   click_wall(tab, 3.0, 30.0)
-  tab.pointer_down()
-  point_at_wall(tab, 9.0, 30.0)
-  tab.pointer_up()
+  drag_on_wall(tab, (3.0, 30.0), (9.0, 30.0))
   click_wall(tab, 6.0, 30.0)
-  expect saved(tab) == ["20 at 3:00, 30 cm up"] and has_slate_at(tab, 3.0, 30.0)
+  expect saved_guesses(tab) == ["20 at 3:00, 30 cm up"] and has_slate_at(tab, 3.0, 30.0)
   expect tab.is_visible("6:00, 30 cm up")
 }
 
@@ -96,11 +73,11 @@ test "guesses that were chalked by keyboard belong to the pool's game" {
   tab.focus(css("#wall"))
   for key in List.filled(6, "shift+right") + ["shift+down", "shift+down"] { tab.press(key) }
   hold_key(tab, "enter")
-  expect saved(tab) == ["50 at 1:40, 20 cm up", "35 at 7:40, 10 cm up"]
+  expect saved_guesses(tab) == ["50 at 1:40, 20 cm up", "35 at 7:40, 10 cm up"]
   expect tab.is_disabled("Try the final fill")
 
   tab.reload()
-  expect slates_on_holes(tab) == 2 and chosen(tab) == ["Patch"]
+  expect slates_on_holes(tab) == 2 and chosen_tool(tab) == ["Patch"]
   tab.visit("/?job=skewers&pool=3")
   expect slates_on_holes(tab) == 0
   tab.back()
@@ -109,7 +86,7 @@ test "guesses that were chalked by keyboard belong to the pool's game" {
   tab.click("Chalk 20")
   tab.click("The darts, 0 stars")
   tab.click("Leave")
-  expect slates_on_holes(tab) == 0 and chosen(tab) == ["Patch"]
+  expect slates_on_holes(tab) == 0 and chosen_tool(tab) == ["Patch"]
   tab.visit(two_holes)
   expect slates_on_holes(tab) == 0
 }
@@ -124,9 +101,8 @@ test "chalk costs no star, and when the game is over a guess makes way for the h
   put_guess(tab, 50, 1.667, 20.0)
   run_fill(tab, button: "Try the final fill")
   tab.reload()
-  (x, y) = on_wall(tab, 1.667, 20.0)
-  expect is_near(tab.color_at(css("#wall"), x, y), TestColor { r: 0x15, g: 0x7a, b: 0x3c, a: 255 })
-  expect is_near(tab.color_at(css("#wall"), x, y - 26.0), slate_ink)
+  expect is_near(wall_color(tab, 1.667, 20.0), patched_hole_ink)
+  expect is_near(wall_color(tab, 1.667, 20.0, offset: (0.0, -26.0)), chalk_ink)
   expect tab.is_visible("The skewers, 3 stars")
 }
 

@@ -1,6 +1,7 @@
 import test_tabs { BrowserTab, css }
 import ../playing {
-  click_graph, click_wall, on_wall, open_marked_pool, open_pool, point_at_wall, put_guess, run_fill,
+  click_graph, click_wall, drag_on_wall, open_marked_pool, open_pool, point_at_wall, put_guess,
+  run_fill,
 }
 import ../rules/tilt { Tilt }
 
@@ -58,8 +59,7 @@ test "the advice doesn't send the player to patch while three lines still meet i
   test_side(tab, "12", prop: "1 brick")
 
   // Each of those tilts lifts 9:40 by 1.7 cm more than it lifts the hole.
-  (x, y) = on_wall(tab, 9.667, 22.3)
-  tab.point_at(css("#wall"), x, y)
+  point_at_wall(tab, 9.667, 22.3)
   expect tab.is_visible("9:40, 22 cm up · 3 lines: 35, 35, 35")
   expect advises(tab, "a quarter of the way around")
   test_side(tab, "3", prop: "1 brick")
@@ -92,8 +92,7 @@ test "the advice doesn't vouch for three lines that meet where there's no hole" 
   // This pool's holes are at 1:30, 9:10, 11:10 and 1:40, so none is near 4:30.
   tilts = [Tilt {}, Tilt { bricks: 1, side: 3 }, Tilt { bricks: 1, side: 6 }]
   tab = open_marked_pool(:cat, 59, tilts)
-  (x, y) = on_wall(tab, 4.5, 18.0)
-  tab.point_at(css("#wall"), x, y)
+  point_at_wall(tab, 4.5, 18.0)
   expect tab.is_visible("4:30, 18 cm up · 3 lines: 50, 50, 50")
   expect advises(tab, "by chance")
 }
@@ -114,10 +113,7 @@ test "after the guesses are patched, following the advice moves the patch and no
   expect tab.texts(css(".advice")) == [
     "It still leaks, so a patch has missed. This curve bends only for the open holes: mark them, and move a patch.",
   ]
-  point_at_wall(tab, 6.0, 10.0)
-  tab.pointer_down()
-  point_at_wall(tab, 7.667, 10.0)
-  tab.pointer_up()
+  drag_on_wall(tab, (6.0, 10.0), (7.667, 10.0))
   run_fill(tab, button: "Try the final fill")
   expect tab.is_visible("It holds!") and tab.texts(css(".meter strong")) == ["300 L", "2"]
 }

@@ -1,6 +1,6 @@
 import random
 import test_tabs { BrowserTab, css, open_tab }
-import ../playing { click_wall, open_pool, put_guess, run_fill }
+import ../playing { click_at, click_wall, open_pool, put_guess, run_fill, two_holes }
 
 with test_tabs
 
@@ -14,9 +14,7 @@ test "the controls prop up the pool" {
 
 fn click_left_of_pool(tab: BrowserTab) {
   box = tab.bounding_box(css("#scene"))
-  tab.point_at(css("#scene"), box.width * 0.19, box.height * 0.36)
-  tab.pointer_down()
-  tab.pointer_up()
+  click_at(tab, "#scene", (box.width * 0.19, box.height * 0.36))
 }
 
 test "a click on the left of a flat pool puts bricks under 9 o'clock" {
@@ -109,7 +107,7 @@ test "a new pool starts flat and full, and so does the link of the one that was 
   expect settings(tab) == flat_and_full
   tab.reload()
   expect settings(tab) == flat_and_full
-  tab.visit(playing.two_holes)
+  tab.visit(two_holes)
   expect settings(tab) == flat_and_full
 }
 

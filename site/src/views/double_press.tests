@@ -1,9 +1,8 @@
 import test_tabs { BrowserTab, css, wait }
 import ../playing {
-  click_wall, open_marked_fills, open_pool, patches, put_guess, run_fill, saved_diary,
+  click_wall, open_marked_fills, open_pool, put_guess, run_fill, saved_guesses, saved_patches,
 }
 import ../rules/sample_games { three_fills }
-import ../words
 
 with test_tabs
 
@@ -48,8 +47,8 @@ test "a double press on Patch my guesses leaves the one guess, under its patch" 
   put_guess(tab, 50, hour, centimeters)
   scroll_to(tab, "Patch my guesses", height)
   press_at(tab, pointer, press_middle(tab, pointer, "Patch my guesses"))
-  expect saved_diary(tab).guesses.map(guess => words.spot(guess.spot)) == [spot]
-  expect patches(tab) == [spot]
+  expect saved_guesses(tab) == ["50 at {spot}"]
+  expect saved_patches(tab) == [spot]
 }
 
 test "a double tap on Cancel peels off no patch, but a tap a second later does" {
@@ -61,10 +60,10 @@ test "a double tap on Cancel peels off no patch, but a tap a second later does" 
   cancel = press_middle(tab, :finger, "Cancel")
   wait(150ms)
   press_at(tab, :finger, cancel)
-  expect patches(tab) == ["3:50, 17 cm up"]
+  expect saved_patches(tab) == ["3:50, 17 cm up"]
   wait(850ms)
   press_at(tab, :finger, cancel)
-  expect patches(tab).is_empty()
+  expect saved_patches(tab).is_empty()
 }
 
 test "a double click on the help's button sticks on no patch" {
@@ -127,10 +126,10 @@ test "a second half that slips off a button and onto the map does nothing, even 
   press_at(tab, pointer, (x, button.y + button.height - 1.0))
   wait(500ms)
   press_at(tab, pointer, (x, map.y + 1.0))
-  expect saved_diary(tab).guesses.is_empty()
+  expect saved_guesses(tab).is_empty()
   wait(500ms)
   press_at(tab, pointer, (x, map.y + 1.0))
-  expect saved_diary(tab).guesses.size == 1
+  expect saved_guesses(tab).size == 1
 }
 
 test "a double click beside the help closes it, and sticks on no patch" {
@@ -167,6 +166,6 @@ test "quick presses on the map all count, even where a button has just been" {
   (x, y) = press_middle(tab, pointer, "Cancel")
   for (point, count) in [((x + 80.0, y), 1), ((x, y), 2), ((x, y), 1), ((x, y), 2)] {
     press_at(tab, pointer, point)
-    expect patches(tab).size == count
+    expect saved_patches(tab).size == count
   }
 }

@@ -1,12 +1,11 @@
-import test_tabs { BrowserTab, TestColor, css, wait }
-import ../playing { is_near, on_wall, open_pool, run_fill, two_holes }
+import test_tabs { BrowserTab, css, wait }
+import ../playing { is_near, open_hole_ink, open_pool, run_fill, two_holes, wall_color }
 
 with test_tabs
 
 fn has_both_holes_ringed(tab: BrowserTab) -> Bool {
-  red = TestColor { r: 0xd0, g: 0x20, b: 0x30, a: 255 }
-  [on_wall(tab, 1.667, 20.0), on_wall(tab, 7.667, 10.0)].all(
-    ((x, y)) => is_near(tab.color_at(css("#wall"), x, y), red)
+  [wall_color(tab, 1.667, 20.0), wall_color(tab, 7.667, 10.0)].all(
+    color => is_near(color, open_hole_ink)
   )
 }
 

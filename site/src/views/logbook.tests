@@ -1,6 +1,7 @@
 import test_tabs { BrowserTab, TestColor, css, wait }
 import ../playing {
-  click_graph, click_wall, first_ink, is_near, on_graph, open_pool, put_guess, run_fill, second_ink,
+  chalk_ink, click_graph, click_wall, first_ink, is_near, on_graph, open_pool, put_guess, run_fill,
+  second_ink,
 }
 
 with test_tabs
@@ -9,7 +10,7 @@ fn account(tab: BrowserTab) -> List<Text> { tab.texts(css(".account dd")) }
 
 // A flat, full pool loses 200 L at 85 L/h and then 100 L at 35 L/h, which takes 5.21 hours. Its
 // graph is 5.94 hours wide, and runs from 41.5 cm down to 8.5 cm.
-fn color_at(tab: BrowserTab, hours: F64, centimeters: F64) -> TestColor {
+fn graph_color(tab: BrowserTab, hours: F64, centimeters: F64) -> TestColor {
   (x, y) = on_graph(tab, hours / 5.94, (41.5 - centimeters) / 33.0)
   tab.color_at(css("#graph"), x, y)
 }
@@ -19,8 +20,8 @@ test "the curve bends at each hole, and ends flat" {
   for ink in [first_ink, second_ink] {
     run_fill(tab)
     for (hours, level) in [(1.176, 30.0), (2.353, 20.0), (3.782, 15.0), (5.21, 10.0), (5.8, 10.0)] {
-      expect is_near(color_at(tab, hours, level), ink)
-      expect not is_near(color_at(tab, hours, level + 1.0), ink)
+      expect is_near(graph_color(tab, hours, level), ink)
+      expect not is_near(graph_color(tab, hours, level + 1.0), ink)
     }
   }
 }
@@ -64,11 +65,9 @@ test "the account adds up while the pool drains, and no second fill can start me
 test "the grid lines are at round levels and whole hours" {
   tab = open_pool()
   run_fill(tab)
-  expect color_at(tab, 4.5, 30.0).a > 0 and color_at(tab, 4.0, 32.5).a > 0
-  expect color_at(tab, 4.5, 32.5).a == 0
+  expect graph_color(tab, 4.5, 30.0).a > 0 and graph_color(tab, 4.0, 32.5).a > 0
+  expect graph_color(tab, 4.5, 32.5).a == 0
 }
-
-const chalk_ink = TestColor { r: 0x2f, g: 0x29, b: 0x50, a: 255 }
 
 fn legend(tab: BrowserTab) -> List<Text> { tab.texts(css(".legend")) }
 
@@ -82,7 +81,7 @@ fn is_dashed(
   ink: TestColor = chalk_ink,
 ) -> Bool {
   steps = List.filled_by(8, step => 0.018 * F64(step))
-  0 < steps.count(step => is_near(color_at(tab, hours + step, level - fall * step), ink)) < 8
+  0 < steps.count(step => is_near(graph_color(tab, hours + step, level - fall * step), ink)) < 8
 }
 
 test "the dashed curve is what the fill would have done with the guesses, and its own patches" {
@@ -114,7 +113,7 @@ test "the axes cut the dashed curve off, and it goes with the last guess" {
   run_fill(tab)
   for hour in [3.0, 9.0] { put_guess(tab, 50, hour, 2.0) }
   expect is_dashed(tab, 3.0, 10.0, 10.0) and not is_dashed(tab, 3.17, 8.3, 10.0)
-  expect is_near(color_at(tab, 5.21, 10.0), first_ink) and legend(tab) == ["By your chalk"]
+  expect is_near(graph_color(tab, 5.21, 10.0), first_ink) and legend(tab) == ["By your chalk"]
   for hour in [3.0, 9.0] { click_wall(tab, hour, 2.0) }
   expect not is_dashed(tab, 3.0, 40.0, 0.0) and legend(tab).is_empty()
 }

@@ -1,22 +1,12 @@
-import test_tabs { BrowserTab, TestColor, css, wait }
+import test_tabs { css, wait }
 import ../playing {
-  click_wall, hold_key, is_near, on_wall, open_marked_fills, open_pool, patches, put_guess,
-  run_fill, saved_diary,
+  click_wall, drag_on_wall, has_patch_at, hold_key, on_wall, open_marked_fills, open_pool,
+  point_at_wall, put_guess, run_fill, saved_diary, saved_patches, wall_readout,
 }
 import ../rules/diary { Diary }
 import ../rules/sample_games { three_fills }
 
 with test_tabs
-
-fn has_patch_at(tab: BrowserTab, hour: F64, centimeters: F64) -> Bool {
-  (x, y) = on_wall(tab, hour, centimeters)
-  is_near(tab.color_at(css("#wall"), x + 3.0, y + 6.0), TestColor { r: 255, g: 193, b: 69, a: 230 })
-}
-
-fn point_at(tab: BrowserTab, hour: F64, centimeters: F64) {
-  (x, y) = on_wall(tab, hour, centimeters)
-  tab.point_at(css("#wall"), x, y)
-}
 
 test "there are two patches for two holes, and the final fill waits for both" {
   tab = open_pool()
@@ -35,10 +25,8 @@ test "there are two patches for two holes, and the final fill waits for both" {
 test "a dragged patch moves, and stops the hole that it lands on" {
   tab = open_pool()
   click_wall(tab, 3.0, 30.0)
-  tab.pointer_down()
-  point_at(tab, 7.667, 10.0)
-  tab.pointer_up()
-  point_at(tab, 5.0, 20.0)
+  drag_on_wall(tab, (3.0, 30.0), (7.667, 10.0))
+  point_at_wall(tab, 5.0, 20.0)
   expect has_patch_at(tab, 7.667, 10.0) and not has_patch_at(tab, 3.0, 30.0)
   run_fill(tab)
   expect tab.texts(css(".account dd")) == ["400 L", "0 L", "200 L", "200 L"]
@@ -94,10 +82,7 @@ test "after a reload, each fill still has the patches that it was run with" {
   run_fill(tab)
 
   // The patch is dragged from the lower hole to the upper one, and later peeled off.
-  point_at(tab, 7.667, 10.0)
-  tab.pointer_down()
-  point_at(tab, 1.667, 20.0)
-  tab.pointer_up()
+  drag_on_wall(tab, (7.667, 10.0), (1.667, 20.0))
   run_fill(tab)
   click_wall(tab, 1.667, 20.0)
   run_fill(tab)
@@ -126,7 +111,7 @@ test "a key that's held down doesn't peel off the patch that it stuck on" {
 
 test "the browser's shortcuts don't move the wall's cursor or stick on a patch" {
   tab = open_pool()
-  point_at(tab, 4.0, 30.0)
+  point_at_wall(tab, 4.0, 30.0)
   for key in ["alt+left", "meta+right", "ctrl+shift+left", "ctrl+enter"] {
     tab.press_in(css("#wall"), key)
     expect tab.is_visible("4:00, 30 cm up") and tab.is_visible("2 patches left")
@@ -134,15 +119,6 @@ test "the browser's shortcuts don't move the wall's cursor or stick on a patch" 
 
   tab.press("shift+left")
   expect tab.is_visible("3:00, 30 cm up")
-}
-
-fn readout(tab: BrowserTab) -> Text { tab.texts(css(".repairs .readout")).join("") }
-
-fn drag(tab: BrowserTab, from: (F64, F64), to: (F64, F64)) {
-  point_at(tab, from.0, from.1)
-  tab.pointer_down()
-  point_at(tab, to.0, to.1)
-  tab.pointer_up()
 }
 
 test "one press patches both guesses, changes nothing else, and costs no star" {
@@ -154,15 +130,15 @@ test "one press patches both guesses, changes nothing else, and costs no star" {
   before = saved_diary(tab)
 
   tab.click("Patch my guesses")
-  expect readout(tab) == "Stuck on 2 patches." and tab.is_disabled("Patch my guesses")
-  expect patches(tab) == ["1:40, 20 cm up", "7:40, 10 cm up"]
+  expect wall_readout(tab) == "Stuck on 2 patches." and tab.is_disabled("Patch my guesses")
+  expect saved_patches(tab) == ["1:40, 20 cm up", "7:40, 10 cm up"]
   expect has_patch_at(tab, 1.85, 20.0) and has_patch_at(tab, 7.85, 10.0)
   expect before == Diary { ..saved_diary(tab), patches: [] }
   expect tab.texts(css(".forecast, .meter strong, .tools [aria-pressed=true]"))
     == ["By your chalk, this loses 0 L.", "0 L", "0", "Chalk 35"]
 
   run_fill(tab, button: "Try the final fill")
-  expect tab.is_visible("The skewers, 3 stars") and readout(tab) == ""
+  expect tab.is_visible("The skewers, 3 stars") and wall_readout(tab) == ""
 }
 
 test "a guess gets no patch while it's ruled out" {
@@ -171,10 +147,10 @@ test "a guess gets no patch while it's ruled out" {
   expect tab.is_disabled("Patch my guesses")
   put_guess(tab, 35, 7.667, 10.0)
   tab.click("Patch my guesses")
-  expect readout(tab) == "Stuck on 1 patch." and patches(tab) == ["7:40, 10 cm up"]
+  expect wall_readout(tab) == "Stuck on 1 patch." and saved_patches(tab) == ["7:40, 10 cm up"]
   tab.click("Erase the mark at 20 cm")
   tab.click("Patch my guesses")
-  expect patches(tab) == ["7:40, 10 cm up", "1:40, 20 cm up"]
+  expect saved_patches(tab) == ["7:40, 10 cm up", "1:40, 20 cm up"]
 }
 
 test "a guess that a patch just reaches gets no other, and that patch stays where it is" {
@@ -183,8 +159,8 @@ test "a guess that a patch just reaches gets no other, and that patch stays wher
   put_guess(tab, 50, 1.667, 20.0)
   put_guess(tab, 35, 7.667, 10.0)
   tab.click("Patch my guesses")
-  expect readout(tab) == "Stuck on 1 patch."
-  expect patches(tab) == ["2:00, 22 cm up", "7:40, 10 cm up"]
+  expect wall_readout(tab) == "Stuck on 1 patch."
+  expect saved_patches(tab) == ["2:00, 22 cm up", "7:40, 10 cm up"]
 }
 
 test "with no patch to spare, a guess waits until one is peeled off" {
@@ -194,11 +170,11 @@ test "with no patch to spare, a guess waits until one is peeled off" {
   tab.click("Patch")
   click_wall(tab, 5.0, 30.0)
   tab.click("Patch my guesses")
-  expect readout(tab) == "Stuck on 1 patch." and tab.is_disabled("Patch my guesses")
-  expect patches(tab) == ["5:00, 30 cm up", "7:40, 10 cm up"]
+  expect wall_readout(tab) == "Stuck on 1 patch." and tab.is_disabled("Patch my guesses")
+  expect saved_patches(tab) == ["5:00, 30 cm up", "7:40, 10 cm up"]
   click_wall(tab, 5.0, 30.0)
   tab.click("Patch my guesses")
-  expect patches(tab) == ["7:40, 10 cm up", "1:40, 20 cm up"]
+  expect saved_patches(tab) == ["7:40, 10 cm up", "1:40, 20 cm up"]
 }
 
 test "a dragged guess keeps its turn to be patched" {
@@ -211,9 +187,9 @@ test "a dragged guess keeps its turn to be patched" {
     put_guess(tab, 20, hour, height)
   }
 
-  drag(tab, far, (0.167, 22.0))
+  drag_on_wall(tab, far, (0.167, 22.0))
   tab.click("Patch my guesses")
-  expect patches(tab, job: :cactus, seed: 4242).join(" and ")
+  expect saved_patches(tab, job: :cactus, seed: 4242).join(" and ")
     == if is_far_first { "12:10, 22 cm up" } else { "11:50, 20 cm up and 12:30, 24 cm up" }
 }
 
@@ -224,16 +200,17 @@ test "a wrong guess that isn't ruled out is patched like a right one" {
   }
 
   tab.click("Patch my guesses")
-  expect readout(tab) == "Stuck on 4 patches." and tab.texts(css(".meter strong")) == ["853 L", "3"]
+  expect wall_readout(tab) == "Stuck on 4 patches."
+    and tab.texts(css(".meter strong")) == ["853 L", "3"]
   run_fill(tab, button: "Try the final fill")
   expect tab.texts(css(".account dd")) == ["400 L", "0 L", "220 L", "180 L"]
 
   tab.click("Patch")
   click_wall(tab, 10.667, 18.0)
   tab.click("Chalk 50")
-  drag(tab, (10.667, 18.0), (1.5, 18.0))
+  drag_on_wall(tab, (10.667, 18.0), (1.5, 18.0))
   tab.click("Patch my guesses")
-  expect readout(tab) == "Stuck on 1 patch."
+  expect wall_readout(tab) == "Stuck on 1 patch."
   run_fill(tab, button: "Try the final fill")
   expect tab.is_visible("It holds!")
 }
@@ -251,8 +228,8 @@ test "guesses are patched only between fills, and the patch outlasts a reload an
   expect has_patch_at(tab, 1.85, 20.0) and tab.is_disabled("Patch my guesses")
 
   tab.click("Chalk 50")
-  drag(tab, (1.667, 20.0), (4.0, 20.0))
-  expect patches(tab) == ["1:40, 20 cm up"] and tab.is_enabled("Patch my guesses")
+  drag_on_wall(tab, (1.667, 20.0), (4.0, 20.0))
+  expect saved_patches(tab) == ["1:40, 20 cm up"] and tab.is_enabled("Patch my guesses")
   tab.click("Give up")
   tab.click("Show the holes")
   expect tab.is_disabled("Patch my guesses")
@@ -264,12 +241,14 @@ test "a key that's held on the button only patches, and the wall says so until t
   tab.press_in(css("#wall"), "enter")
   tab.focus("Patch my guesses")
   hold_key(tab, each("enter", "space"))
-  expect readout(tab) == "Stuck on 1 patch." and tab.is_focused(css("#wall"))
+  expect wall_readout(tab) == "Stuck on 1 patch." and tab.is_focused(css("#wall"))
   expect tab.texts(css(".meter strong")) == ["0 L", "0"] and tab.count(css(".forecast")) == 1
 
   // This rubs out the guess, and leaves its patch.
   tab.press("enter")
-  expect readout(tab) == "" and tab.count(css(".forecast")) == 0 and has_patch_at(tab, 6.0, 20.0)
+  expect wall_readout(tab) == ""
+    and tab.count(css(".forecast")) == 0
+    and has_patch_at(tab, 6.0, 20.0)
   tab.press("shift+tab")
   expect tab.is_focused("Try the final fill")
 }
@@ -282,9 +261,10 @@ test "a drag keeps its own patch when the guesses are patched in the middle of i
   tab.finger_down(css("#wall"), from.0, from.1)
   tab.press_in("Patch my guesses", "enter")
   tab.finger_move(css("#wall"), to.0, to.1)
-  expect patches(tab) == ["9:00, 10 cm up", "1:40, 20 cm up"] and readout(tab) == "9:00, 10 cm up"
+  expect saved_patches(tab) == ["9:00, 10 cm up", "1:40, 20 cm up"]
+    and wall_readout(tab) == "9:00, 10 cm up"
   tab.cancel_touch()
-  expect patches(tab) == ["1:40, 20 cm up"]
+  expect saved_patches(tab) == ["1:40, 20 cm up"]
 }
 
 test "the button takes a tap, and covers none of the map, which keeps its size" {
@@ -297,7 +277,7 @@ test "the button takes a tap, and covers none of the map, which keeps its size" 
   expect button.y + button.height <= map.y or button.y >= map.y + map.height
 
   tab.tap("Patch my guesses")
-  expect readout(tab) == "Stuck on 1 patch." and tab.bounding_box(css("#wall")) == map
+  expect wall_readout(tab) == "Stuck on 1 patch." and tab.bounding_box(css("#wall")) == map
   expect tab.bounding_box(css(".page")).height <= F64(window.1)
   expect not tab.overflows_horizontally(css("html, .repairs, .repairs header > *"))
 }
@@ -305,7 +285,7 @@ test "the button takes a tap, and covers none of the map, which keeps its size" 
 test "a click acts where it was pressed, even if the page scrolls under it" {
   tab = open_pool()
   tab.resize(390, 664)
-  point_at(tab, 7.667, 10.0)
+  point_at_wall(tab, 7.667, 10.0)
   tab.pointer_down()
   top = tab.bounding_box(css("#wall")).y
   tab.press("up")
@@ -317,17 +297,17 @@ test "a click acts where it was pressed, even if the page scrolls under it" {
   (x, y) = on_wall(tab, 7.667, 10.0)
   tab.point_at(css("#wall"), x + 1.0, y - scrolled)
   tab.pointer_up()
-  expect patches(tab) == ["7:40, 10 cm up"]
+  expect saved_patches(tab) == ["7:40, 10 cm up"]
 }
 
 test "a press during playback holds no patch, since the map can move as that ends" {
   tab = open_pool()
   click_wall(tab, 3.0, 30.0)
   tab.click("Run a test fill")
-  point_at(tab, 3.0, 30.0)
+  point_at_wall(tab, 3.0, 30.0)
   tab.pointer_down()
   wait(6s)
-  point_at(tab, 3.0, each(30.0, 20.0))
+  point_at_wall(tab, 3.0, each(30.0, 20.0))
   tab.pointer_up()
-  expect tab.is_enabled("Run a test fill") and patches(tab) == ["3:00, 30 cm up"]
+  expect tab.is_enabled("Run a test fill") and saved_patches(tab) == ["3:00, 30 cm up"]
 }

@@ -1,7 +1,7 @@
 import test_tabs { BrowserTab, TestColor, css, wait }
 import ../playing {
-  click_graph, click_wall, first_ink, is_near, on_wall, open_marked_fills, open_marked_pool,
-  open_pool, point_at_wall, put_guess, run_fill, second_ink,
+  click_graph, click_wall, drag_on_wall, first_ink, is_near, open_marked_fills, open_marked_pool,
+  open_pool, point_at_wall, put_guess, run_fill, second_ink, tally, wall_color, wall_readout,
 }
 import ../rules/bends { Bend }
 import ../rules/sample_games { all_lines, game_after, three_fills }
@@ -9,17 +9,12 @@ import ../rules/tilt { Tilt }
 
 with test_tabs
 
-fn color_at(tab: BrowserTab, hour: F64, centimeters: F64) -> TestColor {
-  (x, y) = on_wall(tab, hour, centimeters)
-  tab.color_at(css("#wall"), x, y)
-}
-
 test "the waterlines of a flat fill and a tilted one both pass through the hole" {
   tab = open_pool()
   run_fill(tab)
-  expect not is_near(color_at(tab, 5.5, 10.0), first_ink)
+  expect not is_near(wall_color(tab, 5.5, 10.0), first_ink)
   click_graph(tab, 0.877, 0.95)
-  for hour in [2.5, 5.5, 7.667] { expect is_near(color_at(tab, hour, 10.0), first_ink) }
+  for hour in [2.5, 5.5, 7.667] { expect is_near(wall_color(tab, hour, 10.0), first_ink) }
 
   // The hole is 40 degrees from the bricks, so it rises by 8.8 cm of their 10.
   tab.click("2 bricks")
@@ -27,20 +22,19 @@ test "the waterlines of a flat fill and a tilted one both pass through the hole"
   run_fill(tab)
   click_graph(tab, 0.877, 0.94)
   for (hour, height) in [(7.667, 10.0), (9.0, 8.8), (6.0, 13.8), (2.9, 18.8)] {
-    expect is_near(color_at(tab, hour, height), second_ink)
+    expect is_near(wall_color(tab, hour, height), second_ink)
   }
 
   for (hour, readout) in [
     (7.667, "7:40, 10 cm up · 2 lines: 35, 35"),
     (5.0, "5:00, 10 cm up · 1 line: 35"),
   ] {
-    (x, y) = on_wall(tab, hour, 10.0)
-    tab.point_at(css("#wall"), x, y)
+    point_at_wall(tab, hour, 10.0)
     expect tab.is_visible(readout)
   }
 
   tab.click("Erase the mark at 18.8 cm")
-  expect not is_near(color_at(tab, 6.0, 13.8), second_ink)
+  expect not is_near(wall_color(tab, 6.0, 13.8), second_ink)
 }
 
 test "the map shades the part of the wall that the next fill will wet" {
@@ -48,8 +42,8 @@ test "the map shades the part of the wall that the next fill will wet" {
   tab.type("Depth", "200")
   tab.click("2 bricks")
   tab.type("Side", "9")
-  expect color_at(tab, 3.2, 24.0).a > 0 and color_at(tab, 3.2, 26.0).a == 0
-  expect color_at(tab, 9.2, 14.0).a > 0 and color_at(tab, 9.2, 16.0).a == 0
+  expect wall_color(tab, 3.2, 24.0).a > 0 and wall_color(tab, 3.2, 26.0).a == 0
+  expect wall_color(tab, 9.2, 14.0).a > 0 and wall_color(tab, 9.2, 16.0).a == 0
 }
 
 test "on a phone, one fill's tag doesn't cover another's" {
@@ -59,8 +53,7 @@ test "on a phone, one fill's tag doesn't cover another's" {
   wait(200ms)
 
   // Nothing but its tag has the flat fill's color this far above its line.
-  (left, y) = on_wall(tab, 0.0, 20.0)
-  row = List.filled_by(40, i => tab.color_at(css("#wall"), left + 6.0 * F64(i), y - 6.0))
+  row = List.filled_by(40, i => wall_color(tab, 0.0, 20.0, offset: (6.0 * F64(i), -6.0)))
   expect row.any(color => is_near(color, first_ink))
 }
 
@@ -77,14 +70,13 @@ fn is_unfaded(tab: BrowserTab, lines: [Bend], line: Bend) -> Bool {
     )
   clearest[63..].all(
     bearing => [-0.1, 0.1].all(
-      edge => color_at(tab, F64(bearing) / 6.0, F64(height_at(line, bearing)) / 10.0 + edge).a > 200
+      edge => wall_color(tab, F64(bearing) / 6.0, F64(height_at(line, bearing)) / 10.0 + edge).a
+        > 200
     )
   )
 }
 
 fn height_at(line: Bend, bearing: Int) -> Int { line.level - line.tilt.rise_at(bearing) }
-
-fn tally(tab: BrowserTab) -> Text { tab.texts(css(".explained")).join("") }
 
 test "the wall counts lines only while one is marked" {
   tab = open_pool()
@@ -123,15 +115,17 @@ test "lines fade if they don't suit the chalk, or once they're explained" {
   expect tab.texts(css(".meter strong, .kit")) == ["725 L", "3", "5 patches left"]
 }
 
+// A flat line's tag is at its left end. This looks at the one at 20 cm, just above the line itself.
+fn tag_opacity(tab: BrowserTab) -> Int { wall_color(tab, 0.333, 20.0, offset: (0.0, -6.0)).a }
+
 test "an explained line loses its tag, but one that doesn't suit the chalk keeps a faded one" {
   tab = open_marked_pool(:skewers, 2, [Tilt {}])
   tab.type("Depth", "80")
-  (x, y) = on_wall(tab, 0.333, 20.0)
-  expect tab.color_at(css("#wall"), x, y - 6.0).a == 255
+  expect tag_opacity(tab) == 255
   tab.click("Chalk 35")
-  expect 0 < tab.color_at(css("#wall"), x, y - 6.0).a < 100
+  expect 0 < tag_opacity(tab) < 100
   put_guess(tab, 50, 6.0, 20.0)
-  expect tab.color_at(css("#wall"), x, y - 6.0).a == 0
+  expect tag_opacity(tab) == 0
 }
 
 test "a guess where lines meet by chance explains three, and dragging it to the hole explains the rest" {
@@ -145,21 +139,18 @@ test "a guess where lines meet by chance explains three, and dragging it to the 
 
   expect tab.is_visible("No chalk left. Drag a guess here.")
   expect tally(tab) == "10 of 12 lines explained"
-  point_at_wall(tab, 10.667, 18.0)
-  tab.pointer_down()
-  point_at_wall(tab, 1.5, 18.0)
-  tab.pointer_up()
+  drag_on_wall(tab, (10.667, 18.0), (1.5, 18.0))
   expect tally(tab) == "12 of 12 lines explained"
 }
 
 // Reads what the cursor says of a guess, which has to agree with how it's drawn.
 fn verdict(tab: BrowserTab, hour: F64, centimeters: F64) -> Text {
   point_at_wall(tab, hour, centimeters)
-  said = tab.texts(css(".repairs .readout"))[0]
+  said = wall_readout(tab)
   fill = said.cut_text(" · ruled out by ").1
-  (x, y) = on_wall(tab, hour, centimeters)
-  red = TestColor { r: 0xf0, g: 0x40, b: 0x4f, a: 255 }
-  expect is_near(tab.color_at(css("#wall"), x + 8.0, y - 8.0), red) == (fill is not none)
+  strike_ink = TestColor { r: 0xf0, g: 0x40, b: 0x4f, a: 255 }
+  is_struck = is_near(wall_color(tab, hour, centimeters, offset: (8.0, -8.0)), strike_ink)
+  expect is_struck == (fill is not none)
   fill else "stands"
 }
 
