@@ -1,7 +1,7 @@
 import test_tabs { BrowserTab, becomes_true, css, wait }
 import ./playing {
-  click_graph, click_wall, is_near, on_wall, open_hole_ink, open_pool, patch_both_holes, run_fill,
-  two_holes, wall_color,
+  click_graph, click_wall, is_near, last_bend, on_wall, open_hole_ink, open_pool, patch_both_holes,
+  run_fill, two_holes, wall_color,
 }
 import ./rules/jobs { Job }
 
@@ -103,7 +103,7 @@ test "the holes show only once the player has given up" {
 test "a reload keeps the fills, the marks and the patches, and counts a fill that was draining" {
   tab = open_pool()
   run_fill(tab)
-  click_graph(tab, 0.87, 0.95)
+  click_graph(tab, last_bend)
   click_wall(tab, 7.667, 10.0)
   tab.click("Run a test fill")
   tab.reload()
@@ -182,7 +182,7 @@ test "the page survives random use" {
 test "a reload doesn't undo giving up, and the next pool keeps nothing from the last" {
   tab = open_pool()
   run_fill(tab)
-  click_graph(tab, 0.87, 0.95)
+  click_graph(tab, last_bend)
   tab.click("Give up")
   tab.click("Show the holes")
   tab.reload()

@@ -70,8 +70,14 @@ pub fn on_graph(tab: BrowserTab, across: F64, down: F64) -> (F64, F64) {
   (50.0 + (box.width - 62.0) * across, 8.0 + (box.height - 30.0) * down)
 }
 
-pub fn click_graph(tab: BrowserTab, across: F64, down: F64) {
-  click_at(tab, "#graph", on_graph(tab, across, down))
+// These are places on the graph, in the shares that `on_graph` takes. A graph is scaled to its
+// fill, so the bend where a curve goes flat is always at the lower right. The other is that of
+// `two_holes` at 20 cm, in a flat, full fill with no patch.
+pub const last_bend = (0.877, 0.95)
+pub const bend_at_20_cm = (0.4, 0.65)
+
+pub fn click_graph(tab: BrowserTab, place: (F64, F64)) {
+  click_at(tab, "#graph", on_graph(tab, place.0, place.1))
 }
 
 pub fn on_wall(tab: BrowserTab, hour: F64, centimeters: F64) -> (F64, F64) {

@@ -1,7 +1,7 @@
 import json
 import random
 import test_tabs { BrowserTab, css, wait }
-import ./playing { click_graph, click_wall, open_pool }
+import ./playing { click_graph, click_wall, last_bend, open_pool }
 import ./rules/sample_games { all_lines, game_after, three_fills }
 
 with test_tabs
@@ -9,7 +9,7 @@ with test_tabs
 test "Back from another pool's link returns to the game that was under way" {
   tab = open_pool()
   playing.run_fill(tab)
-  click_graph(tab, 0.87, 0.95)
+  click_graph(tab, last_bend)
   click_wall(tab, 7.667, 10.0)
   tab.visit("/?job=cat&pool=3")
   tab.back()

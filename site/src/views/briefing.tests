@@ -1,7 +1,7 @@
 import test_tabs { BrowserTab, css }
 import ../playing {
-  click_graph, click_wall, drag_on_wall, open_marked_pool, open_pool, point_at_wall, put_guess,
-  run_fill,
+  bend_at_20_cm, click_graph, click_wall, drag_on_wall, last_bend, open_marked_pool, open_pool,
+  point_at_wall, put_guess, run_fill,
 }
 import ../rules/tilt { Tilt }
 
@@ -16,7 +16,7 @@ fn test_side(tab: BrowserTab, side: Str, prop: Str = "2 bricks") {
   tab.click(prop)
   tab.type("Side", side)
   run_fill(tab)
-  click_graph(tab, 0.877, 0.9)
+  click_graph(tab, last_bend)
 }
 
 test "following the advice solves the first job with three stars" {
@@ -24,7 +24,7 @@ test "following the advice solves the first job with three stars" {
   expect advises(tab, "Run a test fill")
   run_fill(tab)
   expect advises(tab, "Click each bend")
-  click_graph(tab, 0.877, 0.9)
+  click_graph(tab, last_bend)
   expect advises(tab, "at a new tilt")
   tab.type("Depth", "300")
   test_side(tab, "3")
@@ -76,8 +76,8 @@ test "quarter turns lead to the patch, even with no flat fill" {
 test "the advice doesn't send the player to patch a hole that has only one line" {
   tab = open_pool()
   run_fill(tab)
-  click_graph(tab, 0.41, 0.66)
-  click_graph(tab, 0.877, 0.9)
+  click_graph(tab, bend_at_20_cm)
+  click_graph(tab, last_bend)
 
   // These two fills don't reach the upper hole.
   tab.type("Depth", "150")

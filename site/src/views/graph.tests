@@ -3,19 +3,24 @@ import ../playing { click_graph, hold_key, open_pool, run_fill }
 
 with test_tabs
 
+// These are on the graph of a flat, full fill. The first two miss their bends by a few pixels.
+const near_20_cm_bend = (0.41, 0.66)
+const near_10_cm_bend = (0.87, 0.95)
+const straight_stretch = (0.2, 0.35)
+
 fn marks(tab: BrowserTab) -> List<Text> { tab.texts(css(".marks button")) }
 
 test "a click near a bend marks it, and one on a straight stretch doesn't" {
   tab = open_pool()
   run_fill(tab)
-  click_graph(tab, 0.2, 0.35)
+  click_graph(tab, straight_stretch)
   expect tab.is_visible("There’s no new bend here.") and marks(tab).is_empty()
   expect tab.is_visible("85 L/h still to mark")
 
-  click_graph(tab, 0.41, 0.66)
-  click_graph(tab, 0.41, 0.66)
+  click_graph(tab, near_20_cm_bend)
+  click_graph(tab, near_20_cm_bend)
   expect marks(tab) == ["20 cm"] and tab.is_visible("35 L/h still to mark")
-  click_graph(tab, 0.87, 0.95)
+  click_graph(tab, near_10_cm_bend)
   expect marks(tab) == ["20 cm", "10 cm"] and tab.is_visible("Every bend is marked")
 
   tab.click("Erase the mark at 20 cm")
@@ -41,10 +46,10 @@ test "the keys follow the curve, and stop at its ends" {
 test "a bend can't be marked before the water gets there, and marks stay with their own fill" {
   tab = open_pool()
   tab.click("Run a test fill")
-  click_graph(tab, 0.87, 0.95)
+  click_graph(tab, near_10_cm_bend)
   tab.click("Skip to the end")
   expect marks(tab).is_empty()
-  click_graph(tab, 0.87, 0.95)
+  click_graph(tab, near_10_cm_bend)
   run_fill(tab)
   expect marks(tab).is_empty()
   tab.click("Fill 1")

@@ -92,7 +92,8 @@ test "the dashed curve is what the fill would have done with the guesses, and it
   run_fill(tab)
   expect is_dashed(tab, 1.0, 35.0, 5.0) and is_dashed(tab, 3.86, 20.7, 5.0)
   expect is_dashed(tab, 4.0, 20.0, 0.0) and is_dashed(tab, 5.78, 20.0, 0.0)
-  click_graph(tab, 4.0 / 5.94, 21.5 / 33.0)
+  dashed_bend = (4.0 / 5.94, 21.5 / 33.0)
+  click_graph(tab, dashed_bend)
   expect tab.is_visible("There’s no new bend here.") and tab.is_visible("85 L/h still to mark")
 
   put_guess(tab, 35, 7.667, 10.0)

@@ -1,7 +1,8 @@
 import test_tabs { BrowserTab, TestColor, css, wait }
 import ../playing {
-  click_graph, click_wall, drag_on_wall, first_ink, is_near, open_marked_fills, open_marked_pool,
-  open_pool, point_at_wall, put_guess, run_fill, second_ink, tally, wall_color, wall_readout,
+  bend_at_20_cm, click_graph, click_wall, drag_on_wall, first_ink, is_near, last_bend,
+  open_marked_fills, open_marked_pool, open_pool, point_at_wall, put_guess, run_fill, second_ink,
+  tally, wall_color, wall_readout,
 }
 import ../rules/bends { Bend }
 import ../rules/sample_games { all_lines, game_after, three_fills }
@@ -13,14 +14,14 @@ test "the waterlines of a flat fill and a tilted one both pass through the hole"
   tab = open_pool()
   run_fill(tab)
   expect not is_near(wall_color(tab, 5.5, 10.0), first_ink)
-  click_graph(tab, 0.877, 0.95)
+  click_graph(tab, last_bend)
   for hour in [2.5, 5.5, 7.667] { expect is_near(wall_color(tab, hour, 10.0), first_ink) }
 
   // The hole is 40 degrees from the bricks, so it rises by 8.8 cm of their 10.
   tab.click("2 bricks")
   tab.type("Side", "9")
   run_fill(tab)
-  click_graph(tab, 0.877, 0.94)
+  click_graph(tab, last_bend)
   for (hour, height) in [(7.667, 10.0), (9.0, 8.8), (6.0, 13.8), (2.9, 18.8)] {
     expect is_near(wall_color(tab, hour, height), second_ink)
   }
@@ -83,7 +84,7 @@ test "the wall counts lines only while one is marked" {
   put_guess(tab, 50, 1.667, 20.0)
   run_fill(tab)
   expect tally(tab) == "" and tab.is_visible("85 L/h still to mark")
-  click_graph(tab, 0.4, 0.65)
+  click_graph(tab, bend_at_20_cm)
   expect tally(tab) == "1 of 1 line explained" and tab.is_visible("35 L/h still to mark")
   tab.click("Erase the mark at 20 cm")
   expect tally(tab) == ""
@@ -200,7 +201,7 @@ test "a guess is excused by the patches that a fill was run with, and not those 
   tab = open_pool()
   click_wall(tab, 7.667, 10.0)
   run_fill(tab)
-  click_graph(tab, 0.877, 0.95)
+  click_graph(tab, last_bend)
   put_guess(tab, 35, 7.667, 10.0)
   put_guess(tab, 35, 4.0, 10.0)
   expect tab.is_visible("1 patch left")
