@@ -26,8 +26,7 @@ for (const [width, height, font] of [[1280, 720, 20], [1024, 768, 20], [965, 700
     await tab.mouse("mousePressed", { x, y })
     await tab.mouse("mouseMoved", { x: x + 1, y })
     await tab.mouse("mouseReleased", { x: x + 1, y })
-    const patches = await tab.run(() => JSON.parse(sessionStorage.diaries).diaries.at(-1).patches)
-    deepEqual(patches, [{ bearing: 10, height: 200 }, { bearing: 46, height: 100 }])
+    deepEqual(await tab.savedPatches(), [{ bearing: 10, height: 200 }, { bearing: 46, height: 100 }])
     await tab.runFill("Try the final fill")
     deepEqual(await tab.texts(".ending h2, .meter strong"), ["It holds!", "903 L", "4"])
   })

@@ -1,7 +1,7 @@
 import test_tabs { BrowserTab, becomes_true, css, wait }
 import ./playing {
   click_graph, click_wall, is_near, last_bend, on_wall, open_hole_ink, open_pool, patch_both_holes,
-  run_fill, two_holes, wall_color,
+  run_fill, show_the_holes, two_holes, wall_color,
 }
 import ./rules/jobs { Job }
 
@@ -92,8 +92,7 @@ test "the holes show only once the player has given up" {
   tab = open_pool()
   run_fill(tab)
   expect not is_near(wall_color(tab, 7.667, 10.0), open_hole_ink)
-  tab.click("Give up")
-  tab.click("Show the holes")
+  show_the_holes(tab)
   expect is_near(wall_color(tab, 7.667, 10.0), open_hole_ink)
   expect tab.is_visible("The pool wins this one") and tab.is_visible("The skewers, 0 stars")
   click_wall(tab, 7.667, 10.0)
@@ -183,8 +182,7 @@ test "a reload doesn't undo giving up, and the next pool keeps nothing from the 
   tab = open_pool()
   run_fill(tab)
   click_graph(tab, last_bend)
-  tab.click("Give up")
-  tab.click("Show the holes")
+  show_the_holes(tab)
   tab.reload()
   tab.click("Another like this")
   click_wall(tab, 5.0, 10.0)

@@ -27,6 +27,12 @@ pub fn open_pool(address: Str = two_holes, has_touch: Bool = false) -> BrowserTa
   tab
 }
 
+pub fn open_on_laptop(address: Str = two_holes) -> BrowserTab {
+  tab = open_pool(address: address)
+  tab.resize(1366, 768)
+  tab
+}
+
 // Opens a saved game that has had a full fill at each of these tilts, with every bend marked.
 pub fn open_marked_pool(job: Job, seed: Seed, tilts: [Tilt]) -> BrowserTab {
   open_marked_fills(job, seed, tilts.map(tilt => Setup { tilt }))
@@ -45,6 +51,11 @@ pub fn run_fill(tab: BrowserTab, button: Str = "Run a test fill") {
   tab.click(button)
   tab.click("Skip to the end")
   wait(100ms)
+}
+
+pub fn show_the_holes(tab: BrowserTab) {
+  tab.click("Give up")
+  tab.click("Show the holes")
 }
 
 // Holds a key for long enough that it repeats once.

@@ -1,7 +1,7 @@
 import json
 import random
 import test_tabs { BrowserTab, css, wait }
-import ./playing { click_graph, click_wall, last_bend, open_pool }
+import ./playing { click_graph, click_wall, last_bend, open_on_laptop, open_pool }
 import ./rules/sample_games { all_lines, game_after, three_fills }
 
 with test_tabs
@@ -108,4 +108,19 @@ test "a job that happens to draw a pool that the tab has played keeps that game"
   save_behind_its_back(tab, json.encode(Shelf { diaries: [played] }))
   tab.click("The cat, 0 stars")
   expect tab.address() == "/?job=cat&pool=59800" and tab.texts(css(".meter strong"))[1] == "3"
+}
+
+test "a link with a damaged job keeps its pool's number, and opens the first job" {
+  tab = open_on_laptop(address: "/?job=Cat&pool=59")
+  expect tab.address() == "/?job=thumbtack&pool=59"
+  expect tab.is_visible("1 patch left") and not tab.is_visible("Suggest a tilt")
+}
+
+test "a link with a damaged number keeps its job, and the address then names a real pool" {
+  tab = open_on_laptop(address: "/?job=cat&pool=100000")
+  address = tab.address()
+  expect 0 <= try (try address.strip_prefix("/?job=cat&pool=")).to_int() <= 99_999
+  expect tab.is_visible("4 patches left") and tab.is_visible("Suggest a tilt")
+  tab.reload()
+  expect tab.address() == address
 }

@@ -1,5 +1,5 @@
-// Plays the built site in Chromium, for what a page test can't set up: the back/forward cache and
-// the browser's font size.
+// Plays the built site in Chromium, for what a page test can't set up: the back/forward cache, the
+// browser's font size, and a right click at a chosen point.
 import { spawn } from "node:child_process"
 import { once } from "node:events"
 import { mkdtempSync, readFile, rmSync } from "node:fs"
@@ -134,8 +134,8 @@ class Tab {
     return this.run(one => document.querySelector(one).getBoundingClientRect().toJSON(), selector)
   }
 
-  async mouse(type, { x, y }) {
-    await this.send("Input.dispatchMouseEvent", { type, x, y, button: "left", clickCount: 1 })
+  async mouse(type, { x, y }, button = "left") {
+    await this.send("Input.dispatchMouseEvent", { type, x, y, button, clickCount: 1 })
     await this.drawn()
   }
 
@@ -175,9 +175,11 @@ class Tab {
     return { x: x + 50 + (width - 64) * hour / 12, y: y + 12 + (height - 34) * (1 - centimeters / 40) }
   }
 
-  async clickWall(hour, centimeters) {
+  async clickWall(hour, centimeters, button = "left") {
     const point = await this.onWall(hour, centimeters)
-    await this.mouse("mousePressed", point)
-    await this.mouse("mouseReleased", point)
+    await this.mouse("mousePressed", point, button)
+    await this.mouse("mouseReleased", point, button)
   }
+
+  savedPatches() { return this.run(() => JSON.parse(sessionStorage.diaries).diaries.at(-1).patches) }
 }

@@ -1,7 +1,7 @@
-import test_tabs { BrowserTab, css }
+import test_tabs { BrowserTab, css, wait }
 import ../playing {
-  bend_at_20_cm, click_graph, click_wall, drag_on_wall, last_bend, open_marked_pool, open_pool,
-  point_at_wall, put_guess, run_fill,
+  bend_at_20_cm, click_graph, click_wall, drag_on_wall, last_bend, open_marked_pool, open_on_laptop,
+  open_pool, point_at_wall, put_guess, run_fill,
 }
 import ../rules/tilt { Tilt }
 
@@ -127,4 +127,32 @@ test "the advice to stick on a patch follows the tool" {
   expect advises(tab, "stick on a patch") and advises(tab, patch_first)
   tab.click("Patch")
   expect tab.texts(css(".advice")) == [plain]
+}
+
+fn advice_begins(tab: BrowserTab, text: Str) -> Bool {
+  tab.texts(css(".advice"))[0].starts_with(text)
+}
+
+test "the advice knows which patches have been tried, and waits for the playback, as the neighbor does" {
+  set_time_limit(120s)
+  tab = open_on_laptop()
+  click_wall(tab, 1.667, 20.0)
+  click_wall(tab, 6.0, 10.0)
+  run_fill(tab, button: "Try the final fill")
+  expect tab.texts(css(".meter strong"))[0] == "300 L" and advice_begins(tab, "It still leaks")
+  drag_on_wall(tab, (6.0, 10.0), (5.0, 10.0))
+  expect advice_begins(tab, "Every patch is on")
+  drag_on_wall(tab, (5.0, 10.0), (6.0, 10.0))
+  expect advice_begins(tab, "It still leaks")
+  tab.reload()
+  expect advice_begins(tab, "It still leaks")
+
+  drag_on_wall(tab, (6.0, 10.0), (7.667, 10.0))
+  tab.click("Try the final fill")
+  wait(1s)
+  expect advice_begins(tab, "The hours are flying by")
+  expect tab.is_visible("I didn’t order an indoor fountain.")
+  wait(2s)
+  expect advice_begins(tab, "Full to the brim")
+  expect tab.is_visible("Dry at last! Do come down for tea.")
 }

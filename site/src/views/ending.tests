@@ -1,5 +1,8 @@
 import test_tabs { BrowserTab, css, wait }
-import ../playing { is_near, open_hole_ink, open_pool, run_fill, two_holes, wall_color }
+import ../playing {
+  is_near, open_hole_ink, open_on_laptop, open_pool, patch_both_holes, run_fill, show_the_holes,
+  two_holes, wall_color,
+}
 
 with test_tabs
 
@@ -22,11 +25,9 @@ test "on a phone, giving up shows the whole map, clear of the advice" {
 }
 
 test "after giving up, Space and Enter start no new pool until the player goes to the button" {
-  tab = open_pool()
-  tab.resize(1366, 768)
+  tab = open_on_laptop()
   run_fill(tab)
-  tab.click("Give up")
-  tab.click("Show the holes")
+  show_the_holes(tab)
   if each(false, true) { tab.reload() }
   for key in ["space", "enter"] { tab.press(key) }
   expect tab.address() == two_holes and has_both_holes_ringed(tab)
@@ -38,4 +39,32 @@ test "after giving up, Space and Enter start no new pool until the player goes t
   tab.press("enter")
   expect tab.address() != two_holes and tab.address().starts_with("/?job=skewers&pool=")
   expect tab.texts(css(".meter strong")) == ["0 L", "0"]
+}
+
+fn run_dry_fills(tab: BrowserTab, count: Int) {
+  tab.type("Depth", "80")
+  for _ in 0..count { run_fill(tab) }
+}
+
+test "a sixth fill misses just its own star, and Enter starts no pool after a skipped playback" {
+  tab = open_on_laptop()
+  run_dry_fills(tab, 5)
+  expect tab.texts(css(".meter dd")) == ["0 L of 650 L", "5 of 5"]
+  expect tab.count(css(".meter.over")) == 0
+
+  patch_both_holes(tab)
+  run_fill(tab, button: "Try the final fill")
+  expect tab.texts(css(".meter.over dd")) == ["6 of 5"]
+  expect tab.texts(css(".missed")) == ["6 fills, for a target of 5"]
+  expect tab.is_visible("The skewers, 2 stars") and tab.is_focused(css("#graph"))
+  tab.press("enter")
+  expect tab.address() == two_holes and tab.is_visible("It holds!")
+}
+
+test "a final fill that just meets the target for fills earns that star" {
+  tab = open_on_laptop()
+  run_dry_fills(tab, 4)
+  patch_both_holes(tab)
+  run_fill(tab, button: "Try the final fill")
+  expect tab.is_visible("The skewers, 3 stars") and tab.count(css(".missed")) == 0
 }

@@ -1,7 +1,7 @@
 import test_tabs { css, wait }
 import ../playing {
   click_wall, drag_on_wall, has_patch_at, hold_key, on_wall, open_marked_fills, open_pool,
-  point_at_wall, put_guess, run_fill, saved_diary, saved_patches, wall_readout,
+  point_at_wall, put_guess, run_fill, saved_diary, saved_patches, show_the_holes, wall_readout,
 }
 import ../rules/diary { Diary }
 import ../rules/sample_games { three_fills }
@@ -230,8 +230,7 @@ test "guesses are patched only between fills, and the patch outlasts a reload an
   tab.click("Chalk 50")
   drag_on_wall(tab, (1.667, 20.0), (4.0, 20.0))
   expect saved_patches(tab) == ["1:40, 20 cm up"] and tab.is_enabled("Patch my guesses")
-  tab.click("Give up")
-  tab.click("Show the holes")
+  show_the_holes(tab)
   expect tab.is_disabled("Patch my guesses")
 }
 
