@@ -2,7 +2,7 @@ import site
 import widgets/dialog
 import widgets/tooltips
 import ./rules/game { Game }
-import ./session
+import ./state/session
 import ./views/briefing { Briefing }
 import ./views/controls { Controls }
 import ./views/double_press

@@ -1,8 +1,5 @@
 import test_tabs { BrowserTab, becomes_true, css, wait }
-import ./playing {
-  click_graph, click_wall, is_near, last_bend, on_wall, open_hole_ink, open_pool, patch_both_holes,
-  run_fill, show_the_holes, two_holes, wall_color,
-}
+import ./playing { click_graph, click_wall, is_near, last_bend, on_wall, open_hole_ink, open_pool, patch_both_holes, run_fill, show_the_holes, two_holes, wall_color }
 import ./rules/jobs { Job }
 
 with test_tabs
@@ -38,20 +35,6 @@ test "after a win, Enter goes on to the next pool, even from the last job" {
   tab.press("enter")
   expect tab.address().starts_with("/?job={next}&")
     and tab.texts(css(".meter strong")) == ["0 L", "0"]
-}
-
-test "a wasteful game misses a star, and doesn't replace a better score" {
-  first = open_pool()
-  patch_both_holes(first)
-  run_fill(first, button: "Try the final fill")
-  first.close()
-
-  tab = open_pool()
-  for _ in 0..3 { run_fill(tab) }
-  patch_both_holes(tab)
-  run_fill(tab, button: "Try the final fill")
-  expect tab.texts(css(".missed")) == ["900 L lost, for a target of 650 L"]
-  expect tab.is_visible("The skewers, 3 stars")
 }
 
 test "a final fill that leaks is counted, and the game goes on" {

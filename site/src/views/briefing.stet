@@ -1,10 +1,11 @@
 // The advice on what to do next, beside the meters.
 import ../advice { Stage }
-import ../session
+import ../state/playback
+import ../state/session
 import ./meters { Meters }
 
 pub view Briefing() {
-  live stage = if session.is_draining {
+  live stage = if playback.is_draining {
     Stage.draining
   } else {
     advice.stage(session.game, session.marks, session.patches_tried)

@@ -3,7 +3,7 @@ import icons { Icon }
 import ../rules/fill { least_depth }
 import ../rules/tilt { most_bricks }
 import ../rules/wall { rim }
-import ../session
+import ../state/session
 import ../words
 
 // No fill loses more liters than a full pool holds.

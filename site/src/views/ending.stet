@@ -1,6 +1,6 @@
 // What takes the controls' place when a game is over.
 import ../rules/score
-import ../session
+import ../state/session
 import ../words
 import ./stars { Star }
 

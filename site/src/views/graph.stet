@@ -6,7 +6,8 @@ import ../paint/inks
 import ../paint/pen { Extent, Pen, at }
 import ../rules/fill { Reading }
 import ../rules/wall { rim }
-import ../session
+import ../state/playback
+import ../state/session
 import ../words
 import ./keys
 
@@ -27,7 +28,7 @@ live readout = match @cursor {
 }
 
 fn reading_at(level: Int?) -> Reading? {
-  if session.is_draining { return none }
+  if playback.is_draining { return none }
   (try session.replay).fill.reading_at(try level)
 }
 
@@ -86,7 +87,7 @@ fn mark_at_cursor() {
 }
 
 fn skip() {
-  session.finish_draining()
+  playback.finish()
   Window.focus("graph")
 }
 
@@ -138,7 +139,7 @@ pub view Graph() {
     ></canvas>
     if session.chalk_curve is not none { <p class="legend">"By your chalk"</p> }
     <p class="readout" aria-live="polite">{@readout}</p>
-    if session.is_draining {
+    if playback.is_draining {
       <button class="small skip" on.click={skip()}>"Skip to the end"</button>
     } else if session.replay is none {
       <p class="blank">"Run a test fill, and the water level is plotted here."</p>

@@ -1,12 +1,13 @@
 // The list of jobs, with the most stars that each has earned in this browser.
 import ../rules/jobs { Job }
-import ../session
+import ../state/scoreboard
+import ../state/session
 import ./stars { Star }
 
 pub view JobPicker() {
   <nav class="jobs" aria-label="Jobs">
     for job in Job.all {
-      earned = session.stars_shown(job)
+      earned = scoreboard.stars_shown(job)
       <button
         class="plain"
         aria-pressed={job == session.job}

@@ -4,7 +4,7 @@ import widgets/tabs
 import ../paint/inks
 import ../rules/account { Account }
 import ../rules/replay { Replay }
-import ../session
+import ../state/session
 import ../words
 import ./graph { Graph }
 

@@ -1,6 +1,6 @@
 // The water lost and the fills run, each against its target.
 import ../rules/score
-import ../session
+import ../state/session
 import ../words
 
 pub view Meters() {

@@ -3,7 +3,7 @@ import widgets/dialog
 import ../rules/fill { Setup }
 import ../rules/pool { HoleSize }
 import ../rules/tool { Tool }
-import ../session
+import ../state/session
 import ./wall_map { WallMap, patch_guesses }
 
 action give_up() {

@@ -7,7 +7,8 @@ import ../paint/paddling_pool { Pose }
 import ../paint/pen { Pen, at }
 import ../paint/rooftop
 import ../rules/fill { Setup }
-import ../session
+import ../state/playback
+import ../state/session
 import ../words
 
 const easing_ms = 110.0
@@ -36,10 +37,10 @@ fn animate(canvas: HTMLCanvasElement) {
 }
 
 fn draw(pen: Pen, pose: Pose, eased_flood: F64, seconds: F64) {
-  is_planned = not session.is_draining and not @is_sealed
+  is_planned = not playback.is_draining and not @is_sealed
   rooftop.draw(pen, seconds)
   if @is_sealed { fireworks.draw(pen, seconds) }
-  if session.is_draining and @flow > 0 { paddling_pool.draw_puddle(pen, seconds) }
+  if playback.is_draining and @flow > 0 { paddling_pool.draw_puddle(pen, seconds) }
   paddling_pool.draw(pen, pose, @tilt, session.game.patches, is_planned, seconds)
   downstairs.draw(pen, Room { flood: eased_flood, flow: @flow, is_content: @is_sealed }, seconds)
 }

@@ -7,7 +7,7 @@ import ../rules/bends { Bend }
 import ../rules/chalk
 import ../rules/tool { Tool }
 import ../rules/wall { Spot, rim, spot_near, steps_around, steps_per_hour }
-import ../session
+import ../state/session
 import ../words
 import ./keys
 

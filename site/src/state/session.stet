@@ -2,26 +2,22 @@
 import router
 import storage
 import widgets/dialog
-import ./rules/account
-import ./rules/bends { Bend, bends_in }
-import ./rules/best_stars { BestStars }
-import ./rules/chalk
-import ./rules/diary { Diary, is_bend_of }
-import ./rules/fill { Depth, Setup }
-import ./rules/game { Game, Outcome }
-import ./rules/jobs { Job, Seed, seed_count }
-import ./rules/patching
-import ./rules/pool { Hole }
-import ./rules/replay { Progress, Replay }
-import ./rules/score
-import ./rules/shelf { Shelf }
-import ./rules/tilt { Bricks, Hour }
-import ./rules/tool { Tool }
-import ./rules/wall { Spot }
-
-const settling_time = 600ms
-const draining_ms = 5000.0
-const holding_ms = 1800.0
+import ../rules/account
+import ../rules/bends { Bend, bends_in }
+import ../rules/chalk
+import ../rules/diary { Diary, is_bend_of }
+import ../rules/fill { Depth, Setup }
+import ../rules/game { Game, Outcome }
+import ../rules/jobs { Job, Seed, seed_count }
+import ../rules/patching
+import ../rules/pool { Hole }
+import ../rules/replay { Replay }
+import ../rules/score
+import ../rules/shelf { Shelf }
+import ../rules/tilt { Bricks, Hour }
+import ../rules/tool { Tool }
+import ../rules/wall { Spot }
+import ./playback
 
 // A tab that an earlier version opened has its one game here.
 live lone_diary = storage.slot("diary", Diary { job: :thumbtack, seed: 0 }, area: :session)
@@ -35,9 +31,6 @@ live saved = storage.slot(
   on.outside_change: catch_up(),
 )
 
-// All the browser's tabs share these.
-live best_stars = storage.slot("best-stars", BestStars {})
-
 var opening = diary_for_address()
 pub var job = @opening.job
 pub var seed = @opening.seed
@@ -45,11 +38,6 @@ pub var game = @opening.game()
 
 // These are the bends that the player has found, in all the fills.
 pub var marks = @opening.marked_bends(@game)
-
-// While the latest fill is being played back, `progress` says how far that has got.
-pub var is_draining = false
-var progress: Progress = 0.0
-var stars_before_fill = 0
 
 // This is the number of the fill whose graph is showing.
 pub var shown = max(0, @game.fills.size - 1)
@@ -62,18 +50,18 @@ pub var tool = Tool.patch
 // This goes up whenever another game takes the place of the one on show.
 pub var games_opened = 1
 
-pub live can_act = not @is_draining and not @game.is_over()
+pub live can_act = not playback.is_draining and not @game.is_over()
 pub live replay = replay_of(@shown)
-pub live draining = if @is_draining { replay_of(@game.fills.size - 1) } else { none }
+pub live draining = if playback.is_draining { replay_of(@game.fills.size - 1) } else { none }
 pub live patches_tried: List<Spot> = @game.runs.last()?.patches else []
 pub live shown_marks = @marks.filter(bend => bend.fill == @shown).sorted_by(bend => -bend.level)
 pub live unmarked = bends_of(@shown).filter(bend => not @marks.has(bend))
 
 // The game already knows how the latest fill ends, but these wait for it to be played back.
-pub live outcome = if @is_draining { Outcome.searching } else { @game.outcome }
-pub live lost = account.lost_so_far(@game, if @is_draining { @progress } else { 1.0 })
+pub live outcome = if playback.is_draining { Outcome.searching } else { @game.outcome }
+pub live lost = account.lost_so_far(@game, playback.progress)
 pub live percent_lost = score.percent_of_water(@game.pool, @lost)
-live evidence = chalk.gather(@game, @marks, @is_draining)
+live evidence = chalk.gather(@game, @marks, playback.is_draining)
 
 pub live has_guess = not @game.guesses.is_empty()
 pub live explained = chalk.explained_lines(@evidence, @game.guesses)
@@ -97,8 +85,8 @@ fn linked_seed() -> Seed? { Seed.of(try (try router.query("pool")).to_int()) }
 
 fn replay_of(number: Int) -> Replay? {
   fill = try @game.fills.get(number)
-  is_playing = @is_draining and number == @game.fills.size - 1
-  Replay { fill, progress: if is_playing { @progress } else { 1.0 } }
+  is_latest = number == @game.fills.size - 1
+  Replay { fill, progress: if is_latest { playback.progress } else { 1.0 } }
 }
 
 // The address always names the pool, so that it can be sent to a friend.
@@ -125,34 +113,11 @@ task save_diary {
 
 fn save(latest: Diary) { @saved.change(shelf => shelf.put(latest)) }
 
-// The player can leave after any event, so the saved stars are never behind the game.
-tested claim @best_stars.value.for_job(@job) >= score.stars(@game)
-
-fn save_stars() {
-  if @game.outcome != :sealed { return }
-  (won_job, won_game) = (@job, @game)
-  @best_stars.change(best => best.award(won_job, won_game))
-}
-
-// An earlier version could save a sealed game without its stars.
-task save_restored_stars {
-  restart on @games_opened
-
-  save_stars()
-}
-
-// Stars that the latest fill has earned would give away how it ends, so they wait for its playback.
-pub fn stars_shown(listed: Job) -> Int {
-  best = @best_stars.value.for_job(listed)
-  is_withheld = @is_draining and listed == @job and best == score.stars(@game)
-  if is_withheld { @stars_before_fill } else { best }
-}
-
 pub action choose(next_job: Job) {
   skip if running
 
   // While a winning fill is played back, the game is over but the player doesn't know it yet.
-  if @game.is_under_way() or @is_draining {
+  if @game.is_under_way() or playback.is_draining {
     detail = "You’ll lose its graphs, patches and guesses, and get a new pool."
     if not await dialog.confirm("Leave this pool?", detail: detail, accept: "Leave") { return }
   }
@@ -185,7 +150,7 @@ fn open(latest: Diary) {
   @seed = latest.seed
   @game = latest.game()
   @marks = latest.marked_bends(@game)
-  @is_draining = false
+  playback.finish()
   @shown = max(0, @game.fills.size - 1)
   @plan = latest.plan
   @games_opened += 1
@@ -239,35 +204,11 @@ pub fn give_up() { @game.give_up() }
 
 pub fn run_fill(setup: Setup) {
   if not @can_act { return }
-  @stars_before_fill = @best_stars.value.for_job(@job)
   @game.run_fill(setup)
-  save_stars()
   @shown = @game.fills.size - 1
-  @progress = 0.0
-  @is_draining = true
+  playback.start(@game.fills[@shown])
 
   // The button that was pressed is now disabled, so the focus goes where it's needed next.
   Window.focus("graph")
   Window.scroll_into_view("logbook")
-}
-
-pub fn finish_draining() { @is_draining = false }
-
-task play_back {
-  run while @is_draining
-
-  is_leaking = @game.fills[@game.fills.size - 1].last().leaked > 0
-  duration_ms = if is_leaking { draining_ms } else { holding_ms }
-  await sleep(settling_time)
-  var played = 0.0, last_frame = await Window.next_frame()
-  while played < 1.0 {
-    @progress = played
-    now = await Window.next_frame()
-
-    // A hidden tab gets no frames, so a long gap counts as a short one.
-    played += min(now - last_frame, 120.0) / duration_ms
-    last_frame = now
-  }
-
-  finish_draining()
 }

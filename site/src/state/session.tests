@@ -1,8 +1,8 @@
 import json
 import random
 import test_tabs { BrowserTab, css, wait }
-import ./playing { click_graph, click_wall, last_bend, open_on_laptop, open_pool }
-import ./rules/sample_games { all_lines, game_after, three_fills }
+import ../playing { click_graph, click_wall, last_bend, open_on_laptop, open_pool }
+import ../rules/sample_games { all_lines, game_after, three_fills }
 
 with test_tabs
 

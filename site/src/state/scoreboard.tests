@@ -93,3 +93,17 @@ test "a win that an earlier version saved without its stars earns them when it's
   tab.reload()
   expect tab.is_visible("The skewers, 3 stars")
 }
+
+test "a wasteful game misses a star, and doesn't replace a better score" {
+  first = open_pool()
+  patch_both_holes(first)
+  run_fill(first, button: "Try the final fill")
+  first.close()
+
+  tab = open_pool()
+  for _ in 0..3 { run_fill(tab) }
+  patch_both_holes(tab)
+  run_fill(tab, button: "Try the final fill")
+  expect tab.texts(css(".missed")) == ["900 L lost, for a target of 650 L"]
+  expect tab.is_visible("The skewers, 3 stars")
+}
