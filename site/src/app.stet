@@ -2,6 +2,7 @@ import site
 import widgets/dialog
 import widgets/tooltips
 import ./rules/game { Game }
+import ./state/navigation
 import ./state/session
 import ./views/briefing { Briefing }
 import ./views/controls { Controls }
@@ -16,7 +17,7 @@ import ./views/scene { Scene }
 const config = site.Config { base: "./" }
 
 // A game that's under way is replaced only if the player agrees.
-claim before session.start(_) {
+claim before navigation.wipe_and_draw_pool(_) {
   dialog.confirm returned true or Game.is_under_way returned false
 }
 

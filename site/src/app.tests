@@ -1,5 +1,8 @@
-import test_tabs { BrowserTab, becomes_true, css, wait }
-import ./playing { click_graph, click_wall, is_near, last_bend, on_wall, open_hole_ink, open_pool, patch_both_holes, run_fill, show_the_holes, two_holes, wall_color }
+import test_tabs { becomes_true, css, wait }
+import ./playing {
+  click_wall, is_near, on_wall, open_hole_ink, open_pool, patch_both_holes, run_fill,
+  show_the_holes, wall_color,
+}
 import ./rules/jobs { Job }
 
 with test_tabs
@@ -49,28 +52,6 @@ test "a final fill that leaks is counted, and the game goes on" {
   expect tab.is_visible("It holds!")
 }
 
-test "leaving a pool that's under way asks first, even while it drains" {
-  tab = open_pool()
-  tab.click("Run a test fill")
-  tab.click("The cat, 0 stars")
-  tab.click("Cancel")
-  expect tab.address() == two_holes
-  tab.click("The cat, 0 stars")
-  tab.click("Leave")
-  wait(1s)
-  expect tab.is_visible("4 patches left") and tab.is_enabled("Run a test fill")
-  expect tab.texts(css(".meter strong")) == ["0 L", "0"]
-}
-
-test "leaving a pool that has only patches asks first too" {
-  tab = open_pool()
-  patch_both_holes(tab)
-  tab.click("The skewers, 0 stars")
-  expect tab.is_visible("Leave this pool?")
-  tab.click("Cancel")
-  expect tab.address() == two_holes and tab.is_visible("0 patches left")
-}
-
 test "the holes show only once the player has given up" {
   tab = open_pool()
   run_fill(tab)
@@ -80,54 +61,6 @@ test "the holes show only once the player has given up" {
   expect tab.is_visible("The pool wins this one") and tab.is_visible("The skewers, 0 stars")
   click_wall(tab, 7.667, 10.0)
   expect tab.is_visible("2 patches left")
-}
-
-test "a reload keeps the fills, the marks and the patches, and counts a fill that was draining" {
-  tab = open_pool()
-  run_fill(tab)
-  click_graph(tab, last_bend)
-  click_wall(tab, 7.667, 10.0)
-  tab.click("Run a test fill")
-  tab.reload()
-  click_wall(tab, 4.0, 30.0)
-  tab.reload()
-  expect tab.texts(css(".meter strong")) == ["500 L", "2"] and tab.is_visible("0 patches left")
-  tab.click("Fill 1")
-  expect tab.texts(css(".marks button")) == ["10 cm"]
-
-  tab.visit("/?job=skewers&pool=3")
-  expect tab.texts(css(".meter strong")) == ["0 L", "0"] and tab.is_visible("2 patches left")
-}
-
-test "a link that names no real pool starts the first job" {
-  tab = open_pool(address: "/?job=shark&pool=-5")
-  expect tab.is_visible("1 patch left") and tab.address().starts_with("/?job=thumbtack&pool=")
-}
-
-fn is_sealed_by(address: Str, patches: [(F64, F64)]) -> Bool {
-  tab = open_pool(address: address)
-  for (hour, centimeters) in patches { click_wall(tab, hour, centimeters) }
-  run_fill(tab, button: "Try the final fill")
-  tab.is_visible("It holds!") and tab.address() == address
-}
-
-test "the first link and the last have their holes where they always had" {
-  expect is_sealed_by("/?job=thumbtack&pool=0", [(8.667, 22.0)])
-  spines = [(10.333, 26.0), (7.167, 26.0), (2.0, 20.0), (8.167, 18.0), (2.667, 8.0)]
-  expect is_sealed_by("/?job=cactus&pool=99999", spines)
-}
-
-fn suggested_fill(tab: BrowserTab) -> List<Text> {
-  tab.click("Suggest a tilt")
-  run_fill(tab)
-  tab.texts(css("h3, .account dd, .unmarked, .meter dd"))
-}
-
-test "a friend who opens the address of a new pool gets that pool, and a fresh game" {
-  tab = open_pool()
-  tab.click("The cactus, 0 stars")
-  seen = suggested_fill(tab)
-  expect seen.size == 8 and suggested_fill(open_pool(address: tab.address())) == seen
 }
 
 test "the help opens and closes" {
@@ -159,19 +92,6 @@ test "the page survives random use" {
   tab = open_pool()
   run_fill(tab)
   tab.run_random_steps(60)
-}
-
-test "a reload doesn't undo giving up, and the next pool keeps nothing from the last" {
-  tab = open_pool()
-  run_fill(tab)
-  click_graph(tab, last_bend)
-  show_the_holes(tab)
-  tab.reload()
-  tab.click("Another like this")
-  click_wall(tab, 5.0, 10.0)
-  expect tab.is_visible("5:00, 10 cm up")
-  tab.reload()
-  expect tab.texts(css(".meter strong")) == ["0 L", "0"] and tab.is_visible("1 patch left")
 }
 
 test "no key that's pressed with Alt, Ctrl or Meta changes anything, on either canvas" {

@@ -1,37 +1,22 @@
 // What the player is doing now.
-import router
-import storage
-import widgets/dialog
 import ../rules/account
 import ../rules/bends { Bend, bends_in }
 import ../rules/chalk
 import ../rules/diary { Diary, is_bend_of }
 import ../rules/fill { Depth, Setup }
 import ../rules/game { Game, Outcome }
-import ../rules/jobs { Job, Seed, seed_count }
+import ../rules/jobs { Job, Seed }
 import ../rules/patching
 import ../rules/pool { Hole }
 import ../rules/replay { Replay }
 import ../rules/score
-import ../rules/shelf { Shelf }
 import ../rules/tilt { Bricks, Hour }
 import ../rules/tool { Tool }
 import ../rules/wall { Spot }
+import ./diaries
 import ./playback
 
-// A tab that an earlier version opened has its one game here.
-live lone_diary = storage.slot("diary", Diary { job: :thumbtack, seed: 0 }, area: :session)
-
-// Each tab keeps its own games, which outlast a reload or a visit to another pool's address. Back
-// can wake a page that the browser has kept, after the tab's other pages have played on.
-live saved = storage.slot(
-  "diaries",
-  Shelf { diaries: [@lone_diary.value] },
-  area: :session,
-  on.outside_change: catch_up(),
-)
-
-var opening = diary_for_address()
+var opening = diaries.of_linked_pool()
 pub var job = @opening.job
 pub var seed = @opening.seed
 pub var game = @opening.game()
@@ -76,75 +61,19 @@ fn bends_of(number: Int) -> List<Bend> {
   if @game.fills.get(number) is some(fill) { bends_in(fill, number) } else { [] }
 }
 
-fn diary_for_address() -> Diary {
-  linked_job = Job.from_name(router.query("job") else "") else Job.thumbtack
-  @saved.value.diary_of(linked_job, linked_seed() else Random.below(seed_count))
-}
-
-fn linked_seed() -> Seed? { Seed.of(try (try router.query("pool")).to_int()) }
-
 fn replay_of(number: Int) -> Replay? {
   fill = try @game.fills.get(number)
   is_latest = number == @game.fills.size - 1
   Replay { fill, progress: if is_latest { playback.progress } else { 1.0 } }
 }
 
-// The address always names the pool, so that it can be sent to a friend.
-task name_pool_in_address {
-  restart on @job, @seed
-
-  router.replace("?job={@job.name}&pool={@seed}")
-}
-
-live diary = Diary.of(@job, @seed, @game, @marks, @plan)
+pub live diary = Diary.of(@job, @seed, @game, @marks, @plan)
 
 // These are all that the proofs about the diary take for granted.
 tested claim @game.pool == @job.pool(@seed)
 tested claim every bend in @marks { is_bend_of(@game, bend) }
 
-// Whichever of the tab's pages saved it, the game on show is the one that's on the shelf.
-tested claim @diary == @saved.value.diary_of(@job, @seed)
-
-task save_diary {
-  restart on @diary
-
-  save(@diary)
-}
-
-fn save(latest: Diary) { @saved.change(shelf => shelf.put(latest)) }
-
-pub action choose(next_job: Job) {
-  skip if running
-
-  // While a winning fill is played back, the game is over but the player doesn't know it yet.
-  if @game.is_under_way() or playback.is_draining {
-    detail = "You’ll lose its graphs, patches and guesses, and get a new pool."
-    if not await dialog.confirm("Leave this pool?", detail: detail, accept: "Leave") { return }
-  }
-
-  start(next_job)
-}
-
-fn start(next_job: Job) {
-  // The pool that's being left is wiped, so that its link can be played afresh.
-  save(Diary { job: @job, seed: @seed })
-  open(@saved.value.diary_of(next_job, Random.below(seed_count)))
-}
-
-fn catch_up() {
-  latest = diary_for_address()
-  if latest != @diary { open(latest) }
-}
-
-// Past a fragment, Back and Forward can come to another pool's address without loading a page.
-task follow_address {
-  loop {
-    await Window.wait_for(["popstate"])
-    catch_up()
-  }
-}
-
-fn open(latest: Diary) {
+pub fn open(latest: Diary) {
   if latest.job != @job or latest.seed != @seed { @tool = :patch }
   @job = latest.job
   @seed = latest.seed

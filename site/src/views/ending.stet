@@ -1,5 +1,6 @@
 // What takes the controls' place when a game is over.
 import ../rules/score
+import ../state/navigation
 import ../state/session
 import ../words
 import ./stars { Star }
@@ -17,13 +18,13 @@ pub view Ending() {
     }
     <footer>
       if session.outcome == :sealed and session.job.next() is some(next) {
-        <button on.click={session.choose(session.job)}>"Another like this"</button>
-        <button class="primary" autofocus on.click={session.choose(next)}>"Next job"</button>
+        <button on.click={navigation.choose_job(session.job)}>"Another like this"</button>
+        <button class="primary" autofocus on.click={navigation.choose_job(next)}>"Next job"</button>
       } else {
         <button
           class="primary"
           autofocus={session.outcome == :sealed}
-          on.click={session.choose(session.job)}
+          on.click={navigation.choose_job(session.job)}
         >
           "Another like this"
         </button>

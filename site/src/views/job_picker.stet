@@ -1,5 +1,6 @@
 // The list of jobs, with the most stars that each has earned in this browser.
 import ../rules/jobs { Job }
+import ../state/navigation
 import ../state/scoreboard
 import ../state/session
 import ./stars { Star }
@@ -12,7 +13,7 @@ pub view JobPicker() {
         class="plain"
         aria-pressed={job == session.job}
         aria-label="{job.title}, {earned.with_noun("star", "stars")}"
-        on.click={session.choose(job)}
+        on.click={navigation.choose_job(job)}
       >
         <span>"{job.number()}"<span class="title">" {job.title}"</span></span>
         <span class="stars">

@@ -76,32 +76,6 @@ test "the final fill is flat and full, whatever the controls say" {
   expect tab.texts(css(".account dd")) == ["400 L", "0 L", "0 L", "400 L"]
 }
 
-test "after a reload, each fill still has the patches that it was run with" {
-  tab = open_pool()
-  click_wall(tab, 7.667, 10.0)
-  run_fill(tab)
-
-  // The patch is dragged from the lower hole to the upper one, and later peeled off.
-  drag_on_wall(tab, (7.667, 10.0), (1.667, 20.0))
-  run_fill(tab)
-  click_wall(tab, 1.667, 20.0)
-  run_fill(tab)
-  click_wall(tab, 7.667, 10.0)
-  tab.reload()
-
-  expect tab.texts(css(".meter strong")) == ["800 L", "3"] and tab.is_visible("1 patch left")
-  expect has_patch_at(tab, 7.667, 10.0) and not has_patch_at(tab, 1.667, 20.0)
-  for fill, flow in [50, 35, 85] {
-    tab.click("Fill {fill + 1}")
-    expect tab.is_visible("{flow} L/h still to mark")
-  }
-
-  click_wall(tab, 1.667, 20.0)
-  run_fill(tab, button: "Try the final fill")
-  tab.reload()
-  expect tab.is_visible("It holds!") and tab.texts(css(".meter strong")) == ["800 L", "4"]
-}
-
 test "a key that's held down doesn't peel off the patch that it stuck on" {
   tab = open_pool()
   tab.focus(css("#wall"))

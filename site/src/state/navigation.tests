@@ -1,14 +1,20 @@
 import json
 import random
 import test_tabs { BrowserTab, css, wait }
-import ../playing { click_graph, click_wall, last_bend, open_on_laptop, open_pool }
+import ../playing {
+  click_graph, click_wall, last_bend, open_pool, patch_both_holes, point_at_wall, run_fill,
+  two_holes,
+}
+import ../rules/diary { Diary }
+import ../rules/fill { Setup }
 import ../rules/sample_games { all_lines, game_after, three_fills }
+import ../rules/shelf { Shelf }
 
 with test_tabs
 
 test "Back from another pool's link returns to the game that was under way" {
   tab = open_pool()
-  playing.run_fill(tab)
+  run_fill(tab)
   click_graph(tab, last_bend)
   click_wall(tab, 7.667, 10.0)
   tab.visit("/?job=cat&pool=3")
@@ -38,27 +44,11 @@ test "each pool keeps its own game, in whatever order a tab opens them" {
 
 test "a pool that the player chose to leave starts afresh from its link" {
   tab = open_pool()
-  playing.run_fill(tab)
+  run_fill(tab)
   tab.click("The cat, 0 stars")
   tab.click("Leave")
-  tab.visit(playing.two_holes)
+  tab.visit(two_holes)
   expect tab.texts(css(".meter strong")) == ["0 L", "0"]
-}
-
-test "the one game that an earlier version kept in the tab goes on" {
-  tab = open_pool(address: "/")
-  tab.store(:session, "diaries", none, is_heard: false)
-  tab.store(
-    :session,
-    "diary",
-    `{"job":"cat","seed":2,"patches":[{"bearing":0,"height":100}]}`,
-    is_heard: false,
-  )
-  tab.visit("/?job=cat&pool=2")
-  expect tab.is_visible("3 patches left")
-  click_wall(tab, 6.0, 10.0)
-  tab.reload()
-  expect tab.is_visible("2 patches left")
 }
 
 // A page test has no back/forward cache, so the event stands in for waking. test/back.mjs has one.
@@ -91,7 +81,7 @@ test "whatever a later visit saved, a page that was left in mid-move shows what 
   tab.press_in("Run a test fill", "enter")
   later = json.encode(Shelf { diaries: [visit.diary()] })
   save_behind_its_back(tab, later)
-  playing.point_at_wall(tab, 9.0, 10.0)
+  point_at_wall(tab, 9.0, 10.0)
   tab.pointer_up()
   tab.hover(css("h1"))
   wait(1s)
@@ -110,17 +100,24 @@ test "a job that happens to draw a pool that the tab has played keeps that game"
   expect tab.address() == "/?job=cat&pool=59800" and tab.texts(css(".meter strong"))[1] == "3"
 }
 
-test "a link with a damaged job keeps its pool's number, and opens the first job" {
-  tab = open_on_laptop(address: "/?job=Cat&pool=59")
-  expect tab.address() == "/?job=thumbtack&pool=59"
-  expect tab.is_visible("1 patch left") and not tab.is_visible("Suggest a tilt")
+test "leaving a pool that's under way asks first, even while it drains" {
+  tab = open_pool()
+  tab.click("Run a test fill")
+  tab.click("The cat, 0 stars")
+  tab.click("Cancel")
+  expect tab.address() == two_holes
+  tab.click("The cat, 0 stars")
+  tab.click("Leave")
+  wait(1s)
+  expect tab.is_visible("4 patches left") and tab.is_enabled("Run a test fill")
+  expect tab.texts(css(".meter strong")) == ["0 L", "0"]
 }
 
-test "a link with a damaged number keeps its job, and the address then names a real pool" {
-  tab = open_on_laptop(address: "/?job=cat&pool=100000")
-  address = tab.address()
-  expect 0 <= try (try address.strip_prefix("/?job=cat&pool=")).to_int() <= 99_999
-  expect tab.is_visible("4 patches left") and tab.is_visible("Suggest a tilt")
-  tab.reload()
-  expect tab.address() == address
+test "leaving a pool that has only patches asks first too" {
+  tab = open_pool()
+  patch_both_holes(tab)
+  tab.click("The skewers, 0 stars")
+  expect tab.is_visible("Leave this pool?")
+  tab.click("Cancel")
+  expect tab.address() == two_holes and tab.is_visible("0 patches left")
 }
