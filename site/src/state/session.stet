@@ -1,4 +1,4 @@
-// What the player is doing now.
+// The game on show, what the page works out from it, and the moves that the player can make in it.
 import ../rules/account
 import ../rules/bends { Bend, bends_in }
 import ../rules/chalk
@@ -16,24 +16,48 @@ import ../rules/wall { Spot }
 import ./diaries
 import ./playback
 
-var opening = diaries.of_linked_pool()
-pub var job = @opening.job
-pub var seed = @opening.seed
-pub var game = @opening.game()
+// All that starts over when another game opens.
+data Sitting {
+  job: Job,
+  seed: Seed,
+  game: Game,
+  // These are the bends that the player has found, in all the fills.
+  marks: List<Bend>,
+  // This is how the next test fill will be set up.
+  plan: Setup,
+  // This is the number of the fill whose graph is showing.
+  shown: Int,
+}
 
-// These are the bends that the player has found, in all the fills.
-pub var marks = @opening.marked_bends(@game)
+fn Sitting.new(saved: Diary) -> Sitting {
+  played = saved.game()
+  Sitting {
+    job: saved.job,
+    seed: saved.seed,
+    game: played,
+    marks: saved.marked_bends(played),
+    plan: saved.plan,
+    shown: max(0, played.fills.size - 1),
+  }
+}
 
-// This is the number of the fill whose graph is showing.
-pub var shown = max(0, @game.fills.size - 1)
-
-// This is how the next test fill will be set up.
-pub var plan = @opening.plan
-
+var sitting = Sitting(diaries.of_linked_pool())
 pub var tool = Tool.patch
 
 // This goes up whenever another game takes the place of the one on show.
 pub var games_opened = 1
+
+pub live job = @sitting.job
+pub live seed = @sitting.seed
+pub live game = @sitting.game
+pub live marks = @sitting.marks
+pub live plan = @sitting.plan
+pub live shown = @sitting.shown
+pub live diary = Diary.of(@job, @seed, @game, @marks, @plan)
+
+// These are all that the proofs about the diary take for granted.
+tested claim @game.pool == @job.pool(@seed)
+tested claim every bend in @marks { is_bend_of(@game, bend) }
 
 pub live can_act = not playback.is_draining and not @game.is_over()
 pub live replay = replay_of(@shown)
@@ -67,74 +91,68 @@ fn replay_of(number: Int) -> Replay? {
   Replay { fill, progress: if is_latest { playback.progress } else { 1.0 } }
 }
 
-pub live diary = Diary.of(@job, @seed, @game, @marks, @plan)
-
-// These are all that the proofs about the diary take for granted.
-tested claim @game.pool == @job.pool(@seed)
-tested claim every bend in @marks { is_bend_of(@game, bend) }
-
-pub fn open(latest: Diary) {
-  if latest.job != @job or latest.seed != @seed { @tool = :patch }
-  @job = latest.job
-  @seed = latest.seed
-  @game = latest.game()
-  @marks = latest.marked_bends(@game)
+// Shows a diary's game in place of this one. A later game of the same pool keeps the tool.
+pub fn open(saved: Diary) {
+  if saved.job != @job or saved.seed != @seed { @tool = :patch }
+  @sitting = Sitting(saved)
   playback.finish()
-  @shown = max(0, @game.fills.size - 1)
-  @plan = latest.plan
   @games_opened += 1
 }
 
-pub fn plan_depth(depth: Depth) { @plan.depth = depth }
+pub fn plan_depth(depth: Depth) { @sitting.plan.depth = depth }
 
-pub fn plan_bricks(bricks: Bricks) { @plan.tilt.bricks = bricks }
+pub fn plan_bricks(bricks: Bricks) { @sitting.plan.tilt.bricks = bricks }
 
 // Choosing a side of a flat pool would do nothing, so it also puts bricks there.
 pub fn plan_side(side: Hour) {
-  @plan.tilt.side = side
-  if @plan.tilt.bricks == 0 { @plan.tilt.bricks = score.bricks_allowed(@game.pool) }
+  @sitting.plan.tilt.side = side
+  if @plan.tilt.bricks == 0 { @sitting.plan.tilt.bricks = score.bricks_allowed(@game.pool) }
 }
 
-pub fn plan_telling_tilt() { @plan = Setup.brimming(@game.pool.telling_tilt) }
+pub fn plan_telling_tilt() { @sitting.plan = Setup.brimming(@game.pool.telling_tilt) }
 
-pub fn show(fill: Int) { @shown = fill }
+pub fn show(fill: Int) { @sitting.shown = fill }
 
-pub fn mark(bend: Bend) { @marks.push(bend) }
+pub fn mark(bend: Bend) { @sitting.marks.push(bend) }
 
-pub fn erase_mark(bend: Bend) { @marks.retain(other => other != bend) }
+pub fn erase_mark(bend: Bend) { @sitting.marks.retain(other => other != bend) }
 
 pub fn pick_up(chosen: Tool) { @tool = chosen }
 
 pub fn put_on(spot: Spot) -> Int? {
   if not @can_act { return none }
   match @tool {
-    :patch => @game.stick_patch(spot)
-    :chalk(size) => @game.chalk_guess(Hole { spot, size })
+    :patch => @sitting.game.stick_patch(spot)
+    :chalk(size) => @sitting.game.chalk_guess(Hole { spot, size })
   }
 }
 
 pub fn move(used: Tool, piece: Int, spot: Spot) {
   if not @can_act { return }
-  if used is :patch { @game.move_patch(piece, spot) } else { @game.move_guess(piece, spot) }
+  if used is :patch {
+    @sitting.game.move_patch(piece, spot)
+  } else {
+    @sitting.game.move_guess(piece, spot)
+  }
 }
 
 pub fn take_off(used: Tool, piece: Int) {
   if not @can_act { return }
-  if used is :patch { @game.peel_patch(piece) } else { @game.rub_out_guess(piece) }
+  if used is :patch { @sitting.game.peel_patch(piece) } else { @sitting.game.rub_out_guess(piece) }
 }
 
 // Gives the number of patches that it stuck on.
 pub fn patch_guesses() -> Int {
   if not @can_act { return 0 }
-  patching.patch_guesses(edit @game, @evidence)
+  patching.patch_guesses(edit @sitting.game, @evidence)
 }
 
-pub fn give_up() { @game.give_up() }
+pub fn give_up() { @sitting.game.give_up() }
 
 pub fn run_fill(setup: Setup) {
   if not @can_act { return }
-  @game.run_fill(setup)
-  @shown = @game.fills.size - 1
+  @sitting.game.run_fill(setup)
+  @sitting.shown = @game.fills.size - 1
   playback.start(@game.fills[@shown])
 
   // The button that was pressed is now disabled, so the focus goes where it's needed next.
