@@ -144,6 +144,12 @@ pub fn has_slate_at(tab: BrowserTab, hour: F64, centimeters: F64) -> Bool {
   is_near(wall_color(tab, hour, centimeters, offset: (3.0, 7.0)), chalk_ink)
 }
 
+pub fn has_both_holes_ringed(tab: BrowserTab) -> Bool {
+  [wall_color(tab, 1.667, 20.0), wall_color(tab, 7.667, 10.0)].all(
+    color => is_near(color, open_hole_ink)
+  )
+}
+
 pub fn wall_readout(tab: BrowserTab) -> Text { tab.texts(css(".repairs .readout")).join("") }
 
 pub fn tally(tab: BrowserTab) -> Text { tab.texts(css(".explained")).join("") }

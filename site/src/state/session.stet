@@ -119,9 +119,10 @@ pub fn erase_mark(bend: Bend) { @sitting.marks.retain(other => other != bend) }
 
 pub fn pick_up(chosen: Tool) { @tool = chosen }
 
-pub fn put_on(spot: Spot) -> Int? {
+// These three are told which tool to use, since another can be chosen in the middle of a drag.
+pub fn put_on(used: Tool, spot: Spot) -> Int? {
   if not @can_act { return none }
-  match @tool {
+  match used {
     :patch => @sitting.game.stick_patch(spot)
     :chalk(size) => @sitting.game.chalk_guess(Hole { spot, size })
   }

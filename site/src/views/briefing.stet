@@ -1,8 +1,15 @@
 // The advice on what to do next, beside the meters.
+import browser
 import ../advice { Stage }
 import ../state/playback
 import ../state/session
 import ./meters { Meters }
+
+// On a phone the advice sticks to the top, and in a large font it can reach the window's middle.
+pub fn reaches_down_to(element: Element) -> Bool {
+  box = document.element("div.briefing").get_bounding_client_rect()
+  box.bottom > element.get_bounding_client_rect().top
+}
 
 pub view Briefing() {
   live stage = if playback.is_draining {

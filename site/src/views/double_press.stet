@@ -2,7 +2,8 @@
 // may have closed a dialog or scrolled the page, and so put the map or another button there.
 // Stet drops some of these by itself (stet doc PAGES.unasked), but none on the map or a slider.
 import browser
-import ../paint/pen { Point, at }
+import ../paint/pen { Point }
+import ./measuring { in_window }
 
 // The map acts before the browser has said whether a press is a second half. So that goes by how
 // soon it comes, and how many pixels away.
@@ -24,8 +25,6 @@ task await_second_half {
   @first_half = none
 }
 
-fn point_of(event: MouseEvent) -> Point { at(event.client_x, event.client_y) }
-
 // What's around a dialog counts as a button, since a click there can close it.
 fn button_of(event: Event) -> Element? {
   target = try event.target?.as<Element>()
@@ -34,7 +33,7 @@ fn button_of(event: Event) -> Element? {
 
 fn is_stray_second_half(event: browser.PointerEvent, first: Press) -> Bool {
   reach = if event.pointer_type == "mouse" { mouse_reach } else { finger_reach }
-  point_of(event).distance_to(first.point) <= reach
+  in_window(event).distance_to(first.point) <= reach
     and not first.button.is_same_node(button_of(event))
 }
 
@@ -56,7 +55,7 @@ fn begin_press(event: browser.PointerEvent) {
 
 fn end_press(event: browser.PointerEvent) {
   if not @is_second_half and button_of(event) is some(button) {
-    @first_half = Press { button, point: point_of(event) }
+    @first_half = Press { button, point: in_window(event) }
   }
 }
 

@@ -1,28 +1,9 @@
-import test_tabs { BrowserTab, css, wait }
+import test_tabs { BrowserTab, css }
 import ../playing {
-  is_near, open_hole_ink, open_on_laptop, open_pool, patch_both_holes, run_fill, show_the_holes,
-  two_holes, wall_color,
+  has_both_holes_ringed, open_on_laptop, patch_both_holes, run_fill, show_the_holes, two_holes,
 }
 
 with test_tabs
-
-fn has_both_holes_ringed(tab: BrowserTab) -> Bool {
-  [wall_color(tab, 1.667, 20.0), wall_color(tab, 7.667, 10.0)].all(
-    color => is_near(color, open_hole_ink)
-  )
-}
-
-test "on a phone, giving up shows the whole map, clear of the advice" {
-  tab = open_pool(has_touch: true)
-  tab.resize(390, 664)
-  run_fill(tab)
-  tab.tap("Give up")
-  tab.tap("Show the holes")
-  wait(1s)
-  (map, briefing) = (tab.bounding_box(css("#wall")), tab.bounding_box(css(".briefing")))
-  expect briefing.y == 0.0 and briefing.height <= map.y and map.y + map.height <= 664.0
-  expect has_both_holes_ringed(tab)
-}
 
 test "after giving up, Space and Enter start no new pool until the player goes to the button" {
   tab = open_on_laptop()

@@ -3,22 +3,29 @@ import browser
 import ../paint/curve
 import ../paint/graph_frame { Frame }
 import ../paint/inks
-import ../paint/pen { Extent, Pen, at }
+import ../paint/pen { Pen, at }
 import ../rules/fill { Reading }
 import ../rules/wall { rim }
 import ../state/playback
 import ../state/session
 import ../words
 import ./keys
+import ./measuring { canvas_size }
 
 // A bend is marked if the cursor is within this many pixels of it.
 const marking_reach = 16.0
 
-var size = Extent {}
 var cursor_level: Int? = none
 var has_missed = false
 
-live frame = if session.replay is some(replay) { Frame(@size, replay) } else { Frame.blank(@size) }
+live size = canvas_size()
+
+live frame = if session.replay is some(replay) {
+  Frame(@size.extent, replay)
+} else {
+  Frame.blank(@size.extent)
+}
+
 live cursor = reading_at(@cursor_level)
 
 live readout = match @cursor {
@@ -56,7 +63,7 @@ fn step_cursor(millimeters: Int) {
   move_cursor(((@cursor_level else first) + millimeters).clamp(replay.fill.last().level, first))
 }
 
-fn press(event: KeyEvent) {
+fn handle_key(event: KeyEvent) {
   if keys.is_for_browser(event) { return }
   step = if event.shift { 10 } else { 1 }
   match event.key {
@@ -91,15 +98,16 @@ fn skip() {
   Window.focus("graph")
 }
 
-fn watch_size(canvas: HTMLCanvasElement) {
-  ResizeObserver(_ => @size = Extent.of_canvas(canvas)).observe(canvas)
-}
-
 task repaint {
-  run while @size.width > 0.0
-  restart on @size, @cursor, session.replay, session.shown, session.shown_marks, session.chalk_curve
+  run while @size.extent.width > 0.0
+  restart on @size.extent,
+    @cursor,
+    session.replay,
+    session.shown,
+    session.shown_marks,
+    session.chalk_curve
 
-  if Pen.on(document.element("canvas#graph"), @size.width) is some(pen) { draw(pen) }
+  if Pen.on(document.element("canvas#graph"), @size.extent.width) is some(pen) { draw(pen) }
 }
 
 fn draw(pen: Pen) {
@@ -134,8 +142,8 @@ pub view Graph() {
         follow_pointer(event)
         mark_at_cursor()
       }
-      on.keydown={press(event)}
-      on.mount={watch_size(element)}
+      on.keydown={handle_key(event)}
+      on.mount={@size.watch(element)}
     ></canvas>
     if session.chalk_curve is not none { <p class="legend">"By your chalk"</p> }
     <p class="readout" aria-live="polite">{@readout}</p>

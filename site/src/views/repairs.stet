@@ -1,10 +1,19 @@
 // The map of the wall, and what's needed to chalk it and patch it.
+import browser
 import widgets/dialog
 import ../rules/fill { Setup }
 import ../rules/pool { HoleSize }
 import ../rules/tool { Tool }
 import ../state/session
-import ./wall_map { WallMap, patch_guesses }
+import ./briefing
+import ./wall_map { WallMap }
+
+fn patch_guesses() {
+  wall_map.announce_patches(session.patch_guesses())
+
+  // The button is now disabled. If the final fill got the focus, a held Enter would run it.
+  wall_map.focus()
+}
 
 action give_up() {
   skip if running
@@ -13,6 +22,18 @@ action give_up() {
   if await dialog.confirm("Give up on this pool?", detail: detail, accept: "Show the holes") {
     session.give_up()
   }
+}
+
+// This also runs on coming back to a pool that was given up. With the focus on the map, no stray
+// key can start a new pool.
+task show_holes {
+  run while session.outcome == :given_up
+
+  await next_draw()
+  map = wall_map.canvas()
+  map.focus(prevent_scroll: true)
+  map.scroll_into_view(block: :center)
+  if briefing.reaches_down_to(map) { map.scroll_into_view(block: :end) }
 }
 
 pub view Repairs() {

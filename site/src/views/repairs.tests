@@ -1,7 +1,8 @@
 import test_tabs { css, wait }
 import ../playing {
-  click_wall, drag_on_wall, has_patch_at, hold_key, on_wall, open_marked_fills, open_pool,
-  point_at_wall, put_guess, run_fill, saved_diary, saved_patches, show_the_holes, wall_readout,
+  click_wall, drag_on_wall, has_both_holes_ringed, has_patch_at, hold_key, on_wall,
+  open_marked_fills, open_pool, point_at_wall, put_guess, run_fill, saved_diary, saved_patches,
+  show_the_holes, wall_readout,
 }
 import ../rules/diary { Diary }
 import ../rules/sample_games { three_fills }
@@ -283,4 +284,16 @@ test "a press during playback holds no patch, since the map can move as that end
   point_at_wall(tab, 3.0, each(30.0, 20.0))
   tab.pointer_up()
   expect tab.is_enabled("Run a test fill") and saved_patches(tab) == ["3:00, 30 cm up"]
+}
+
+test "on a phone, giving up shows the whole map, clear of the advice" {
+  tab = open_pool(has_touch: true)
+  tab.resize(390, 664)
+  run_fill(tab)
+  tab.tap("Give up")
+  tab.tap("Show the holes")
+  wait(1s)
+  (map, briefing) = (tab.bounding_box(css("#wall")), tab.bounding_box(css(".briefing")))
+  expect briefing.y == 0.0 and briefing.height <= map.y and map.y + map.height <= 664.0
+  expect has_both_holes_ringed(tab)
 }

@@ -1,7 +1,7 @@
 // The canvas of the unrolled wall, where patches and guesses are put on, dragged and removed.
 import browser
 import ../paint/guesses
-import ../paint/pen { Extent, Pen, Point, at }
+import ../paint/pen { Pen, Point, at }
 import ../paint/unrolled_wall { Frame }
 import ../rules/bends { Bend }
 import ../rules/chalk
@@ -10,6 +10,7 @@ import ../rules/wall { Spot, rim, spot_near, steps_around, steps_per_hour }
 import ../state/session
 import ../words
 import ./keys
+import ./measuring { canvas_size, in_window }
 
 // A press that moves fewer pixels than this is a click.
 const drag_threshold = 5.0
@@ -30,12 +31,12 @@ data Grip {
 // The wall says this in place of what's under the cursor, until the player moves on.
 type Notice = run_out | stuck_on(patches: Int)
 
-var size = Extent {}
 var cursor: Spot? = none
 var grip: Grip? = none
 var notice: Notice? = none
 
-live frame = Frame(@size)
+live size = canvas_size()
+live frame = Frame(@size.extent)
 live lines_here = session.marks.filter(bend => @cursor is some(spot) and bend.passes_through(spot))
 live tags_here = @lines_here.map(bend => "{bend.size}").join(", ")
 live unexplained = session.marks.filter(bend => not session.explained.has(bend))
@@ -81,8 +82,8 @@ task forget_notice {
   @notice = none
 }
 
-fn put_on(spot: Spot) -> Int? {
-  piece = session.put_on(spot)
+fn put_on(tool: Tool, spot: Spot) -> Int? {
+  piece = session.put_on(tool, spot)
   @notice = if session.can_act and piece is none { :run_out } else { none }
   piece
 }
@@ -92,42 +93,21 @@ fn take_off(tool: Tool, piece: Int) {
   @notice = none
 }
 
-pub fn patch_guesses() {
-  @notice = :stuck_on(session.patch_guesses())
+pub fn announce_patches(count: Int) { @notice = :stuck_on(count) }
 
-  // The button is now disabled. If the final fill got the focus, a held Enter would run it.
-  Window.focus("wall")
-}
-
-// With the focus on the map, no stray key can start a new pool.
-task show_holes {
-  run while session.outcome == :given_up
-
-  await next_draw()
-  canvas = document.element("canvas#wall")
-  canvas.focus(prevent_scroll: true)
-  canvas.scroll_into_view(block: :center)
-
-  // On a phone the advice sticks to the top, and in a large font it can reach the middle.
-  advice = document.element("div.briefing").get_bounding_client_rect()
-  if advice.bottom > canvas.get_bounding_client_rect().top { canvas.scroll_into_view(block: :end) }
-}
-
-fn in_window(event: PointerEvent) -> Point { at(event.client_x, event.client_y) }
-
-fn take_hold(event: PointerEvent) {
+fn begin_press(event: PointerEvent) {
   if event.button != 0 or @grip is not none { return }
   spot = @frame.spot_at(at(event.x, event.y))
   move_cursor(spot)
   if not session.can_act { return }
   found = session.tool.piece_at(session.game, spot)
-  piece = found else put_on(spot) else return
+  piece = found else put_on(session.tool, spot) else return
   home = session.tool.spot_of(session.game, piece)
   @grip = Grip {
     pointer: event.id,
     tool: session.tool,
     piece,
-    pressed_at: in_window(event),
+    pressed_at: in_window(browser.event_of(event.handle)),
     home,
     is_new: found is none,
   }
@@ -138,7 +118,8 @@ fn drag(event: PointerEvent) {
   move_cursor(@frame.spot_at(point))
   held = @grip else return
   if held.pointer != event.id { return }
-  if not held.has_moved and in_window(event).distance_to(held.pressed_at) < drag_threshold {
+  if not held.has_moved
+      and in_window(browser.event_of(event.handle)).distance_to(held.pressed_at) < drag_threshold {
     return
   }
 
@@ -146,17 +127,20 @@ fn drag(event: PointerEvent) {
   @grip = Grip { ..held, has_moved: true }
 }
 
-fn release(event: PointerEvent) -> Grip? {
+// Gives the piece that this pointer held, if any.
+fn take_grip(event: PointerEvent) -> Grip? {
   if @grip?.pointer == event.id { @grip.take() } else { none }
 }
 
-fn let_go(event: PointerEvent) {
-  held = release(event) else return
+// A click on a piece that was already there takes it off.
+fn end_press(event: PointerEvent) {
+  held = take_grip(event) else return
   if not held.is_new and not held.has_moved { take_off(held.tool, held.piece) }
 }
 
-fn put_back(event: PointerEvent) {
-  held = release(event) else return
+// The browser has interrupted the press, so what it did is undone.
+fn cancel_press(event: PointerEvent) {
+  held = take_grip(event) else return
   if held.is_new {
     take_off(held.tool, held.piece)
   } else {
@@ -164,7 +148,7 @@ fn put_back(event: PointerEvent) {
   }
 }
 
-fn press(event: KeyEvent) {
+fn handle_key(event: KeyEvent) {
   if keys.is_for_browser(event) or @grip is not none { return }
   spot = @cursor else spot_near(steps_around / 2, rim / 2)
   (around, up) = if event.shift { (steps_per_hour, 50) } else { (1, 10) }
@@ -184,17 +168,13 @@ fn put_on_or_take_off(spot: Spot) {
   if session.tool.piece_at(session.game, spot) is some(piece) {
     take_off(session.tool, piece)
   } else {
-    _ = put_on(spot)
+    _ = put_on(session.tool, spot)
   }
 }
 
-fn watch_size(canvas: HTMLCanvasElement) {
-  ResizeObserver(_ => @size = Extent.of_canvas(canvas)).observe(canvas)
-}
-
 task repaint {
-  run while @size.width > 0.0
-  restart on @size,
+  run while @size.extent.width > 0.0
+  restart on @size.extent,
     @cursor,
     session.marks,
     session.tool,
@@ -205,7 +185,7 @@ task repaint {
     session.can_act,
     session.outcome
 
-  if Pen.on(document.element("canvas#wall"), @size.width) is some(pen) {
+  if Pen.on(canvas(), @size.extent.width) is some(pen) {
     unrolled_wall.draw(pen, @frame)
     @frame.clip(pen, () => draw_on_wall(pen))
 
@@ -241,6 +221,10 @@ fn draw_on_wall(pen: Pen) {
   }
 }
 
+pub fn focus() { Window.focus("wall") }
+
+pub fn canvas() -> HTMLCanvasElement { document.element("canvas#wall") }
+
 pub view WallMap() {
   live deed = if session.tool is :patch {
     "sticks on a patch or peels it off"
@@ -254,14 +238,14 @@ pub view WallMap() {
       role="application"
       tabindex="0"
       aria-label="The wall, unrolled. The arrow keys move over it, and Enter {@deed}."
-      on.pointerdown={take_hold(event)}
+      on.pointerdown={begin_press(event)}
       on.pointermove={drag(event)}
-      on.pointerup={let_go(event)}
-      on.pointercancel={put_back(event)}
+      on.pointerup={end_press(event)}
+      on.pointercancel={cancel_press(event)}
       on.pointerleave={@cursor = none}
-      on.keydown={press(event)}
+      on.keydown={handle_key(event)}
       on.blur={@notice = none}
-      on.mount={watch_size(element)}
+      on.mount={@size.watch(element)}
     ></canvas>
     <p class="readout" aria-live="polite">{@readout}</p>
   </div>
