@@ -6,10 +6,12 @@ import ../rules/pool { HoleSize }
 import ../rules/tool { Tool }
 import ../state/session
 import ./briefing
+import ./wall/cursor
+import ./wall/picture
 import ./wall_map { WallMap }
 
 fn patch_guesses() {
-  wall_map.announce_patches(session.patch_guesses())
+  cursor.announce_patches(session.patch_guesses())
 
   // The button is now disabled. If the final fill got the focus, a held Enter would run it.
   wall_map.focus()
@@ -30,7 +32,7 @@ task show_holes {
   run while session.outcome == :given_up
 
   await next_draw()
-  map = wall_map.canvas()
+  map = picture.canvas()
   map.focus(prevent_scroll: true)
   map.scroll_into_view(block: :center)
   if briefing.reaches_down_to(map) { map.scroll_into_view(block: :end) }

@@ -266,3 +266,17 @@ test "the wall says that the patches have run out, until the cursor moves or a t
   tab.press_in("Chalk 20", "enter")
   expect wall_readout(tab) == "9:00, 30 cm up"
 }
+
+test "a dragged patch stays under the pointer while the page scrolls" {
+  tab = open_pool()
+  tab.resize(390, 664)
+  point_at_wall(tab, 3.0, 20.0)
+  tab.pointer_down()
+  point_at_wall(tab, 5.0, 20.0)
+
+  // Eighty pixels are 13 cm of this map.
+  tab.scroll_by(css("html"), 0.0, -80.0)
+  wait(1s)
+  tab.pointer_up()
+  expect saved_patches(tab) == ["5:00, 33 cm up"]
+}
