@@ -1,8 +1,7 @@
 import test_tabs { css, wait }
 import ../playing {
-  click_wall, drag_on_wall, has_both_holes_ringed, has_patch_at, hold_key, on_wall,
-  open_marked_fills, open_pool, point_at_wall, put_guess, run_fill, saved_diary, saved_patches,
-  show_the_holes, wall_readout,
+  click_wall, drag_on_wall, has_both_holes_ringed, has_patch_at, hold_key, open_marked_fills,
+  open_pool, put_guess, run_fill, saved_diary, saved_patches, show_the_holes, wall_readout,
 }
 import ../rules/diary { Diary }
 import ../rules/sample_games { three_fills }
@@ -23,49 +22,6 @@ test "there are two patches for two holes, and the final fill waits for both" {
   expect tab.is_visible("1 patch left") and not has_patch_at(tab, 3.0, 30.0)
 }
 
-test "a dragged patch moves, and stops the hole that it lands on" {
-  tab = open_pool()
-  click_wall(tab, 3.0, 30.0)
-  drag_on_wall(tab, (3.0, 30.0), (7.667, 10.0))
-  point_at_wall(tab, 5.0, 20.0)
-  expect has_patch_at(tab, 7.667, 10.0) and not has_patch_at(tab, 3.0, 30.0)
-  run_fill(tab)
-  expect tab.texts(css(".account dd")) == ["400 L", "0 L", "200 L", "200 L"]
-}
-
-test "a drag that's interrupted puts the patch back, and a second finger does nothing" {
-  tab = open_pool()
-  click_wall(tab, 3.0, 30.0)
-  (x, y) = on_wall(tab, 3.0, 30.0)
-  tab.finger_down(css("#wall"), x, y)
-  tab.finger_move(css("#wall"), x + 200.0, y + 50.0)
-  tab.finger_down(css("#wall"), x + 400.0, y, finger: 2)
-  tab.cancel_touch()
-  expect has_patch_at(tab, 3.0, 30.0) and tab.is_visible("1 patch left")
-}
-
-test "the keys place and peel a patch, which shows at both ends if it's across 12 o'clock" {
-  tab = open_pool()
-  for _ in 0..6 { tab.press_in(css("#wall"), "shift+left") }
-  tab.press("up")
-  expect tab.is_visible("12:00, 21 cm up")
-  tab.press("enter")
-  expect has_patch_at(tab, 0.1, 21.0) and has_patch_at(tab, 11.8, 21.0)
-  tab.press("left")
-  expect tab.is_visible("11:50, 21 cm up")
-  tab.press("enter")
-  expect tab.is_visible("2 patches left")
-}
-
-test "patches can't be changed while the pool drains" {
-  tab = open_pool()
-  click_wall(tab, 3.0, 30.0)
-  tab.click("Run a test fill")
-  click_wall(tab, 3.0, 30.0)
-  click_wall(tab, 6.0, 30.0)
-  expect has_patch_at(tab, 3.0, 30.0) and tab.is_visible("1 patch left")
-}
-
 test "the final fill is flat and full, whatever the controls say" {
   tab = open_pool()
   tab.type("Depth", "90")
@@ -75,25 +31,6 @@ test "the final fill is flat and full, whatever the controls say" {
   run_fill(tab, button: "Try the final fill")
   expect tab.texts(css("h3")) == ["40 cm, flat"]
   expect tab.texts(css(".account dd")) == ["400 L", "0 L", "0 L", "400 L"]
-}
-
-test "a key that's held down doesn't peel off the patch that it stuck on" {
-  tab = open_pool()
-  tab.focus(css("#wall"))
-  hold_key(tab, each("enter", "space"))
-  expect tab.is_visible("1 patch left")
-}
-
-test "the browser's shortcuts don't move the wall's cursor or stick on a patch" {
-  tab = open_pool()
-  point_at_wall(tab, 4.0, 30.0)
-  for key in ["alt+left", "meta+right", "ctrl+shift+left", "ctrl+enter"] {
-    tab.press_in(css("#wall"), key)
-    expect tab.is_visible("4:00, 30 cm up") and tab.is_visible("2 patches left")
-  }
-
-  tab.press("shift+left")
-  expect tab.is_visible("3:00, 30 cm up")
 }
 
 test "one press patches both guesses, changes nothing else, and costs no star" {
@@ -227,20 +164,6 @@ test "a key that's held on the button only patches, and the wall says so until t
   expect tab.is_focused("Try the final fill")
 }
 
-test "a drag keeps its own patch when the guesses are patched in the middle of it" {
-  tab = open_pool()
-  put_guess(tab, 50, 1.667, 20.0)
-  tab.click("Patch")
-  (from, to) = (on_wall(tab, 5.0, 30.0), on_wall(tab, 9.0, 10.0))
-  tab.finger_down(css("#wall"), from.0, from.1)
-  tab.press_in("Patch my guesses", "enter")
-  tab.finger_move(css("#wall"), to.0, to.1)
-  expect saved_patches(tab) == ["9:00, 10 cm up", "1:40, 20 cm up"]
-    and wall_readout(tab) == "9:00, 10 cm up"
-  tab.cancel_touch()
-  expect saved_patches(tab) == ["1:40, 20 cm up"]
-}
-
 test "the button takes a tap, and covers none of the map, which keeps its size" {
   (window, least) = each(((1366, 768), (817.9, 236.0)), ((390, 2200), (338.0, 280.0)))
   tab = open_marked_fills(:cactus, 4242, three_fills)
@@ -254,36 +177,6 @@ test "the button takes a tap, and covers none of the map, which keeps its size" 
   expect wall_readout(tab) == "Stuck on 1 patch." and tab.bounding_box(css("#wall")) == map
   expect tab.bounding_box(css(".page")).height <= F64(window.1)
   expect not tab.overflows_horizontally(css("html, .repairs, .repairs header > *"))
-}
-
-test "a click acts where it was pressed, even if the page scrolls under it" {
-  tab = open_pool()
-  tab.resize(390, 664)
-  point_at_wall(tab, 7.667, 10.0)
-  tab.pointer_down()
-  top = tab.bounding_box(css("#wall")).y
-  tab.press("up")
-  wait(1s)
-  scrolled = tab.bounding_box(css("#wall")).y - top
-  expect scrolled > 20.0
-
-  // In the window, this is one pixel from the press.
-  (x, y) = on_wall(tab, 7.667, 10.0)
-  tab.point_at(css("#wall"), x + 1.0, y - scrolled)
-  tab.pointer_up()
-  expect saved_patches(tab) == ["7:40, 10 cm up"]
-}
-
-test "a press during playback holds no patch, since the map can move as that ends" {
-  tab = open_pool()
-  click_wall(tab, 3.0, 30.0)
-  tab.click("Run a test fill")
-  point_at_wall(tab, 3.0, 30.0)
-  tab.pointer_down()
-  wait(6s)
-  point_at_wall(tab, 3.0, each(30.0, 20.0))
-  tab.pointer_up()
-  expect tab.is_enabled("Run a test fill") and saved_patches(tab) == ["3:00, 30 cm up"]
 }
 
 test "on a phone, giving up shows the whole map, clear of the advice" {

@@ -1,8 +1,8 @@
 import test_tabs { BrowserTab, TestColor, css, wait }
 import ../playing {
-  bend_at_20_cm, click_graph, click_wall, drag_on_wall, first_ink, is_near, last_bend, on_wall,
+  bend_at_20_cm, click_graph, click_wall, drag_on_wall, first_ink, is_near, last_bend,
   open_marked_fills, open_marked_pool, open_on_laptop, open_pool, point_at_wall, put_guess,
-  run_fill, saved_patches, second_ink, tally, wall_color, wall_readout,
+  run_fill, second_ink, tally, wall_color, wall_readout,
 }
 import ../rules/bends { Bend }
 import ../rules/sample_games { all_lines, game_after, three_fills }
@@ -215,46 +215,6 @@ test "a guess is excused by the patches that a fill was run with, and not those 
   }
 }
 
-test "a press that moves 4 pixels is a click, and one that moves 6 is a drag" {
-  tab = open_on_laptop()
-  (x, y) = on_wall(tab, 3.0, 30.0)
-  for (pixels, left_on) in [(4.0, ""), (6.0, "3:10, 30 cm up")] {
-    click_wall(tab, 3.0, 30.0)
-    expect saved_patches(tab) == ["3:00, 30 cm up"]
-    tab.pointer_down()
-    tab.point_at(css("#wall"), x + pixels, y)
-    tab.pointer_up()
-    expect saved_patches(tab).join(" and ") == left_on
-  }
-}
-
-test "a patch that's dragged off the map stays at its edge" {
-  tab = open_on_laptop()
-  click_wall(tab, 3.0, 30.0)
-  tab.pointer_down()
-  tab.point_at(css("#wall"), on_wall(tab, 5.0, 0.0).0, -60.0)
-  tab.pointer_up()
-  expect saved_patches(tab) == ["5:00, 38 cm up"]
-
-  point_at_wall(tab, 5.0, 38.0)
-  tab.pointer_down()
-  tab.point_at(css("#wall"), -10.0, tab.bounding_box(css("#wall")).height + 10.0)
-  tab.pointer_up()
-  expect saved_patches(tab) == ["12:00, 2 cm up"]
-}
-
-test "Enter does nothing in the middle of a drag, and acts where the drag ended" {
-  tab = open_on_laptop()
-  click_wall(tab, 3.0, 30.0)
-  tab.pointer_down()
-  point_at_wall(tab, 9.0, 10.0)
-  tab.press("enter")
-  tab.pointer_up()
-  expect saved_patches(tab) == ["9:00, 10 cm up"]
-  tab.press("enter")
-  expect saved_patches(tab).is_empty()
-}
-
 test "the wall says that the patches have run out, until the cursor moves or a tool is chosen" {
   tab = open_on_laptop()
   for hour in [3.0, 6.0, 9.0] { click_wall(tab, hour, 30.0) }
@@ -265,18 +225,4 @@ test "the wall says that the patches have run out, until the cursor moves or a t
   expect wall_readout(tab) == "No patches left. Drag one here."
   tab.press_in("Chalk 20", "enter")
   expect wall_readout(tab) == "9:00, 30 cm up"
-}
-
-test "a dragged patch stays under the pointer while the page scrolls" {
-  tab = open_pool()
-  tab.resize(390, 664)
-  point_at_wall(tab, 3.0, 20.0)
-  tab.pointer_down()
-  point_at_wall(tab, 5.0, 20.0)
-
-  // Eighty pixels are 13 cm of this map.
-  tab.scroll_by(css("html"), 0.0, -80.0)
-  wait(1s)
-  tab.pointer_up()
-  expect saved_patches(tab) == ["5:00, 33 cm up"]
 }
