@@ -150,6 +150,8 @@ pub fn has_both_holes_ringed(tab: BrowserTab) -> Bool {
   )
 }
 
+pub fn account(tab: BrowserTab) -> List<Text> { tab.texts(css(".account dd")) }
+
 pub fn wall_readout(tab: BrowserTab) -> Text { tab.texts(css(".repairs .readout")).join("") }
 
 pub fn tally(tab: BrowserTab) -> Text { tab.texts(css(".explained")).join("") }

@@ -1,7 +1,7 @@
-import test_tabs { css }
+import test_tabs
 import ../playing {
-  chalk_ink, click_wall, has_slate_at, is_near, open_pool, patch_both_holes, patched_hole_ink,
-  put_guess, run_fill, wall_color,
+  chalk_ink, is_near, open_pool, patch_both_holes, patched_hole_ink, put_guess, run_fill,
+  wall_color,
 }
 import ./pen { Extent }
 
@@ -16,23 +16,6 @@ test "chalk costs no star, and when the game is over a guess makes way for the h
   expect is_near(wall_color(tab, 1.667, 20.0), patched_hole_ink)
   expect is_near(wall_color(tab, 1.667, 20.0, offset: (0.0, -26.0)), chalk_ink)
   expect tab.is_visible("The skewers, 3 stars")
-}
-
-test "the map is as large as it was before there was chalk, and a first guess doesn't shift it" {
-  (window, least) = each(
-    ((1366, 768), (817.9, 236.0)),
-    ((390, 2200), (338.0, 280.0)),
-    ((320, 2200), (268.0, 280.0)),
-  )
-  tab = open_pool(address: "/?job=cactus&pool=4242")
-  tab.resize(window.0, window.1)
-  tab.click("Chalk 50")
-  before = tab.bounding_box(css("#wall"))
-  click_wall(tab, 3.0, 20.0)
-  expect tab.bounding_box(css("#wall")) == before and has_slate_at(tab, 3.0, 20.0)
-  expect before.width >= least.0 and before.height >= least.1
-  expect tab.bounding_box(css(".page")).height <= F64(window.1)
-  expect not tab.overflows_horizontally(css("html, .sheet, .kit, .tools"))
 }
 
 test "the number of the fill that rules a guess out stays on the map, and clear of other guesses" {

@@ -1,6 +1,6 @@
 import random
 import test_tabs { BrowserTab, css, open_tab }
-import ../playing { click_at, click_wall, open_pool, put_guess, run_fill, two_holes }
+import ../playing { account, click_at, click_wall, open_pool, put_guess, run_fill, two_holes }
 
 with test_tabs
 
@@ -50,7 +50,7 @@ test "the bricks that the page picks keep a thrifty player within the target, an
     tab.type("Side", side)
     expect prop(tab) == ["1 brick"]
     run_fill(tab)
-    expect tab.texts(css(".account dd"))[1..3] == ["0 L", loss]
+    expect account(tab)[1..3] == ["0 L", loss]
   }
 
   expect tab.texts(css(".meter dd"))[0] == "525 L of 650 L"
@@ -185,5 +185,5 @@ test "the forecast rounds up, as the fill's account does" {
   tab.type("Side", "2")
   expect forecast(tab) == ["By your chalk, this loses 49 L."]
   run_fill(tab)
-  expect tab.texts(css(".account dd"))[2] == "49 L"
+  expect account(tab)[2] == "49 L"
 }

@@ -1,5 +1,5 @@
 import test_tabs { BrowserTab, css, wait }
-import ../playing { open_pool, run_fill }
+import ../playing { account, open_pool, run_fill }
 
 with test_tabs
 
@@ -31,7 +31,7 @@ test "the total follows the draining pool, even while an earlier graph is showin
   run_fill(tab)
   tab.click("Run a test fill")
   wait(2s)
-  leaked = tab.texts(css(".account dd"))[2].cut(' ').0.to_int() else panic("it's a number")
+  leaked = account(tab)[2].cut(' ').0.to_int() else panic("it's a number")
   tab.click("Fill 1")
   expect 0 < leaked < 300
   expect tab.texts(css(".meter strong")) == ["{300 + leaked} L", "2"]
@@ -46,7 +46,7 @@ test "a part of a liter counts as lost, and the total is rounded only once" {
   tab.type("Side", "8")
   for total in ["71 L", "142 L", "212 L"] {
     run_fill(tab)
-    expect tab.texts(css(".account dd")) == ["80 L", "0 L", "71 L", "9 L"]
+    expect account(tab) == ["80 L", "0 L", "71 L", "9 L"]
     expect tab.texts(css(".meter strong"))[0] == total
   }
 }

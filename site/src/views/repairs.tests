@@ -1,7 +1,8 @@
 import test_tabs { css, wait }
 import ../playing {
-  click_wall, drag_on_wall, has_both_holes_ringed, has_patch_at, hold_key, open_marked_fills,
-  open_pool, put_guess, run_fill, saved_diary, saved_patches, show_the_holes, wall_readout,
+  account, bend_at_20_cm, click_graph, click_wall, drag_on_wall, has_both_holes_ringed,
+  has_patch_at, hold_key, open_marked_fills, open_pool, put_guess, run_fill, saved_diary,
+  saved_patches, show_the_holes, tally, wall_readout,
 }
 import ../rules/diary { Diary }
 import ../rules/sample_games { three_fills }
@@ -30,7 +31,7 @@ test "the final fill is flat and full, whatever the controls say" {
   click_wall(tab, 7.667, 10.0)
   run_fill(tab, button: "Try the final fill")
   expect tab.texts(css("h3")) == ["40 cm, flat"]
-  expect tab.texts(css(".account dd")) == ["400 L", "0 L", "0 L", "400 L"]
+  expect account(tab) == ["400 L", "0 L", "0 L", "400 L"]
 }
 
 test "one press patches both guesses, changes nothing else, and costs no star" {
@@ -115,7 +116,7 @@ test "a wrong guess that isn't ruled out is patched like a right one" {
   expect wall_readout(tab) == "Stuck on 4 patches."
     and tab.texts(css(".meter strong")) == ["853 L", "3"]
   run_fill(tab, button: "Try the final fill")
-  expect tab.texts(css(".account dd")) == ["400 L", "0 L", "220 L", "180 L"]
+  expect account(tab) == ["400 L", "0 L", "220 L", "180 L"]
 
   tab.click("Patch")
   click_wall(tab, 10.667, 18.0)
@@ -189,4 +190,30 @@ test "on a phone, giving up shows the whole map, clear of the advice" {
   (map, briefing) = (tab.bounding_box(css("#wall")), tab.bounding_box(css(".briefing")))
   expect briefing.y == 0.0 and briefing.height <= map.y and map.y + map.height <= 664.0
   expect has_both_holes_ringed(tab)
+}
+
+test "the wall counts lines only while one is marked" {
+  tab = open_pool()
+  put_guess(tab, 50, 1.667, 20.0)
+  run_fill(tab)
+  expect tally(tab) == "" and tab.is_visible("85 L/h still to mark")
+  click_graph(tab, bend_at_20_cm)
+  expect tally(tab) == "1 of 1 line explained" and tab.is_visible("35 L/h still to mark")
+  tab.click("Erase the mark at 20 cm")
+  expect tally(tab) == ""
+}
+
+test "a guess where lines meet by chance explains three, and dragging it to the hole explains the rest" {
+  tab = open_marked_fills(:cat, 59, three_fills)
+  put_guess(tab, 50, 10.667, 18.0)
+  expect tally(tab) == "3 of 12 lines explained"
+  expect tab.is_visible("10:40, 18 cm up · 3 lines: 50, 50, 50")
+  for (hour, height) in [(9.167, 20.0), (11.167, 10.0), (1.667, 8.0), (6.0, 30.0)] {
+    put_guess(tab, 50, hour, height)
+  }
+
+  expect tab.is_visible("No chalk left. Drag a guess here.")
+  expect tally(tab) == "10 of 12 lines explained"
+  drag_on_wall(tab, (10.667, 18.0), (1.5, 18.0))
+  expect tally(tab) == "12 of 12 lines explained"
 }

@@ -1,7 +1,8 @@
 import test_tabs { css, wait }
 import ../../playing {
-  chosen_tool, click_wall, drag_on_wall, has_patch_at, has_slate_at, on_wall, open_on_laptop,
-  open_pool, point_at_wall, put_guess, run_fill, saved_guesses, saved_patches, wall_readout,
+  account, chosen_tool, click_wall, drag_on_wall, has_patch_at, has_slate_at, on_wall,
+  open_on_laptop, open_pool, point_at_wall, put_guess, run_fill, saved_guesses, saved_patches,
+  wall_readout,
 }
 
 with test_tabs
@@ -26,7 +27,7 @@ test "a dragged patch moves, and stops the hole that it lands on" {
   point_at_wall(tab, 5.0, 20.0)
   expect has_patch_at(tab, 7.667, 10.0) and not has_patch_at(tab, 3.0, 30.0)
   run_fill(tab)
-  expect tab.texts(css(".account dd")) == ["400 L", "0 L", "200 L", "200 L"]
+  expect account(tab) == ["400 L", "0 L", "200 L", "200 L"]
 }
 
 test "a patch that's dragged off the map stays at its edge" {
