@@ -4,7 +4,7 @@ import ./bends { Bend, bends_in }
 import ./fill { Fill, Setup }
 import ./game { Game, Run }
 import ./pool { Hole, HoleSize }
-import ./wall { covers }
+import ./wall { is_covered }
 
 // What the player has seen of one fill, where `lines` are its marked bends. Guesses are judged by
 // this alone, and it doesn't say where the holes are.
@@ -42,7 +42,7 @@ fn fits(line: Bend, guess: Hole) -> Bool {
 
 pub fn Evidence.counts(self, guess: Hole) -> Bool {
   @run.setup.tilt.level_of(guess.spot) < @run.setup.first_level()
-    and not @run.patches.any(patch => covers(patch, guess.spot))
+    and not is_covered(guess.spot, @run.patches)
 }
 
 // Finds the line that a guess belongs to in this fill.

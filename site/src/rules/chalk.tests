@@ -5,7 +5,7 @@ import ./pool { Pool }
 import ./replay { Replay }
 import ./sample_games { all_lines, game_after, spot_at, three_fills }
 import ./tilt { Level, Tilt }
-import ./wall { spot_near }
+import ./wall { covers, spot_near }
 
 fn guess_of(size: HoleSize, hour: Int, minutes: Int, centimeters: Int) -> Hole {
   Hole { spot: spot_at(hour, minutes, centimeters), size }

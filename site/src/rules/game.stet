@@ -1,7 +1,7 @@
 // One attempt at one pool: the fills that were run, the patches and guesses, and how it ended.
 import ./fill { Fill, Setup, leak_of }
 import ./pool { Hole, Pool }
-import ./wall { Spot, covers, rim, steps_between }
+import ./wall { Spot, covers, is_covered, rim, steps_between }
 
 pub type Outcome = searching | sealed | given_up
 
@@ -35,7 +35,7 @@ pub type Game {
   claim if @outcome == :sealed { @runs.last() is some(run) and run.patches == @patches }
 
 pub fn Run.open_holes(self, holes: [Hole]) -> List<Hole> {
-  holes.filter(hole => not @patches.any(patch => covers(patch, hole.spot)))
+  holes.filter(hole => not is_covered(hole.spot, @patches))
 }
 
 pub fn Run.fill(self, holes: [Hole]) -> Fill { Fill.run(@setup, @open_holes(holes)) }
@@ -70,7 +70,7 @@ pub fn Game.is_under_way(self) -> Bool {
 pub fn Game.is_patched(self, hole: Hole) -> Bool {
   claim result == any patch in @patches { covers(patch, hole.spot) }
 
-  @patches.any(patch => covers(patch, hole.spot))
+  is_covered(hole.spot, @patches)
 }
 
 // Gives the milliliters that have gone downstairs in all the fills.

@@ -2,7 +2,8 @@
 import ./bends { Bend, near_enough }
 import ./tilt { Tilt }
 import ./wall {
-  Bearing, Spot, covers, patch_reach_around, patch_reach_up, rim, steps_around, steps_between,
+  Bearing, Spot, covers, is_covered, patch_reach_around, patch_reach_up, rim, steps_around,
+  steps_between,
 }
 
 // The map's cursor keeps to whole centimeters, and so do the jobs' holes.
@@ -61,7 +62,7 @@ pub fn meet_on_bare_wall(lines: [Bend], patches: [Spot]) -> Bool {
   for bearing in 0..steps_around {
     for height in patch_reach_up..=rim - patch_reach_up by grid {
       spot = Spot { bearing, height }
-      if patches.any(patch => covers(patch, spot)) { continue }
+      if is_covered(spot, patches) { continue }
       here = lines.filter(line => line.level == line.tilt.level_of(spot))
       if are_enough(here.map(line => line.tilt)) { return true }
     }

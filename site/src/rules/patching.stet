@@ -4,7 +4,7 @@ import ./chalk { Evidence, gather, ruled_out_by }
 import ./game { Game, differ_only_in_patches }
 import ./pool { Hole }
 import ./score { stars }
-import ./wall { Spot, covers }
+import ./wall { Spot, covers, is_covered }
 
 // Lists the new patches, in order. It isn't told where the holes are, so it can't give them away.
 fn choose_spots(seen: [Evidence], guesses: [Hole], patches: [Spot], spare: Int) -> List<Spot> {
@@ -16,7 +16,10 @@ fn choose_spots(seen: [Evidence], guesses: [Hole], patches: [Spot], spare: Int) 
     any guess in guesses { guess.spot == spot and ruled_out_by(seen, guess) is none }
   }
 
-  claim every spot in result { not is_covered(spot, patches) }
+  claim every spot in result {
+    every patch in patches { not covers(patch, spot) }
+  }
+
   claim every later in 0..result.size {
     every earlier in 0..later { not covers(result[earlier], result[later]) }
   }
@@ -24,8 +27,8 @@ fn choose_spots(seen: [Evidence], guesses: [Hole], patches: [Spot], spare: Int) 
   claim if result.size < spare or guesses.size <= spare {
     every guess in guesses {
       ruled_out_by(seen, guess) is not none
-        or is_covered(guess.spot, patches)
-        or is_covered(guess.spot, result)
+        or (any patch in patches { covers(patch, guess.spot) })
+        or (any patch in result { covers(patch, guess.spot) })
     }
   }
 
@@ -38,12 +41,6 @@ fn choose_spots(seen: [Evidence], guesses: [Hole], patches: [Spot], spare: Int) 
   }
 
   spots
-}
-
-fn is_covered(spot: Spot, patches: [Spot]) -> Bool {
-  claim result == any patch in patches { covers(patch, spot) }
-
-  patches.any(patch => covers(patch, spot))
 }
 
 pub fn spots_to_patch(game: Game, seen: [Evidence]) -> List<Spot> {

@@ -40,3 +40,9 @@ pub fn covers(patch: Spot, spot: Spot) -> Bool {
   steps_between(patch.bearing, spot.bearing) <= patch_reach_around
     and (patch.height - spot.height).abs() <= patch_reach_up
 }
+
+pub fn is_covered(spot: Spot, patches: [Spot]) -> Bool {
+  claim result == any patch in patches { covers(patch, spot) }
+
+  patches.any(patch => covers(patch, spot))
+}
