@@ -16,7 +16,7 @@ const slate_offsets = [(0.0, 0.0), (0.0, -19.0), (0.0, 19.0), (-19.0, 0.0), (19.
 const label_offsets = [(29.0, 0.0), (-29.0, 0.0), (0.0, 19.0), (0.0, -19.0)]
 
 // This names the fill that rules a guess out.
-pub data Label { fill: Int, place: Point }
+pub data Label { fill_number: Int, place: Point }
 
 pub data Slate { size: HoleSize, guessed: Point, place: Point, label: Label? }
 
@@ -33,7 +33,7 @@ pub fn lay_out(
   for number, guess in guesses {
     for guessed in points_of(frame, guess.spot) {
       place = find_room(frame, guessed, slate_offsets, clearance, holes)
-      label = ruled_out_by[number].map(fill => Label { fill, place })
+      label = ruled_out_by[number].map(fill_number => Label { fill_number, place })
       slates.push(Slate { size: guess.size, guessed, place, label })
     }
   }
@@ -82,7 +82,11 @@ pub fn draw(pen: Pen, slates: [Slate]) {
   for label in slates.filter_map(slate => slate.label) {
     corner = label.place.plus(-label_width / 2.0, -label_height / 2.0)
     pen.box(corner, label_width, label_height, inks.paper, radius: 3.0)
-    pen.write("fill {label.fill + 1}", label.place.plus(0.0, 0.5), inks.of_fill(label.fill))
+    pen.write(
+      "fill {label.fill_number + 1}",
+      label.place.plus(0.0, 0.5),
+      inks.of_fill(label.fill_number),
+    )
   }
 
   for slate in slates {

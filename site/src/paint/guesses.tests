@@ -23,7 +23,7 @@ test "the number of the fill that rules a guess out stays on the map, and clear 
     [30, 35, 50, 71].map(bearing => Hole { spot: Spot { bearing, height: 200 }, size: :small })
   slates = lay_out(Frame(Extent { width: 338.0, height: 280.0 }), guesses, [2, none, 0, 1], [])
   sides = slates.filter_map(
-    slate => slate.label.map(label => (label.fill, (label.place.x - slate.place.x).round()))
+    slate => slate.label.map(label => (label.fill_number, (label.place.x - slate.place.x).round()))
   )
 
   // The last has the map's edge on one side and a label on the other, so its own goes below.

@@ -12,4 +12,4 @@ const fill_inks: List<Literal> = [
 ]
 
 // Each fill has its own color, for its curve and for the waterlines that come from it.
-pub fn of_fill(fill: Int) -> Literal { fill_inks[fill % fill_inks.size] }
+pub fn of_fill(fill_number: Int) -> Literal { fill_inks[fill_number % fill_inks.size] }

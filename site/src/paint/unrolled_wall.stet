@@ -92,7 +92,7 @@ fn opacity(is_faded: Bool) -> F64 {
 pub fn draw_waterline(pen: Pen, frame: Frame, bend: Bend, is_bold: Bool, is_faded: Bool) {
   width = if is_bold { 4.5 } else { 2.2 }
   line = waterline(frame, bend.tilt, bend.level)
-  pen.faded(opacity(is_faded), () => pen.line(line, inks.of_fill(bend.fill), width))
+  pen.faded(opacity(is_faded), () => pen.line(line, inks.of_fill(bend.fill_number), width))
 }
 
 data Tag { bend: Bend, place: Point }
@@ -102,7 +102,7 @@ pub fn draw_tags(pen: Pen, frame: Frame, bends: [Bend], guesses: [Point], fades:
 }
 
 fn draw_tag(pen: Pen, tag: Tag, is_faded: Bool) {
-  (ink, radius) = (inks.of_fill(tag.bend.fill), tag_height / 2.0)
+  (ink, radius) = (inks.of_fill(tag.bend.fill_number), tag_height / 2.0)
   corner = tag.place.plus(-tag_width / 2.0, -tag_height / 2.0)
   pen.faded(opacity(is_faded), () => pen.box(corner, tag_width, tag_height, ink, radius: radius))
   lettering = if is_faded { inks.label } else { inks.paper }

@@ -4,12 +4,13 @@ import ./pool { Hole }
 import ./tilt { Level, Tilt }
 import ./wall { Spot }
 
-// `fill` is the fill's number, and `size` is the liters an hour that stopped leaking here.
-pub data Bend { fill: Int, tilt: Tilt, level: Level, size: Int }
+// A fill's number counts from 0, and `size` is the liters an hour that stopped leaking here. A bend
+// that the player has found is called a mark, or a line where it's drawn on the wall.
+pub data Bend { fill_number: Int, tilt: Tilt, level: Level, size: Int }
 
-pub fn bends_in(fill: Fill, number: Int) -> List<Bend> {
+pub fn bends_in(fill: Fill, fill_number: Int) -> List<Bend> {
   claim every bend in result {
-    bend.fill == number
+    bend.fill_number == fill_number
       and bend.tilt == fill.setup.tilt
       and bend.size == fill.bend_at(bend.level)
       and bend.size > 0
@@ -27,17 +28,12 @@ pub fn bends_in(fill: Fill, number: Int) -> List<Bend> {
   }
 
   levels = fill.readings.map(reading => reading.level).filter(level => fill.bend_at(level) > 0)
-  levels.map(level => Bend {
-    fill: number,
-    tilt: fill.setup.tilt,
-    level,
-    size: fill.bend_at(level),
-  })
+  levels.map(level => Bend { fill_number, tilt: fill.setup.tilt, level, size: fill.bend_at(level) })
 }
 
 // Players match one fill's lines with another's by these sizes.
-pub proof fn sizes_are_the_leaks_that_stop(setup: Setup, holes: [Hole], number: Int) {
-  claim every bend in bends_in(Fill.run(setup, holes), number) {
+pub proof fn sizes_are_the_leaks_that_stop(setup: Setup, holes: [Hole], fill_number: Int) {
+  claim every bend in bends_in(Fill.run(setup, holes), fill_number) {
     bend.size == holes
       .filter(hole => bend.tilt.level_of(hole.spot) == bend.level)
       .sum(hole => hole.size.liters_an_hour)
@@ -46,9 +42,9 @@ pub proof fn sizes_are_the_leaks_that_stop(setup: Setup, holes: [Hole], number: 
   }
 }
 
-pub proof fn each_wet_hole_has_a_line(setup: Setup, holes: [Hole], number: Int, hole: Hole) {
+pub proof fn each_wet_hole_has_a_line(setup: Setup, holes: [Hole], fill_number: Int, hole: Hole) {
   require holes.has(hole) and setup.tilt.level_of(hole.spot) < setup.first_level()
-  claim any bend in bends_in(Fill.run(setup, holes), number) {
+  claim any bend in bends_in(Fill.run(setup, holes), fill_number) {
     bend.tilt.level_of(hole.spot) == bend.level and bend.passes_through(hole.spot)
   }
 

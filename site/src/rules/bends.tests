@@ -41,7 +41,7 @@ test "a line passes through a spot that's within 5 mm of it, or 4 mm with one br
   deep_end = Spot { bearing: 54, height: 200 }
   for bricks, reach in [5, 4, 5, 5] {
     for level in 190..=210 {
-      line = Bend { fill: 0, tilt: Tilt { bricks, side: 3 }, level, size: 20 }
+      line = Bend { fill_number: 0, tilt: Tilt { bricks, side: 3 }, level, size: 20 }
       expect line.passes_through(deep_end) == (200 - reach <= level <= 200 + reach)
     }
   }

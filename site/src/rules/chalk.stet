@@ -10,20 +10,21 @@ import ./wall { is_covered }
 // this alone, and it doesn't say where the holes are.
 pub data Evidence { run: Run, lines: List<Bend>, has_unmarked_bend: Bool }
 
-pub fn Evidence.of(game: Game, marks: [Bend], number: Int) -> Evidence {
-  lines = marks.filter(line => line.fill == number)
-  has_unmarked_bend = bends_in(game.fills[number], number).any(bend => not lines.has(bend))
-  Evidence { run: game.runs[number], lines, has_unmarked_bend }
+pub fn Evidence.of(game: Game, marks: [Bend], fill_number: Int) -> Evidence {
+  lines = marks.filter(line => line.fill_number == fill_number)
+  has_unmarked_bend =
+    bends_in(game.fills[fill_number], fill_number).any(bend => not lines.has(bend))
+  Evidence { run: game.runs[fill_number], lines, has_unmarked_bend }
 }
 
 // Lists the fills that have been played back, in order.
 pub fn gather(game: Game, marks: [Bend], is_draining: Bool) -> List<Evidence> {
   require not is_draining or game.runs.size > 0
   claim result.size == game.runs.size - if is_draining { 1 } else { 0 }
-  claim every number, fill in result { fill == Evidence.of(game, marks, number) }
+  claim every fill_number, evidence in result { evidence == Evidence.of(game, marks, fill_number) }
 
   played = if is_draining { game.runs.size - 1 } else { game.runs.size }
-  List.filled_by(played, number => Evidence.of(game, marks, number))
+  List.filled_by(played, fill_number => Evidence.of(game, marks, fill_number))
 }
 
 // Says whether some 20s, 35s and 50s, or none at all, add up to this. Two 35s are a 20 and a 50,
@@ -74,11 +75,11 @@ pub fn Evidence.explains(self, guesses: [Hole], line: Bend) -> Bool {
 }
 
 pub fn explained_lines(seen: [Evidence], guesses: [Hole]) -> List<Bend> {
-  claim every fill in seen {
-    every line in fill.lines { result.has(line) or not fill.explains(guesses, line) }
+  claim every evidence in seen {
+    every line in evidence.lines { result.has(line) or not evidence.explains(guesses, line) }
   }
 
-  seen.flat_map(fill => fill.lines.filter(line => fill.explains(guesses, line)))
+  seen.flat_map(evidence => evidence.lines.filter(line => evidence.explains(guesses, line)))
 }
 
 fn Evidence.rules_out(self, guess: Hole) -> Bool {
@@ -87,13 +88,13 @@ fn Evidence.rules_out(self, guess: Hole) -> Bool {
 
 // Gives the number of the first fill that rules a guess out.
 pub fn ruled_out_by(seen: [Evidence], guess: Hole) -> Int? {
-  seen.find_where(fill => fill.rules_out(guess))
+  seen.find_where(evidence => evidence.rules_out(guess))
 }
 
 // Gives what a fill that's been played back would have done, if the guesses were the only holes.
-pub fn curve(seen: [Evidence], guesses: [Hole], number: Int) -> Fill? {
+pub fn curve(seen: [Evidence], guesses: [Hole], fill_number: Int) -> Fill? {
   if guesses.is_empty() { return none }
-  (try seen.get(number)).run.fill(guesses)
+  (try seen.get(fill_number)).run.fill(guesses)
 }
 
 // Gives the liters that the next fill would lose, if the guesses were the only holes.
@@ -107,8 +108,8 @@ pub fn forecast(game: Game, setup: Setup) -> Int? {
 pub proof fn gives_nothing_away(a: Game, b: Game, marks: [Bend], is_draining: Bool, next: Setup) {
   require not is_draining or a.runs.size > 0
   require a.runs == b.runs and a.patches == b.patches and a.guesses == b.guesses
-  require every number, fill in a.fills {
-    fill == b.fills[number] or (is_draining and number == a.fills.size - 1)
+  require every fill_number, fill in a.fills {
+    fill == b.fills[fill_number] or (is_draining and fill_number == a.fills.size - 1)
   }
 
   claim gather(a, marks, is_draining) == gather(b, marks, is_draining)

@@ -11,9 +11,11 @@ fn guess_of(size: HoleSize, hour: Int, minutes: Int, centimeters: Int) -> Hole {
   Hole { spot: spot_at(hour, minutes, centimeters), size }
 }
 
-fn flat_line(level: Level, size: Int) -> Bend { Bend { fill: 0, tilt: Tilt {}, level, size } }
+fn flat_line(level: Level, size: Int) -> Bend {
+  Bend { fill_number: 0, tilt: Tilt {}, level, size }
+}
 
-fn flat_fill(lines: [Bend]) -> Evidence {
+fn flat_evidence(lines: [Bend]) -> Evidence {
   Evidence { run: Run { setup: Setup {}, patches: [] }, lines, has_unmarked_bend: false }
 }
 
@@ -33,8 +35,8 @@ test "a line suits a size just if its tag is that size, alone or plus any 20s, 3
 }
 
 fn level_chosen(lines: [(Int, Int)]) -> Int? {
-  fill = flat_fill(lines.map(((level, tag)) => flat_line(level, tag)))
-  fill.line_of(guess_of(:medium, 3, 0, 20)).map(line => Int(line.level))
+  evidence = flat_evidence(lines.map(((level, tag)) => flat_line(level, tag)))
+  evidence.line_of(guess_of(:medium, 3, 0, 20)).map(line => Int(line.level))
 }
 
 test "a guess belongs to the nearest line in reach that suits it, or the higher on a tie" {
@@ -46,8 +48,8 @@ test "a guess belongs to the nearest line in reach that suits it, or the higher 
 
 test "a guess counts only if it's below the surface, and out of a patch's reach" {
   patches = [spot_near(18, 100)]
-  fill = Evidence { ..flat_fill([]), run: Run { setup: Setup { depth: 200 }, patches } }
-  expect [20, 19, 13, 12].map(height => fill.counts(guess_of(:small, 3, 20, height)))
+  evidence = Evidence { ..flat_evidence([]), run: Run { setup: Setup { depth: 200 }, patches } }
+  expect [20, 19, 13, 12].map(height => evidence.counts(guess_of(:small, 3, 20, height)))
     == [false, true, true, false]
 }
 
@@ -59,7 +61,7 @@ test "a line with no guess isn't explained, and nor is one with too many" {
   )
   explained = explained_lines(gather(game, lines, false), guesses)
   left = lines.filter(line => not explained.has(line))
-  expect left.map(line => (line.fill + 1, Int(line.level))) == [(2, 265), (2, 200)]
+  expect left.map(line => (line.fill_number + 1, Int(line.level))) == [(2, 265), (2, 200)]
 }
 
 test "a guess is ruled out by the first fill that's played back and fully marked, and has no line for it" {
@@ -94,14 +96,15 @@ fn model_adds_up(rest: Int) -> Bool {
 
 type Standing = excused | lineless | belongs(Bend)
 
-fn model_standing(game: Game, marks: [Bend], number: Int, guess: Hole) -> Standing {
-  run = game.runs[number]
+fn model_standing(game: Game, marks: [Bend], fill_number: Int, guess: Hole) -> Standing {
+  run = game.runs[fill_number]
   level = guess.spot.height + run.setup.tilt.rise_at(guess.spot.bearing)
-  if level >= game.fills[number].readings[0].level { return :excused }
+  if level >= game.fills[fill_number].readings[0].level { return :excused }
   if run.patches.any(patch => covers(patch, guess.spot)) { return :excused }
   for away in 0..=(if run.setup.tilt.bricks == 1 { 4 } else { 5 }) {
     for tried in [level + away, level - away] {
-      line = marks.first_where(mark => mark.fill == number and mark.level == tried) else continue
+      line = marks.first_where(mark => mark.fill_number == fill_number and mark.level == tried)
+        else continue
       if model_adds_up(line.size - guess.size.liters_an_hour) { return :belongs(line) }
     }
   }
@@ -114,7 +117,9 @@ test "guesses near the holes are judged as a slow model judges them" (job: Job, 
   var rng = random.stream(seed, 9), marks = List<Bend>(), guesses = List<Hole>()
   played = 3 + rng.below(2)
   for line in all_lines(game) {
-    if line.fill < played and rng.below(8) > 0 { marks.insert(rng.below(marks.size + 1), line) }
+    if line.fill_number < played and rng.below(8) > 0 {
+      marks.insert(rng.below(marks.size + 1), line)
+    }
   }
 
   for _ in 0..job.holes {
@@ -125,19 +130,23 @@ test "guesses near the holes are judged as a slow model judges them" (job: Job, 
 
   seen = gather(game, marks, played == 3)
   for line in all_lines(game) {
-    own = guesses.filter(guess => model_standing(game, marks, line.fill, guess) == :belongs(line))
+    own = guesses.filter(
+      guess => model_standing(game, marks, line.fill_number, guess) == :belongs(line)
+    )
     is_explained = own.sum(guess => guess.size.liters_an_hour) == line.size
     expect explained_lines(seen, guesses).count(other => other == line)
       == if is_explained { 1 } else { 0 }
   }
 
   for guess in guesses {
-    expect ruled_out_by(seen, guess) == List
-      .filled_by(played, number => number)
-      .first_where(
-        number => all_lines(game).all(line => line.fill != number or marks.has(line))
-          and model_standing(game, marks, number, guess) == :lineless
-      )
+    expect ruled_out_by(seen, guess)
+      == List
+        .filled_by(played, fill_number => fill_number)
+        .first_where(
+          fill_number => all_lines(game)
+              .all(line => line.fill_number != fill_number or marks.has(line))
+            and model_standing(game, marks, fill_number, guess) == :lineless
+        )
   }
 }
 
@@ -151,7 +160,7 @@ test "the holes themselves, chalked in any order, agree with everything" (
   seen = gather(game, all_lines(game), false)
   expect explained_lines(seen, game.guesses) == all_lines(game)
   expect game.guesses.all(guess => ruled_out_by(seen, guess) is none)
-  for number, fill in game.fills { expect curve(seen, game.guesses, number) == fill }
+  for fill_number, fill in game.fills { expect curve(seen, game.guesses, fill_number) == fill }
 
   foretold = forecast(game, next)
   game.run_fill(next)
@@ -168,7 +177,7 @@ test "a hole's mirror image explains every line, and gets the answers that it wo
     // The third fill tells the two apart, but it's still being played back.
     for setup in three_fills { game.run_fill(setup) }
     seen = gather(game, all_lines(game)[..2], true)
-    curves = [0, 1, 2].map(number => curve(seen, [image], number))
+    curves = [0, 1, 2].map(fill_number => curve(seen, [image], fill_number))
     (
       explained_lines(seen, [image]),
       ruled_out_by(seen, image),

@@ -8,7 +8,10 @@ import ./jobs { Job, Seed }
 import ./pool { Hole, Pool }
 import ./wall { Spot }
 
-pub data Mark { fill: Int, level: Int }
+// This is all that's saved of a marked bend. The rest is found again by running its fill.
+pub data SavedMark { fill_number: Int, level: Int }
+
+SavedMark is Json { fill_number as "fill" }
 
 // `plan` is how the controls were last set, whether or not that fill was run.
 pub data Diary {
@@ -16,7 +19,7 @@ pub data Diary {
   seed: Seed,
   runs: List<Run> = [],
   patches: List<Spot> = [],
-  marks: List<Mark> = [],
+  marks: List<SavedMark> = [],
   has_given_up: Bool = false,
   plan: Setup = Setup {},
   guesses: List<Hole> = [],
@@ -24,7 +27,9 @@ pub data Diary {
 
 Diary is Json
 
-fn mark_of(bend: Bend) -> Mark { Mark { fill: bend.fill, level: bend.level } }
+fn as_saved(bend: Bend) -> SavedMark {
+  SavedMark { fill_number: bend.fill_number, level: bend.level }
+}
 
 pub fn Diary.of(job: Job, seed: Seed, game: Game, marks: [Bend], plan: Setup) -> Diary {
   Diary {
@@ -32,7 +37,7 @@ pub fn Diary.of(job: Job, seed: Seed, game: Game, marks: [Bend], plan: Setup) ->
     seed,
     runs: game.runs,
     patches: game.patches,
-    marks: marks.map(mark_of),
+    marks: marks.map(as_saved),
     has_given_up: game.outcome == :given_up,
     plan,
     guesses: game.guesses,
@@ -101,22 +106,24 @@ fn replace_patches(edit game: Game, patches: [Spot]) {
 }
 
 pub fn is_bend_of(game: Game, bend: Bend) -> Bool {
-  game.fills.get(bend.fill) is some(fill) and bends_in(fill, bend.fill).has(bend)
+  game.fills.get(bend.fill_number) is some(fill) and bends_in(fill, bend.fill_number).has(bend)
 }
 
 pub fn Diary.marked_bends(self, game: Game) -> List<Bend> {
   claim every bend: Bend {
-    result.has(bend) == (is_bend_of(game, bend) and @marks.has(mark_of(bend)))
+    result.has(bend) == (is_bend_of(game, bend) and @marks.has(as_saved(bend)))
   }
 
   var marked = List<Bend>()
-  for number, fill in game.fills {
+  for fill_number, fill in game.fills {
     invariant every bend: Bend {
       marked.has(bend)
-        == (bend.fill < number and is_bend_of(game, bend) and @marks.has(mark_of(bend)))
+        == (bend.fill_number < fill_number
+          and is_bend_of(game, bend)
+          and @marks.has(as_saved(bend)))
     }
 
-    marked += bends_in(fill, number).filter(bend => @marks.has(mark_of(bend)))
+    marked += bends_in(fill, fill_number).filter(bend => @marks.has(as_saved(bend)))
   }
 
   marked

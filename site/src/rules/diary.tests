@@ -52,8 +52,8 @@ test "a game comes back from its saved text after every move" (
     play(edit game, move)
     if gives_up and i == moves.size - 1 { game.give_up() }
     var marks = List<Bend>()
-    for number, fill in game.fills {
-      marks += bends_in(fill, number).filter(bend => (bend.size + number) % 2 == 0)
+    for fill_number, fill in game.fills {
+      marks += bends_in(fill, fill_number).filter(bend => (bend.size + fill_number) % 2 == 0)
     }
 
     saved = json.decode<Diary>(json.encode(Diary.of(job, seed, game, marks, plan)))
@@ -72,9 +72,14 @@ test "a game that the first version saved is still restored" {
   game = diary.game()
   expect game.fills.map(fill => fill.lost()) == [200_000, 231_000]
   expect game.patches == [Spot { bearing: 10, height: 200 }] and game.outcome == :given_up
-  expect diary.marked_bends(game).map(bend => (bend.fill, bend.size)) == [(1, 35)]
+  expect diary.marked_bends(game).map(bend => (bend.fill_number, bend.size)) == [(1, 35)]
   expect diary.plan.depth == 400 and diary.plan.tilt.bricks == 0
   expect game.guesses.is_empty()
+}
+
+test "a mark is saved under the names that every version has read" {
+  saved = json.encode(json.decode<Diary>(saved_by_the_first_version))
+  expect saved.contains(`"marks":[{"fill":1,"level":199}]`)
 }
 
 test "a forged diary gets no extra patch, and no mark that isn't a bend" {
@@ -84,7 +89,7 @@ test "a forged diary gets no extra patch, and no mark that isn't a bend" {
     seed: 1,
     runs: [Run { setup: Setup {}, patches }],
     patches,
-    marks: [Mark { fill: 0, level: 241 }, Mark { fill: 1, level: 240 }],
+    marks: [SavedMark { fill_number: 0, level: 241 }, SavedMark { fill_number: 1, level: 240 }],
   }
 
   game = diary.game()

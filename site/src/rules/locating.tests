@@ -39,7 +39,7 @@ test "tilts are enough just when a search of the whole map finds no misleading s
   var is_safe = true
   for bearing in 0..72 {
     hole = Spot { bearing, height: 200 }
-    lines = tilts.map(tilt => Bend { fill: 0, tilt, level: tilt.level_of(hole), size: 20 })
+    lines = tilts.map(tilt => Bend { fill_number: 0, tilt, level: tilt.level_of(hole), size: 20 })
     is_safe = is_safe and meetings(lines).all(spot => covers(spot, hole))
   }
 

@@ -20,7 +20,7 @@ pub fn game_after(job: Job, seed: Seed, setups: [Setup]) -> Game {
 
 pub fn all_lines(game: Game) -> List<Bend> {
   var lines = List<Bend>()
-  for number, fill in game.fills { lines += bends_in(fill, number) }
+  for fill_number, fill in game.fills { lines += bends_in(fill, fill_number) }
   lines
 }
 

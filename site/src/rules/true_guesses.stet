@@ -17,28 +17,33 @@ pub proof fn a_hole_is_never_ruled_out(game: Game, marks: [Bend], is_draining: B
   require game.pool.holes.has(hole)
   claim ruled_out_by(gather(game, marks, is_draining), hole) is none
 
-  if ruled_out_by(gather(game, marks, is_draining), hole) is some(number) {
-    belongs_to_its_own_line(Evidence.of(game, marks, number), game.pool.holes, number, hole)
+  if ruled_out_by(gather(game, marks, is_draining), hole) is some(fill_number) {
+    belongs_to_its_own_line(
+      Evidence.of(game, marks, fill_number),
+      game.pool.holes,
+      fill_number,
+      hole,
+    )
   }
 }
 
-proof fn belongs_to_its_own_line(fill: Evidence, holes: [Hole], number: Int, hole: Hole) {
+proof fn belongs_to_its_own_line(evidence: Evidence, holes: [Hole], fill_number: Int, hole: Hole) {
   require holes.has(hole)
-  require every bend in bends_in(fill.run.fill(holes), number) { fill.lines.has(bend) }
-  claim if fill.counts(hole) {
-    fill.line_of(hole) is some(line) and line.distance_to(hole.spot) == 0
+  require every bend in bends_in(evidence.run.fill(holes), fill_number) { evidence.lines.has(bend) }
+  claim if evidence.counts(hole) {
+    evidence.line_of(hole) is some(line) and line.distance_to(hole.spot) == 0
   }
 
-  if fill.counts(hole) {
-    spec open = fill.run.open_holes(holes)
-    each_wet_hole_has_a_line(fill.run.setup, open, number, hole)
-    sizes_are_the_leaks_that_stop(fill.run.setup, open, number)
-    spec found = bends_in(fill.run.fill(holes), number)
+  if evidence.counts(hole) {
+    spec open = evidence.run.open_holes(holes)
+    each_wet_hole_has_a_line(evidence.run.setup, open, fill_number, hole)
+    sizes_are_the_leaks_that_stop(evidence.run.setup, open, fill_number)
+    spec found = bends_in(evidence.run.fill(holes), fill_number)
       .first_where(line => line.tilt.level_of(hole.spot) == line.level)
     if found is some(own) {
       // The line's tag is this hole's size plus those of the others on it, so it suits the hole.
       the_others_add_up(open.filter(other => own.tilt.level_of(other.spot) == own.level), hole)
-      prove fill.lines.has(own) and own.distance_to(hole.spot) == 0
+      prove evidence.lines.has(own) and own.distance_to(hole.spot) == 0
     }
   }
 }
@@ -61,37 +66,41 @@ pub proof fn the_holes_explain_every_line(
   require every mark in marks { is_bend_of(game, mark) }
 
   // The line's own fill has been played back, and has no unmarked bend.
-  require marks.has(line) and not (is_draining and line.fill == game.fills.size - 1)
-  require every bend in bends_in(game.fills[line.fill], line.fill) { marks.has(bend) }
+  require marks.has(line) and not (is_draining and line.fill_number == game.fills.size - 1)
+  require every bend in bends_in(game.fills[line.fill_number], line.fill_number) { marks.has(bend) }
   claim explained_lines(gather(game, marks, is_draining), game.guesses).has(line)
 
   prove is_bend_of(game, line)
 
-  spec fill = Evidence.of(game, marks, line.fill)
-  its_holes_add_up_to_its_tag(fill, game.pool.holes, line)
-  permutation_sum(game.guesses, game.pool.holes, hole => fill.share_of(hole, line))
-  prove gather(game, marks, is_draining)[line.fill] == fill
-  prove fill.lines.has(line)
+  spec evidence = Evidence.of(game, marks, line.fill_number)
+  its_holes_add_up_to_its_tag(evidence, game.pool.holes, line)
+  permutation_sum(game.guesses, game.pool.holes, hole => evidence.share_of(hole, line))
+  prove gather(game, marks, is_draining)[line.fill_number] == evidence
+  prove evidence.lines.has(line)
 }
 
-proof fn its_holes_add_up_to_its_tag(fill: Evidence, holes: [Hole], line: Bend) {
-  spec bends = bends_in(fill.run.fill(holes), line.fill)
+proof fn its_holes_add_up_to_its_tag(evidence: Evidence, holes: [Hole], line: Bend) {
+  spec bends = bends_in(evidence.run.fill(holes), line.fill_number)
 
   require bends.has(line)
-  require every bend in bends { fill.lines.has(bend) }
-  require every marked in fill.lines { bends.has(marked) }
+  require every bend in bends { evidence.lines.has(bend) }
+  require every marked in evidence.lines { bends.has(marked) }
 
-  claim holes.sum(hole => fill.share_of(hole, line)) == line.size
+  claim holes.sum(hole => evidence.share_of(hole, line)) == line.size
 
   // No other line is as near to a hole as its own, so each line gets just the holes that made it.
   prove every hole in holes {
-    fill.share_of(hole, line) == leak_stopped(fill.run, hole, line)
+    evidence.share_of(hole, line) == leak_stopped(evidence.run, hole, line)
   } by {
-    belongs_to_its_own_line(fill, holes, line.fill, hole)
+    belongs_to_its_own_line(evidence, holes, line.fill_number, hole)
   }
 
-  sizes_are_the_leaks_that_stop(fill.run.setup, fill.run.open_holes(holes), line.fill)
-  leaks_add_up(fill.run, holes, line)
+  sizes_are_the_leaks_that_stop(
+    evidence.run.setup,
+    evidence.run.open_holes(holes),
+    line.fill_number,
+  )
+  leaks_add_up(evidence.run, holes, line)
 }
 
 spec fn leak_stopped(run: Run, hole: Hole, line: Bend) -> Int {
@@ -110,13 +119,14 @@ pub proof fn the_holes_give_the_real_curve(
   game: Game,
   marks: [Bend],
   is_draining: Bool,
-  number: Int,
+  fill_number: Int,
 ) {
   require is_permutation(game.guesses, game.pool.holes)
-  require 0 <= number < game.fills.size - if is_draining { 1 } else { 0 }
-  claim curve(gather(game, marks, is_draining), game.guesses, number) == game.fills[number]
+  require 0 <= fill_number < game.fills.size - if is_draining { 1 } else { 0 }
+  claim curve(gather(game, marks, is_draining), game.guesses, fill_number)
+    == game.fills[fill_number]
 
-  drain_alike(game.runs[number], game.pool.holes, game.guesses)
+  drain_alike(game.runs[fill_number], game.pool.holes, game.guesses)
 }
 
 pub proof fn the_holes_give_the_real_loss(game: Game, setup: Setup) {

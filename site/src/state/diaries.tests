@@ -51,8 +51,8 @@ test "after a reload, each fill still has the patches that it was run with" {
 
   expect tab.texts(css(".meter strong")) == ["800 L", "3"] and tab.is_visible("1 patch left")
   expect has_patch_at(tab, 7.667, 10.0) and not has_patch_at(tab, 1.667, 20.0)
-  for fill, flow in [50, 35, 85] {
-    tab.click("Fill {fill + 1}")
+  for fill_number, flow in [50, 35, 85] {
+    tab.click("Fill {fill_number + 1}")
     expect tab.is_visible("{flow} L/h still to mark")
   }
 

@@ -63,7 +63,10 @@ pub live can_act = not playback.is_draining and not @game.is_over()
 pub live replay = replay_of(@shown)
 pub live draining = if playback.is_draining { replay_of(@game.fills.size - 1) } else { none }
 pub live patches_tried: List<Spot> = @game.runs.last()?.patches else []
-pub live shown_marks = @marks.filter(bend => bend.fill == @shown).sorted_by(bend => -bend.level)
+
+pub live shown_marks =
+  @marks.filter(bend => bend.fill_number == @shown).sorted_by(bend => -bend.level)
+
 pub live unmarked = bends_of(@shown).filter(bend => not @marks.has(bend))
 
 // The game already knows how the latest fill ends, but these wait for it to be played back.
@@ -81,13 +84,13 @@ pub live can_patch_guesses = @can_act and not patching.spots_to_patch(@game, @ev
 // For each guess, this is the first fill that rules it out.
 pub live ruled_out_by = @game.guesses.map(guess => chalk.ruled_out_by(@evidence, guess))
 
-fn bends_of(number: Int) -> List<Bend> {
-  if @game.fills.get(number) is some(fill) { bends_in(fill, number) } else { [] }
+fn bends_of(fill_number: Int) -> List<Bend> {
+  if @game.fills.get(fill_number) is some(fill) { bends_in(fill, fill_number) } else { [] }
 }
 
-fn replay_of(number: Int) -> Replay? {
-  fill = try @game.fills.get(number)
-  is_latest = number == @game.fills.size - 1
+fn replay_of(fill_number: Int) -> Replay? {
+  fill = try @game.fills.get(fill_number)
+  is_latest = fill_number == @game.fills.size - 1
   Replay { fill, progress: if is_latest { playback.progress } else { 1.0 } }
 }
 
@@ -111,7 +114,7 @@ pub fn plan_side(side: Hour) {
 
 pub fn plan_telling_tilt() { @sitting.plan = Setup.brimming(@game.pool.telling_tilt) }
 
-pub fn show(fill: Int) { @sitting.shown = fill }
+pub fn show(fill_number: Int) { @sitting.shown = fill_number }
 
 pub fn mark(bend: Bend) { @sitting.marks.push(bend) }
 

@@ -27,18 +27,18 @@ pub view Logbook() {
 }
 
 view FillTabs() {
-  live fills = List.filled_by(session.game.fills.size, fill => fill)
+  live fill_numbers = List.filled_by(session.game.fills.size, fill_number => fill_number)
 
   <tabs.Tabs
     id="fills"
     aria-label="Fills"
-    items={@fills}
+    items={@fill_numbers}
     selected={session.shown}
     on.select={session.show(value)}
   >
-    view label(fill) {
-      <span class="swatch" style.background-color={inks.of_fill(fill)}></span>
-      "Fill {fill + 1}"
+    view label(fill_number) {
+      <span class="swatch" style.background-color={inks.of_fill(fill_number)}></span>
+      "Fill {fill_number + 1}"
     }
   </tabs.Tabs>
 }

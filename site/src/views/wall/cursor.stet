@@ -29,8 +29,8 @@ fn describe(spot: Spot) -> Text {
     text += " · {@lines_here.size.with_noun("line", "lines")}: {@tags_here}"
   }
 
-  if @guess_here is some(guess) and session.ruled_out_by[guess] is some(fill) {
-    text += " · ruled out by fill {fill + 1}"
+  if @guess_here is some(guess) and session.ruled_out_by[guess] is some(fill_number) {
+    text += " · ruled out by fill {fill_number + 1}"
   }
 
   text
