@@ -46,7 +46,7 @@ main { display: grid; flex: 1; grid-template-columns: minmax(340px, 35%) minmax(
 .sheet h2 { display: flex; align-items: center; gap: 8px; margin: 0; font-size: 1.2rem; white-space: nowrap }
 .sheet p { margin: 0 }
 
-/* Words that a press can change have room for their longest form, so that the map keeps still. */
+/* These keep room for the longest words, so that the map keeps still (src/views/room.stet). */
 .roomy { display: grid; align-items: center }
 .roomy > * { grid-area: 1 / 1; margin: 0 }
 .room { visibility: hidden }

@@ -20,10 +20,13 @@ pub type Stage =
   | sealed
   | given_up
 
-// `patches_tried` are the ones that were on the wall during the latest fill.
-pub fn stage(game: Game, marks: [Bend], patches_tried: [Spot]) -> Stage {
+pub fn stage(game: Game, marks: [Bend], is_draining: Bool) -> Stage {
+  // The game already knows how the latest fill ends, but the player doesn't until it has drained.
+  if is_draining { return :draining }
   if game.outcome == :sealed { return :sealed }
   if game.outcome == :given_up { return :given_up }
+
+  patches_tried: List<Spot> = game.runs.last()?.patches else []
   if game.spare_patches == 0 and game.patches != patches_tried { return :patched }
   latest = game.fills.last() else return :starting
   if latest.last().leaked == 0 { return :dry }
@@ -41,6 +44,13 @@ pub fn stage(game: Game, marks: [Bend], patches_tried: [Spot]) -> Stage {
 // Bricks on opposite sides count as one direction, since they leave the same two places in doubt.
 fn count_directions(marks: [Bend]) -> Int {
   Set.of(marks.map(bend => if bend.tilt.bricks == 0 { -1 } else { bend.tilt.side % 6 })).size
+}
+
+// Lists all that might be said during a job.
+pub fn all_words(job: Job) -> List<Text> {
+  // No advice depends on the size of the chalk, so one size stands for them all.
+  any_chalk = Tool.chalk(:small)
+  Stage.all.flat_map(now => [Tool.patch, any_chalk].map(tool => "{words(now, job, tool)}"))
 }
 
 // Chalk never touches a patch, so advice to handle one names the tool to choose.

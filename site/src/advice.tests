@@ -43,7 +43,7 @@ test "a patch is advised only if the map shows a place for it, and always if a h
 ) {
   game = play.game()
   lines = all_lines(game)
-  advised = stage(game, lines, [])
+  advised = stage(game, lines, false)
   if game.fills.last()?.last().leaked == 0 {
     expect advised == :dry
   } else if advised == :enough_tilts {
@@ -61,7 +61,7 @@ test "advice to patch comes with a warning, unless a patch holds wherever enough
 ) {
   game = play.game()
   lines = all_lines(game)
-  if stage(game, lines, []) != :enough_tilts { return }
+  if stage(game, lines, false) != :enough_tilts { return }
   is_safe =
     promising_spots(game, lines).all(spot => game.pool.holes.any(hole => covers(spot, hole.spot)))
   expect is_safe or tools.all(tool => words(:enough_tilts, play.job, tool).contains("by chance"))
@@ -93,5 +93,12 @@ test "with a chalk, just the advice that handles a patch changes, and says to ch
         }
       }
     }
+  }
+}
+
+test "the words that the page keeps room for include the advice for every stage and tool" {
+  job = Job.all[each(0..Job.all.size)]
+  for now in Stage.all {
+    for tool in tools { expect all_words(job).has("{words(now, job, tool)}") }
   }
 }

@@ -62,7 +62,6 @@ tested claim every bend in @marks { is_bend_of(@game, bend) }
 pub live can_act = not playback.is_draining and not @game.is_over()
 pub live replay = replay_of(@shown)
 pub live draining = if playback.is_draining { replay_of(@game.fills.size - 1) } else { none }
-pub live patches_tried: List<Spot> = @game.runs.last()?.patches else []
 
 pub live shown_marks =
   @marks.filter(bend => bend.fill_number == @shown).sorted_by(bend => -bend.level)

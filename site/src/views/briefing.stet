@@ -1,9 +1,10 @@
 // The advice on what to do next, beside the meters.
 import browser
-import ../advice { Stage }
+import ../advice
 import ../state/playback
 import ../state/session
 import ./meters { Meters }
+import ./room { RoomFor }
 
 // On a phone the advice sticks to the top, and in a large font it can reach the window's middle.
 pub fn reaches_down_to(element: Element) -> Bool {
@@ -12,19 +13,13 @@ pub fn reaches_down_to(element: Element) -> Bool {
 }
 
 pub view Briefing() {
-  live stage = if playback.is_draining {
-    Stage.draining
-  } else {
-    advice.stage(session.game, session.marks, session.patches_tried)
-  }
+  live stage = advice.stage(session.game, session.marks, playback.is_draining)
 
   <div class="briefing">
     <div class="roomy">
       <p class="advice" role="status">{advice.words(@stage, session.job, session.tool)}</p>
-      for other in Stage.all {
-        <p class="room" data-for={advice.words(other, session.job, :patch)}></p>
-        <p class="room" data-for={advice.words(other, session.job, :chalk(:small))}></p>
-      }
+      // The advice has room for its longest words, so that changing them doesn't move the map.
+      for i, words in advice.all_words(session.job) key i { <RoomFor words={words}/> }
     </div>
     <Meters/>
   </div>

@@ -5,6 +5,7 @@ import ../rules/tilt { most_bricks }
 import ../rules/wall { rim }
 import ../state/session
 import ../words
+import ./room { RoomFor }
 
 // No fill loses more liters than a full pool holds.
 const widest_loss = 400
@@ -84,9 +85,10 @@ view Outlook() {
       <p class.spill={@spilled > 0}>{@start}</p>
       if session.forecast is some(liters) { <p class="forecast">{by_chalk(liters)}</p> }
     </div>
-    <div class="room">
-      <p class.spill={@spilled > 0} data-for={@start}></p>
-      <p data-for={by_chalk(widest_loss)}></p>
+    // There's always room for the widest forecast, so that a guess doesn't move the map.
+    <div>
+      <RoomFor class.spill={@spilled > 0} words={@start}/>
+      <RoomFor words={by_chalk(widest_loss)}/>
     </div>
   </div>
 }
