@@ -1,6 +1,5 @@
 import test_tabs { css, wait }
 import ./playing { click_wall, on_wall, open_pool, patch_both_holes, run_fill }
-import ./rules/jobs { Job }
 
 with test_tabs
 
@@ -21,20 +20,6 @@ test "a sealed pool earns its stars once the final fill has held, and leads to t
   expect tab.texts(css(".meter strong")) == ["0 L", "0"]
   tab.reload()
   expect tab.is_visible("The skewers, 3 stars") and tab.is_visible("The darts, 0 stars")
-}
-
-test "after a win, Enter goes on to the next pool, even from the last job" {
-  (job, seed, next) = each((Job.skewers, 2, "darts"), (Job.cactus, 99999, "cactus"))
-  tab = open_pool(address: "/?job={job.name}&pool={seed}")
-  for hole in job.pool(seed).holes {
-    click_wall(tab, F64(hole.spot.bearing) / 6.0, F64(hole.spot.height) / 10.0)
-  }
-
-  tab.click("Try the final fill")
-  wait(3s)
-  tab.press("enter")
-  expect tab.address().starts_with("/?job={next}&")
-    and tab.texts(css(".meter strong")) == ["0 L", "0"]
 }
 
 test "a final fill that leaks is counted, and the game goes on" {

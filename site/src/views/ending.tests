@@ -1,7 +1,9 @@
-import test_tabs { BrowserTab, css }
+import test_tabs { BrowserTab, css, wait }
 import ../playing {
-  has_both_holes_ringed, open_on_laptop, patch_both_holes, run_fill, show_the_holes, two_holes,
+  click_wall, has_both_holes_ringed, open_on_laptop, open_pool, patch_both_holes, run_fill,
+  show_the_holes, two_holes,
 }
+import ../rules/jobs { Job }
 
 with test_tabs
 
@@ -48,4 +50,18 @@ test "a final fill that just meets the target for fills earns that star" {
   patch_both_holes(tab)
   run_fill(tab, button: "Try the final fill")
   expect tab.is_visible("The skewers, 3 stars") and tab.count(css(".missed")) == 0
+}
+
+test "after a win, Enter goes on to the next pool, even from the last job" {
+  (job, seed, next) = each((Job.skewers, 2, "darts"), (Job.cactus, 99999, "cactus"))
+  tab = open_pool(address: "/?job={job.name}&pool={seed}")
+  for hole in job.pool(seed).holes {
+    click_wall(tab, F64(hole.spot.bearing) / 6.0, F64(hole.spot.height) / 10.0)
+  }
+
+  tab.click("Try the final fill")
+  wait(3s)
+  tab.press("enter")
+  expect tab.address().starts_with("/?job={next}&")
+    and tab.texts(css(".meter strong")) == ["0 L", "0"]
 }

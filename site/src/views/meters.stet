@@ -11,7 +11,7 @@ pub view Meters() {
     <Meter
       label="Water lost"
       figure={words.liters_lost(session.lost)}
-      target="{score.liters_target(@pool).with_commas()} L"
+      target={words.liters(score.liters_target(@pool))}
       percent={session.percent_lost}
     />
     <Meter
