@@ -16,11 +16,10 @@ import ../rules/wall { Spot }
 import ./diaries
 import ./playback
 
-// All that starts over when another game opens.
+// All that starts over when another game opens, apart from the game itself.
 data Sitting {
   job: Job,
   seed: Seed,
-  game: Game,
   // These are the bends that the player has found, in all the fills.
   marks: List<Bend>,
   // This is how the next test fill will be set up.
@@ -29,19 +28,23 @@ data Sitting {
   shown: Int,
 }
 
-fn Sitting.new(saved: Diary) -> Sitting {
-  played = saved.game()
+fn Sitting.new(saved: Diary, played: Game) -> Sitting {
   Sitting {
     job: saved.job,
     seed: saved.seed,
-    game: played,
     marks: saved.marked_bends(played),
     plan: saved.plan,
     shown: max(0, played.fills.size - 1),
   }
 }
 
-var sitting = Sitting(diaries.of_linked_pool())
+var first_diary = diaries.of_linked_pool()
+
+// The page follows a var's fields one by one, but no deeper. So the game is a var of its own, or
+// else dragging a piece would redo all that's worked out from the fills.
+pub var game = @first_diary.game()
+var sitting = Sitting(@first_diary, @game)
+
 pub var tool = Tool.patch
 
 // This goes up whenever another game takes the place of the one on show.
@@ -49,7 +52,6 @@ pub var games_opened = 1
 
 pub live job = @sitting.job
 pub live seed = @sitting.seed
-pub live game = @sitting.game
 pub live marks = @sitting.marks
 pub live plan = @sitting.plan
 pub live shown = @sitting.shown
@@ -96,7 +98,8 @@ fn replay_of(fill_number: Int) -> Replay? {
 // Shows a diary's game in place of this one. A later game of the same pool keeps the tool.
 pub fn open(saved: Diary) {
   if saved.job != @job or saved.seed != @seed { @tool = :patch }
-  @sitting = Sitting(saved)
+  @game = saved.game()
+  @sitting = Sitting(saved, @game)
   playback.finish()
   @games_opened += 1
 }
@@ -125,36 +128,32 @@ pub fn pick_up(chosen: Tool) { @tool = chosen }
 pub fn put_on(used: Tool, spot: Spot) -> Int? {
   if not @can_act { return none }
   match used {
-    :patch => @sitting.game.stick_patch(spot)
-    :chalk(size) => @sitting.game.chalk_guess(Hole { spot, size })
+    :patch => @game.stick_patch(spot)
+    :chalk(size) => @game.chalk_guess(Hole { spot, size })
   }
 }
 
 pub fn move(used: Tool, piece: Int, spot: Spot) {
   if not @can_act { return }
-  if used is :patch {
-    @sitting.game.move_patch(piece, spot)
-  } else {
-    @sitting.game.move_guess(piece, spot)
-  }
+  if used is :patch { @game.move_patch(piece, spot) } else { @game.move_guess(piece, spot) }
 }
 
 pub fn take_off(used: Tool, piece: Int) {
   if not @can_act { return }
-  if used is :patch { @sitting.game.peel_patch(piece) } else { @sitting.game.rub_out_guess(piece) }
+  if used is :patch { @game.peel_patch(piece) } else { @game.rub_out_guess(piece) }
 }
 
 // Gives the number of patches that it stuck on.
 pub fn patch_guesses() -> Int {
   if not @can_act { return 0 }
-  patching.patch_guesses(edit @sitting.game, @evidence)
+  patching.patch_guesses(edit @game, @evidence)
 }
 
-pub fn give_up() { @sitting.game.give_up() }
+pub fn give_up() { @game.give_up() }
 
 pub fn run_fill(setup: Setup) {
   if not @can_act { return }
-  @sitting.game.run_fill(setup)
+  @game.run_fill(setup)
   @sitting.shown = @game.fills.size - 1
   playback.start(@game.fills[@shown])
 
