@@ -2,6 +2,8 @@
 // under the pointer. So such a box has the class "roomy", which stacks its children in one place,
 // and beside the words on show it holds a `RoomFor` each of the longest that could replace them.
 
-// This takes up the space of a paragraph, and shows nothing. Its words are in an attribute, so that
-// they aren't part of the page's text.
-pub view RoomFor(words: Str, ...p) {<p class="room" data-for={words} ...></p>}
+// This takes up the space of a paragraph, and shows nothing.
+pub view RoomFor(words: Str, ...p) {
+  // In an attribute, the words aren't part of the page's text.
+  <p class="room" data-for={words} ...></p>
+}
