@@ -73,6 +73,11 @@ pub proof fn the_holes_explain_every_line(
   prove is_bend_of(game, line)
 
   spec evidence = Evidence.of(game, marks, line.fill_number)
+  prove every marked in evidence.lines {
+    marked.fill_number == line.fill_number and is_bend_of(game, marked)
+  }
+
+  prove evidence.run.fill(game.pool.holes) == game.fills[line.fill_number]
   its_holes_add_up_to_its_tag(evidence, game.pool.holes, line)
   permutation_sum(game.guesses, game.pool.holes, hole => evidence.share_of(hole, line))
   prove gather(game, marks, is_draining)[line.fill_number] == evidence
